@@ -1,0 +1,21 @@
+// The routes by which people get an account and sign in.
+import json { Json }
+import server/account
+import server/http { Anyone, NoLimit, Request, Response }
+import server/members
+import server/verbs { Verbs }
+import ./database
+
+pub fn add_routes(edit router: http.Router<Text>) {
+  router.with(members.slow, group => group.write("POST /login", log_in))
+}
+
+data Credentials is Json { email: Text, password: account.Password }
+
+// The library adds the session's token to the reply.
+fn log_in(_: Anyone<NoLimit>, request: Request, given: Credentials) -> Response {
+  login = members.Login(given.email, given.password)
+  members.log_in(request, login, database.accounts, (_, member) => {
+    http.json(200, json.object().put("email", member.name).finish())
+  })
+}
