@@ -1,0 +1,67 @@
+// Email addresses and their domains.
+import server/account
+
+// An address in lower case, so that two spellings of one address are equal.
+pub type Address { pub readonly lowercase: Text, pub readonly domain: Text }
+  claim is_domain_of(@domain.bytes, @lowercase.bytes)
+
+pub Address is Equal
+
+pub Address is Shown {
+  fn text(self) -> Text { @lowercase }
+}
+
+// Only ASCII is taken, since müller.de and xn--mller-kva.de would be two spellings of one domain.
+pub Address is FromText {
+  misfit = "must be an email address, in ASCII"
+
+  fn read(text: Str) -> Address? {
+    if not (text.is_ascii() and account.is_email(text)) { return none }
+    lowercase = text.lower_ascii()
+    domain = try domain_of(lowercase)
+    Address { lowercase, domain }
+  }
+}
+
+// Returns the lowercase part after the last @, or none if there's no @.
+fn domain_of(address: Str) -> Text? {
+  claim (result is none) == not address.bytes.has('@')
+  claim if result is some(domain) { is_domain_of(domain.bytes, address.bytes) }
+
+  at = try address.find_last('@')
+  address[at + 1..].lower_ascii()
+}
+
+spec fn is_domain_of(domain: [u8], address: [u8]) -> Bool {
+  start = address.size - domain.size
+  start >= 1 and address[start - 1] == '@' and every i in 0..domain.size {
+    address[start + i] != '@' and domain[i] == lowered(address[start + i])
+  }
+}
+
+spec fn lowered(byte: u8) -> Int {
+  if 'A' <= byte <= 'Z' { Int(byte) + 32 } else { Int(byte) }
+}
+
+// Whether anyone can get an address at this domain, so that sharing it shows nothing.
+pub fn is_webmail(domain: Str) -> Bool { webmail_domains.has(domain) }
+
+const webmail_domains: Set<Text> = Set.of(
+  """
+    gmail.com googlemail.com
+    outlook.com outlook.de outlook.es outlook.fr outlook.jp msn.com
+    hotmail.com hotmail.co.uk hotmail.de hotmail.es hotmail.fr hotmail.it
+    live.com live.ca live.cn live.co.uk live.de live.fr live.it live.nl
+    yahoo.com yahoo.ca yahoo.co.in yahoo.co.jp yahoo.co.uk yahoo.com.au yahoo.com.br
+    yahoo.de yahoo.es yahoo.fr yahoo.it ymail.com rocketmail.com aol.com
+    icloud.com me.com mac.com
+    proton.me protonmail.com protonmail.ch pm.me tuta.com tuta.io tutanota.com
+    fastmail.com fastmail.fm hey.com mail.com mailbox.org posteo.de zoho.com zohomail.com
+    gmx.com gmx.at gmx.ch gmx.de gmx.net web.de t-online.de
+    free.fr laposte.net orange.fr libero.it seznam.cz wp.pl
+    mail.ru bk.ru inbox.ru list.ru yandex.com yandex.ru ya.ru ukr.net
+    qq.com foxmail.com 126.com 163.com yeah.net sina.com sohu.com aliyun.com
+    naver.com daum.net hanmail.net rediffmail.com
+    """.words()
+    .map(word => Text(word))
+)
