@@ -1,5 +1,5 @@
-import server/scenarios
-import ./scenes { post_login, with_server }
+import server/scenarios { wait }
+import ./scenes { mailed_code, post_login, post_sign_up, with_server }
 
 with scenarios
 
@@ -7,5 +7,35 @@ test "the chair logs in with the password from the settings, and no other" {
   with_server(() => {
     expect post_login("chair@workshop.org").text_at("token") != ""
     expect post_login("chair@workshop.org", "another password").status() == 401
+  })
+}
+
+test "signing up takes a code that was mailed to that address within the hour" {
+  with_server(() => {
+    code = mailed_code("ann@mit.edu")
+    expect post_sign_up("bo@mit.edu", code).status() == 403
+    expect post_sign_up("ann@mit.edu", "aaaa-bbbb-cccc").status() == 403
+    expect post_login("ann@mit.edu").status() == 401
+
+    wait(61m)
+    expect post_sign_up("ann@mit.edu", code).status() == 403
+    expect post_sign_up("ann@mit.edu", mailed_code("ann@mit.edu")).status() == 201
+    expect post_login("ann@mit.edu").status() == 200
+  })
+}
+
+test "an address has one account whatever its case, and only its owner learns that" {
+  with_server(() => {
+    _ = scenes.sign_up("ann@mit.edu")
+    expect post_sign_up("Ann@MIT.edu", "aaaa-bbbb-cccc").status() == 403
+    expect post_sign_up("Ann@MIT.edu", mailed_code("Ann@MIT.edu")).status() == 409
+  })
+}
+
+test "logging out ends the session" {
+  with_server(() => {
+    ann = scenes.sign_up("ann@mit.edu")
+    expect ann.post("/logout", "").status() == 204
+    expect ann.post("/logout", "").status() == 401
   })
 }

@@ -1,6 +1,7 @@
 // The tables, and how accounts are kept.
 import server/db
 import server/idempotency_sql
+import server/jobs_sql
 import server/members
 import server/members_sql
 import server/session_sql
@@ -19,5 +20,15 @@ pub Migrations is db.Schema {
     members_sql.create_table,
     session_sql.create_table,
     idempotency_sql.create_table,
+    jobs_sql.create_calls_table,
+    members_sql.create_email_code_table,
+    db.step(
+      "create_person",
+      """
+        create table person (
+          member_id text primary key references st_member on delete cascade,
+          address text not null unique)
+        """,
+    ),
   ]
 }

@@ -7,17 +7,17 @@ import system
 import server/config
 import server/db { Db }
 import server/http
-import server/members
 import server/members_sql
 import server/session
 import server/session_sql
 import ./accounts
 import ./database
+import ./mailer { Mailer }
 
-// The chair is the only staff. Everyone who signs up has the role 0.
-const chair_role = 1
+fn add_routes(edit router: http.Router<Text>, sender: Mailer) {
+  from sender
 
-fn add_routes(edit router: http.Router<Text>) {
+  router.background(() => sender.send_sign_up_codes())
   accounts.add_routes(edit router)
   router.health("/healthz", () => true)
 }
@@ -26,20 +26,20 @@ fn main() {
   system.private_file_modes()
   host = settings.host("HOST") else "127.0.0.1"
   port = settings.port("PORT") else 8080
-  http_config = http.Config { max_body: 65_536, staff_role: chair_role }
+  http_config = http.Config { max_body: 65_536, staff_role: accounts.chair_role }
 
   // Check the settings first, since a migration can't be undone.
   http_config.validate(host)
+  _ = Mailer.from_settings()
 
   // Transactions behave as if they ran one at a time, across all copies of the server. So what a
   // handler has checked is still true when it commits.
   var opened = db.open_from_settings(db.all_serializable())
   opened.migrate<database.Migrations>()
-  with Db = opened {
-    members.add_admin_from_env("CHAIR_EMAIL", "CHAIR_PASSWORD", database.accounts, role: chair_role)
-  }
+  with Db = opened { accounts.add_chair_from_settings() }
 
   cores.each(config.core_count(port), _ => {
+    sender = Mailer.from_settings()
     with Db = opened, session.Sessions = session_sql.in_db() {
       http.serve(
         host,
@@ -47,7 +47,7 @@ fn main() {
         http_config,
         request => members_sql.identify_caller(request, database.accounts),
         http.json_errors,
-        add_routes,
+        (edit router: http.Router<Text>) => add_routes(edit router, sender),
       )
     }
   })

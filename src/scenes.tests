@@ -2,7 +2,10 @@
 // network and clock.
 import json
 import server/db { Schema }
-import server/scenarios { Reply, TestClient, anonymous, as_user }
+import server/scenarios {
+  Reply, TestClient, anonymous, as_user, becomes_true, checkpoint, last_as_reply,
+  mail_relay_address,
+}
 import server/test_db
 import ./database
 import ./main
@@ -13,7 +16,12 @@ pub fn with_server(scene: fn()) {
   test_db.run(
     main.main,
     database.Migrations.steps,
-    settings: ["CHAIR_EMAIL=chair@workshop.org", "CHAIR_PASSWORD={password}"],
+    settings: [
+      "CHAIR_EMAIL=chair@workshop.org",
+      "CHAIR_PASSWORD={password}",
+      "SMTP={mail_relay_address("smtp")}",
+      "MAIL_FROM=papers@workshop.org",
+    ],
     scene,
   )
 }
@@ -24,4 +32,22 @@ pub fn post_login(email: Str, given: Str = password) -> Reply {
 
 pub fn log_in_chair() -> TestClient {
   as_user("chair").with_login(post_login("chair@workshop.org"))
+}
+
+// Asks for a code at `path`, and returns the one that's mailed.
+pub fn mailed_code(email: Str, path: Str = "/email-codes") -> Text {
+  since = checkpoint()
+  expect anonymous().post(path, json.object().put("email", email).finish()).status() == 202
+  to_them: Text = "MAIL {email.lower_ascii()}"
+  expect becomes_true(20s, () => not since.outgoing_calls(to_them).is_empty())
+  Text(last_as_reply(since.outgoing_calls(to_them)).body.lines()[0])
+}
+
+pub fn post_sign_up(email: Str, code: Str) -> Reply {
+  body = json.object().put("email", email).put("code", code).put("password", password).finish()
+  anonymous().post("/signup", body)
+}
+
+pub fn sign_up(email: Str) -> TestClient {
+  as_user(email).with_login(post_sign_up(email, mailed_code(email)))
 }
