@@ -6,6 +6,7 @@ import server/db { Tx }
 import server/email_codes
 import server/http { Anyone, NoLimit, Request, Response, SignedIn }
 import server/members
+import server/password_reset
 import server/verbs { Verbs }
 import ./database
 import ./access
@@ -13,10 +14,12 @@ import ./addresses { Address }
 
 pub fn add_routes(edit router: http.Router<Text>) {
   router.write("POST /email-codes", request_code)
+  router.write("POST /reset-codes", request_reset_code)
   router.write("POST /logout", log_out)
   router.with(members.slow, group => {
     group.write("POST /signup", sign_up)
     group.write("POST /login", log_in)
+    group.write("POST /reset", reset_password)
   })
 }
 
@@ -77,4 +80,21 @@ fn log_in(_: Anyone<NoLimit>, request: Request, given: Credentials) -> Response 
 
 fn log_out(caller: SignedIn<Text>, request: Request) -> Response {
   members.log_out(request, caller, database.accounts)
+}
+
+fn request_reset_code(_: Anyone<NoLimit>, request: Request, wanted: CodeRequest) -> Response {
+  password_reset.request_code(request, wanted.email.lowercase, database.accounts)
+  http.empty(202)
+}
+
+data Reset is Json { code: Text, password: account.Password }
+
+fn reset_password(_: Anyone<NoLimit>, request: Request, reset: Reset) -> Response {
+  password_reset.finish(
+    request,
+    reset.code,
+    reset.password,
+    database.accounts,
+    (_, _) => http.empty(204),
+  )
 }

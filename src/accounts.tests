@@ -1,4 +1,5 @@
-import server/scenarios { wait }
+import json
+import server/scenarios { anonymous, wait }
 import ./scenes { mailed_code, post_login, post_sign_up, with_server }
 
 with scenarios
@@ -37,5 +38,16 @@ test "logging out ends the session" {
     ann = scenes.sign_up("ann@mit.edu")
     expect ann.post("/logout", "").status() == 204
     expect ann.post("/logout", "").status() == 401
+  })
+}
+
+test "a mailed code replaces a forgotten password" {
+  with_server(() => {
+    _ = scenes.sign_up("ann@mit.edu")
+    code = mailed_code("ann@mit.edu", "/reset-codes")
+    reset = json.object().put("code", code).put("password", "a new password").finish()
+    expect anonymous().post("/reset", reset).status() == 204
+    expect post_login("ann@mit.edu").status() == 401
+    expect post_login("ann@mit.edu", "a new password").status() == 200
   })
 }

@@ -30,5 +30,6 @@ pub Migrations is db.Schema {
           address text not null unique)
         """,
     ),
+    members_sql.create_reset_table,
   ]
 }

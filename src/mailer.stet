@@ -5,6 +5,7 @@ import server/config
 import server/email_codes
 import server/jobs
 import server/mail
+import server/password_reset
 import ./database
 
 pub type Mailer { relay: mail.Relay, sender: smtp.Address }
@@ -32,4 +33,13 @@ pub fn Mailer.send_sign_up_codes(self) {
 
     jobs.require_sent(mail.try_send_smtp(@relay, "", message))
   })
+}
+
+// Runs until the server stops.
+pub fn Mailer.send_reset_codes(self) {
+  with mail.Transport = @relay {
+    password_reset.mail_codes(@sender.as_str(), database.accounts, code => {
+      "{code}\n\nChoose a new password with that code within an hour. If you didn't ask for it, ignore it.\n"
+    })
+  }
 }

@@ -18,6 +18,7 @@ fn add_routes(edit router: http.Router<Text>, sender: Mailer) {
   from sender
 
   router.background(() => sender.send_sign_up_codes())
+  router.background(() => sender.send_reset_codes())
   accounts.add_routes(edit router)
   router.health("/healthz", () => true)
 }
