@@ -2,7 +2,11 @@
 // functions.
 import sql
 import server/auth
+import server/db { Tx }
+import server/http { MaybeStaff, SignedIn, Staff }
+import server/row
 import server/tables
+import ./addresses { Address }
 
 // ## People
 // Everyone who has an account, with their address. It's confirmed, or else it's the chair's.
@@ -15,3 +19,33 @@ People is tables.OfMember {
 }
 
 pub fn own_person(member: auth.Owner) -> sql.Writable<People> { People.writable(member) }
+
+pub fn own_address(edit tx: Tx, member: SignedIn<Text>) -> Address {
+  row.required(tx.one<Address>("select address from {People.readable(member.owner())}"))
+}
+
+// ## Papers
+
+pub type Papers {}
+
+Papers is tables.OfMember {
+  name = "paper"
+  member_column = "submitter_id"
+}
+
+pub fn own_papers(author: SignedIn<Text>) -> sql.Writable<Papers> {
+  Papers.writable(author.owner())
+}
+
+pub fn papers_for_chair(chair: Staff<Text>) -> sql.Writable<Papers, sql.Everyone> {
+  Papers.whole().for_staff(chair)
+}
+
+pub fn visible_papers(user: MaybeStaff<Text>) -> sql.Rows<Papers> {
+  if user.staff is some(chair) { return papers_for_chair(chair).read_only() }
+  Papers.readable(user.caller.owner())
+}
+
+pub fn count_papers(edit tx: Tx) -> Int {
+  row.required(tx.one<Int>("select count(*) from {Papers.whole().shared()}"))
+}

@@ -31,5 +31,17 @@ pub Migrations is db.Schema {
         """,
     ),
     members_sql.create_reset_table,
+    db.step(
+      "create_paper",
+      """
+        create table paper (
+          id bigserial primary key,
+          submitter_id text not null references person,
+          title text not null,
+          abstract text not null,
+          authors text[] not null);
+        create index paper_by_submitter on paper (submitter_id, id)
+        """,
+    ),
   ]
 }

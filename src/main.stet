@@ -13,6 +13,7 @@ import server/session_sql
 import ./accounts
 import ./database
 import ./mailer { Mailer }
+import ./papers
 
 fn add_routes(edit router: http.Router<Text>, sender: Mailer) {
   from sender
@@ -20,6 +21,7 @@ fn add_routes(edit router: http.Router<Text>, sender: Mailer) {
   router.background(() => sender.send_sign_up_codes())
   router.background(() => sender.send_reset_codes())
   accounts.add_routes(edit router)
+  papers.add_routes(edit router)
   router.health("/healthz", () => true)
 }
 

@@ -51,3 +51,10 @@ pub fn post_sign_up(email: Str, code: Str) -> Reply {
 pub fn sign_up(email: Str) -> TestClient {
   as_user(email).with_login(post_sign_up(email, mailed_code(email)))
 }
+
+pub fn post_paper(author: TestClient, coauthors: [Text] = []) -> Reply {
+  author.post(
+    "/papers",
+    json.object().put("title", "On Flows").put("coauthors", coauthors).finish(),
+  )
+}

@@ -1,0 +1,63 @@
+// The routes by which authors submit and withdraw papers.
+import error
+import json { Json }
+import sql { Row }
+import server/db { Page, Tx }
+import server/http { Created, MaybeStaff, SignedIn }
+import server/owned
+import server/row
+import server/verbs { Verbs }
+import ./access
+import ./addresses { Address }
+
+pub fn add_routes(edit router: http.Router<Text>) {
+  router.change("POST /papers", submit)
+  router.read("GET /papers", list)
+  router.change("DELETE /papers/:id", withdraw)
+}
+
+// Quotas, which keep a run within its time and memory, and one account from using up the rest.
+const max_papers = 2_000
+const max_papers_per_submitter = 50
+
+type Title = Text
+  where not it.is_blank() and it.char_count() <= 500, "must have 1 to 500 characters"
+
+type Abstract = Text where it.char_count() <= 10_000
+type Coauthors = List<Address> where it.size <= 100
+
+data NewPaper is Json { title: Title, abstract: Abstract = "", coauthors: Coauthors = [] }
+data Submitted is Json, Row { id: Int }
+
+fn submit(author: SignedIn<Text>, edit tx: Tx, new: NewPaper) -> Created<Submitted> {
+  own = access.own_papers(author)
+  if row.required(tx.one<Int>("select count(*) from {own}")) >= max_papers_per_submitter {
+    fail error.conflict("You've submitted as many papers as one account may.", code: "quota")
+  }
+
+  if access.count_papers(edit tx) >= max_papers {
+    fail error.conflict("The workshop has as many papers as it can take.", code: "quota")
+  }
+
+  var authors: List<Address> = [access.own_address(edit tx, author)]
+  for coauthor in new.coauthors { authors.push_unique(coauthor) }
+
+  Created(row.required(tx.execute_one<Submitted>("""
+    insert into {own} (title, abstract, authors)
+    values ({new.title}, {new.abstract}, {authors}::text[]) returning id
+    """)))
+}
+
+pub data Submission is Json, Row { id: Int, title: Text, abstract: Text, authors: List<Address> }
+
+fn list(user: MaybeStaff<Text>, paging: owned.Wanted<100>) -> Page<Submission> {
+  db.page<Submission>(access.visible_papers(user), "id", paging.page())
+}
+
+fn withdraw(user: MaybeStaff<Text>, edit tx: Tx, id: Int) {
+  if user.staff is some(chair) {
+    tx.must_change("delete from {access.papers_for_chair(chair)} where id = {id}")
+  } else {
+    tx.must_change("delete from {access.own_papers(user.caller)} where id = {id}")
+  }
+}
