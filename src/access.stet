@@ -24,6 +24,10 @@ pub fn own_address(edit tx: Tx, member: SignedIn<Text>) -> Address {
   row.required(tx.one<Address>("select address from {People.readable(member.owner())}"))
 }
 
+pub fn people_for_chair(chair: Staff<Text>) -> sql.Rows<People> {
+  People.whole().for_staff(chair).read_only()
+}
+
 // ## Papers
 
 pub type Papers {}
@@ -48,4 +52,14 @@ pub fn visible_papers(user: MaybeStaff<Text>) -> sql.Rows<Papers> {
 
 pub fn count_papers(edit tx: Tx) -> Int {
   row.required(tx.one<Int>("select count(*) from {Papers.whole().shared()}"))
+}
+
+// ## Reviewers
+// The addresses that the chair has listed, whether or not they have an account yet.
+
+pub type Reviewers {}
+Reviewers is tables.Shared { name = "reviewer" }
+
+pub fn reviewers_for_chair(_: Staff<Text>) -> sql.Writable<Reviewers, sql.Everyone> {
+  Reviewers.rows()
 }

@@ -43,5 +43,14 @@ pub Migrations is db.Schema {
         create index paper_by_submitter on paper (submitter_id, id)
         """,
     ),
+    db.step(
+      "create_reviewer",
+      """
+        create table reviewer (
+          id bigserial primary key,
+          address text not null unique,
+          load_cap bigint not null check (load_cap >= 0))
+        """,
+    ),
   ]
 }

@@ -14,6 +14,7 @@ import ./accounts
 import ./database
 import ./mailer { Mailer }
 import ./papers
+import ./committee
 
 fn add_routes(edit router: http.Router<Text>, sender: Mailer) {
   from sender
@@ -22,6 +23,7 @@ fn add_routes(edit router: http.Router<Text>, sender: Mailer) {
   router.background(() => sender.send_reset_codes())
   accounts.add_routes(edit router)
   papers.add_routes(edit router)
+  committee.add_routes(edit router)
   router.health("/healthz", () => true)
 }
 

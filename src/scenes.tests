@@ -58,3 +58,7 @@ pub fn post_paper(author: TestClient, coauthors: [Text] = []) -> Reply {
     json.object().put("title", "On Flows").put("coauthors", coauthors).finish(),
   )
 }
+
+pub fn post_reviewer(chair: TestClient, email: Str, load_cap: Int) -> Reply {
+  chair.post("/reviewers", json.object().put("email", email).put("load_cap", load_cap).finish())
+}
