@@ -1,0 +1,29 @@
+import ./addresses { address }
+
+fn paper_by(authors: [Text]) -> Paper {
+  Paper { id: 7, title: "On Flows", authors: authors.map(author => address(author)) }
+}
+
+fn reviewer_at(email: Str) -> Reviewer { Reviewer { address: address(email), load_cap: 1 } }
+
+expect find(reviewer_at("rae@eth.ch"), paper_by(["ann@mit.edu"])) is none
+expect find(reviewer_at("rae@eth.ch"), paper_by(["ann@mit.edu", "bo@ETH.ch"])) == :same_domain
+expect find(reviewer_at("rae@cs.mit.edu"), paper_by(["ann@mit.edu"])) is none
+
+test "a shared webmail domain is no conflict, but being the author is" {
+  expect find(reviewer_at("rae@gmail.com"), paper_by(["ann@gmail.com"])) is none
+  expect find(reviewer_at("rae@gmail.com"), paper_by(["ann@mit.edu", "Rae@gmail.com"]))
+    == :own_paper
+}
+
+test "having written with any of the authors is a conflict" {
+  rae = Reviewer { ..reviewer_at("rae@eth.ch"), past_coauthors: Set.of([address("bo@gmail.com")]) }
+  expect find(rae, paper_by(["ann@mit.edu", "bo@gmail.com"])) == :past_coauthor
+  expect find(rae, paper_by(["ann@mit.edu"])) is none
+}
+
+test "a declared conflict is with one paper" {
+  rae = Reviewer { ..reviewer_at("rae@eth.ch"), declared_papers: Set.of([7]) }
+  expect find(rae, paper_by(["ann@mit.edu"])) == :declared
+  expect find(rae, Paper { ..paper_by(["ann@mit.edu"]), id: 8 }) is none
+}
