@@ -1,11 +1,13 @@
 // Who is calling, and which rows they may reach. A statement takes each table from one of these
 // functions.
+import error
 import sql
 import server/auth
 import server/db { Tx }
 import server/http { MaybeStaff, SignedIn, Staff }
 import server/row
 import server/tables
+import server/verbs
 import ./addresses { Address }
 
 // ## People
@@ -62,4 +64,38 @@ Reviewers is tables.Shared { name = "reviewer" }
 
 pub fn reviewers_for_chair(_: Staff<Text>) -> sql.Writable<Reviewers, sql.Everyone> {
   Reviewers.rows()
+}
+
+// A caller whose confirmed address the chair has listed.
+pub check OnCommittee { pub readonly address: Address, pub readonly load_cap: u32 }
+
+pub OnCommittee is verbs.Caller<Text> {
+  checks = ["reviewer"]
+
+  fn admit(take by: SignedIn<Text>, _given: (), edit tx: Tx) -> OnCommittee {
+    address = own_address(edit tx, by)
+    load_cap = tx.one<u32>("select load_cap from {Reviewers.rows()} where address = {address}")
+      else fail error.forbidden("The chair hasn't listed you as a reviewer.")
+    OnCommittee { address, load_cap }
+  }
+}
+
+pub fn papers_for_reviewer(_: OnCommittee) -> sql.Rows<Papers> {
+  Papers.whole().shared().read_only()
+}
+
+// ## Bids and declared conflicts
+
+pub type Bids {}
+Bids is tables.Shared { name = "bid" }
+
+pub type Declarations {}
+Declarations is tables.Shared { name = "declaration" }
+
+pub fn own_bids(me: OnCommittee) -> sql.Writable<Bids, sql.Everyone> {
+  Bids.rows().restrict_to("reviewer = {me.address}")
+}
+
+pub fn own_declarations(me: OnCommittee) -> sql.Writable<Declarations, sql.Everyone> {
+  Declarations.rows().restrict_to("reviewer = {me.address}")
 }

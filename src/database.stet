@@ -52,5 +52,22 @@ pub Migrations is db.Schema {
           load_cap bigint not null check (load_cap >= 0))
         """,
     ),
+    // These refer to the person, so that they outlast a reviewer's being removed and listed again.
+    db.step(
+      "create_bid_and_declaration",
+      """
+        create table bid (
+          reviewer text not null references person (address),
+          paper_id bigint not null references paper on delete cascade,
+          level text not null check (level in ('eager', 'willing', 'unwilling')),
+          primary key (reviewer, paper_id));
+        create index bid_by_paper on bid (paper_id);
+        create table declaration (
+          reviewer text not null references person (address),
+          paper_id bigint not null references paper on delete cascade,
+          primary key (reviewer, paper_id));
+        create index declaration_by_paper on declaration (paper_id)
+        """,
+    ),
   ]
 }

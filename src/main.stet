@@ -15,6 +15,7 @@ import ./database
 import ./mailer { Mailer }
 import ./papers
 import ./committee
+import ./bidding
 
 fn add_routes(edit router: http.Router<Text>, sender: Mailer) {
   from sender
@@ -24,6 +25,7 @@ fn add_routes(edit router: http.Router<Text>, sender: Mailer) {
   accounts.add_routes(edit router)
   papers.add_routes(edit router)
   committee.add_routes(edit router)
+  bidding.add_routes(edit router)
   router.health("/healthz", () => true)
 }
 

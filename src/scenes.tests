@@ -62,3 +62,13 @@ pub fn post_paper(author: TestClient, coauthors: [Text] = []) -> Reply {
 pub fn post_reviewer(chair: TestClient, email: Str, load_cap: Int) -> Reply {
   chair.post("/reviewers", json.object().put("email", email).put("load_cap", load_cap).finish())
 }
+
+// Lists a reviewer, who then signs up.
+pub fn add_reviewer(chair: TestClient, email: Str, load_cap: Int = 5) -> TestClient {
+  expect post_reviewer(chair, email, load_cap).status() == 201
+  sign_up(email)
+}
+
+pub fn put_bid(reviewer: TestClient, paper: Int, bid: Str) -> Reply {
+  reviewer.put("/papers/{paper}/bid", json.object().put("bid", bid).finish())
+}

@@ -1,0 +1,72 @@
+import server/scenarios
+import ./scenes {
+  add_reviewer, log_in_chair, post_paper, post_reviewer, put_bid, sign_up, with_server,
+}
+
+with scenarios
+
+test "only a listed reviewer reads the papers and bids" {
+  with_server(() => {
+    (chair, ann) = (log_in_chair(), sign_up("ann@mit.edu"))
+    paper = post_paper(ann).int_at("id")
+    rae = add_reviewer(chair, "rae@eth.ch")
+    expect rae.get("/bids").text_at("items.0.title") == "On Flows"
+    expect chair.delete("/reviewers/1").status() == 204
+
+    for outsider in [ann, rae] {
+      expect outsider.get("/bids").status() == 403
+      expect put_bid(outsider, paper, "eager").status() == 403
+      expect outsider.put("/papers/{paper}/conflict", "").status() == 403
+    }
+  })
+}
+
+test "a new bid replaces the last, and other reviewers don't see it" {
+  with_server(() => {
+    chair = log_in_chair()
+    paper = post_paper(sign_up("ann@mit.edu")).int_at("id")
+    (rae, sam) = (add_reviewer(chair, "rae@eth.ch"), add_reviewer(chair, "sam@ox.ac.uk"))
+    for bid in ["eager", "willing", "unwilling"] {
+      expect put_bid(rae, paper, bid).status() == 204
+      expect rae.get("/bids").text_at("items.0.bid") == bid
+    }
+
+    expect sam.get("/bids").json_at("items.0.bid") == "null"
+    expect put_bid(rae, paper, "keen").status() == 400
+    expect put_bid(rae, paper + 1, "eager").status() == 404
+  })
+}
+
+test "a reviewer sees the conflicts that were found, and can retract only those that they declared" {
+  with_server(() => {
+    (chair, ann) = (log_in_chair(), sign_up("ann@mit.edu"))
+    (colleagues, strangers) =
+      (post_paper(ann, ["bo@eth.ch"]).int_at("id"), post_paper(ann).int_at("id"))
+    (rae, sam) = (add_reviewer(chair, "rae@eth.ch"), add_reviewer(chair, "sam@ox.ac.uk"))
+    expect rae.get("/bids").text_at("items.0.conflict") == "same_domain"
+    expect rae.delete("/papers/{colleagues}/conflict").status() == 404
+
+    for _ in 0..2 {
+      expect rae.put("/papers/{strangers}/conflict", "").status() == 204
+    }
+
+    expect sam.get("/bids").json_at("items.1.conflict") == "null"
+    expect sam.delete("/papers/{strangers}/conflict").status() == 404
+    expect rae.get("/bids").text_at("items.1.conflict") == "declared"
+
+    expect rae.delete("/papers/{strangers}/conflict").status() == 204
+    expect rae.get("/bids").json_at("items.1.conflict") == "null"
+  })
+}
+
+test "a declared conflict outlasts being removed and listed again" {
+  with_server(() => {
+    chair = log_in_chair()
+    paper = post_paper(sign_up("ann@mit.edu")).int_at("id")
+    rae = add_reviewer(chair, "rae@eth.ch")
+    expect rae.put("/papers/{paper}/conflict", "").status() == 204
+    expect chair.delete("/reviewers/1").status() == 204
+    expect post_reviewer(chair, "rae@eth.ch", 1).status() == 201
+    expect rae.get("/bids").text_at("items.0.conflict") == "declared"
+  })
+}
