@@ -52,8 +52,10 @@ pub fn visible_papers(user: MaybeStaff<Text>) -> sql.Rows<Papers> {
   Papers.readable(user.caller.owner())
 }
 
+pub fn all_papers() -> sql.Rows<Papers> { Papers.whole().shared().read_only() }
+
 pub fn count_papers(edit tx: Tx) -> Int {
-  row.required(tx.one<Int>("select count(*) from {Papers.whole().shared()}"))
+  row.required(tx.one<Int>("select count(*) from {all_papers()}"))
 }
 
 // ## Reviewers
@@ -80,9 +82,7 @@ pub OnCommittee is verbs.Caller<Text> {
   }
 }
 
-pub fn papers_for_reviewer(_: OnCommittee) -> sql.Rows<Papers> {
-  Papers.whole().shared().read_only()
-}
+pub fn papers_for_reviewer(_: OnCommittee) -> sql.Rows<Papers> { all_papers() }
 
 // ## Bids and declared conflicts
 
@@ -99,3 +99,15 @@ pub fn own_bids(me: OnCommittee) -> sql.Writable<Bids, sql.Everyone> {
 pub fn own_declarations(me: OnCommittee) -> sql.Writable<Declarations, sql.Everyone> {
   Declarations.rows().restrict_to("reviewer = {me.address}")
 }
+
+// ## The imported history
+// It has a row for each author of each past paper.
+
+pub type PastAuthors {}
+PastAuthors is tables.Shared { name = "past_author" }
+
+pub fn history_for_chair(_: Staff<Text>) -> sql.Writable<PastAuthors, sql.Everyone> {
+  PastAuthors.rows()
+}
+
+pub fn history() -> sql.Rows<PastAuthors> { PastAuthors.rows().read_only() }

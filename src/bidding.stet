@@ -9,6 +9,7 @@ import server/verbs { Verbs }
 import ./access { OnCommittee }
 import ./addresses { Address }
 import ./conflicts { Conflict, Paper, Reviewer }
+import ./history
 
 pub fn add_routes(edit router: http.Router<Text>) {
   router.query("GET /bids", list)
@@ -44,6 +45,7 @@ fn list(me: OnCommittee, edit tx: Tx, paging: owned.Wanted<100>) -> Page<Listed>
   reviewer = Reviewer {
     address: me.address,
     load_cap: me.load_cap,
+    past_coauthors: history.past_coauthors(edit tx, [me.address])[me.address],
     declared_papers: Set.of(tx.all<Int>("select paper_id from {access.own_declarations(me)}")),
   }
 

@@ -69,5 +69,12 @@ pub Migrations is db.Schema {
         create index declaration_by_paper on declaration (paper_id)
         """,
     ),
+    db.step(
+      "create_past_author",
+      """
+        create table past_author (work text not null, address text not null, primary key (work, address));
+        create index past_author_by_address on past_author (address, work)
+        """,
+    ),
   ]
 }

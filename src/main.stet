@@ -16,6 +16,7 @@ import ./mailer { Mailer }
 import ./papers
 import ./committee
 import ./bidding
+import ./history
 
 fn add_routes(edit router: http.Router<Text>, sender: Mailer) {
   from sender
@@ -26,6 +27,7 @@ fn add_routes(edit router: http.Router<Text>, sender: Mailer) {
   papers.add_routes(edit router)
   committee.add_routes(edit router)
   bidding.add_routes(edit router)
+  history.add_routes(edit router)
   router.health("/healthz", () => true)
 }
 

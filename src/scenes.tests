@@ -72,3 +72,8 @@ pub fn add_reviewer(chair: TestClient, email: Str, load_cap: Int = 5) -> TestCli
 pub fn put_bid(reviewer: TestClient, paper: Int, bid: Str) -> Reply {
   reviewer.put("/papers/{paper}/bid", json.object().put("bid", bid).finish())
 }
+
+// Imports one past paper.
+pub fn post_history(chair: TestClient, authors: [Text]) -> Reply {
+  chair.post("/history", `{"papers":[` + json.object().put("authors", authors).finish() + "]}")
+}

@@ -1,0 +1,58 @@
+// The imported history of who has written a paper with whom.
+import codec
+import json { Json }
+import sha256
+import sql { Row }
+import server/db { Tx }
+import server/http { Staff }
+import server/verbs { Verbs }
+import ./access
+import ./addresses { Address }
+
+pub fn add_routes(edit router: http.Router<Text>) {
+  // A bibliography's other fields, such as titles, may be left in.
+  options = http.Options { max_body: 4 << 20, cpu: 10s, ignores_unknown_names: true }
+  router.with(options, group => group.change("POST /history", add))
+  router.change("DELETE /history", clear)
+}
+
+data PastPaper { authors: List<Address> }
+data History is Json { papers: List<PastPaper> }
+data PastAuthor is Row { work: Text, address: Address }
+
+fn add(chair: Staff<Text>, edit tx: Tx, history: History) {
+  var rows = List<PastAuthor>()
+  for paper in history.papers {
+    work = work_id(paper)
+    for address in Set.of(paper.authors) { rows.push(PastAuthor { work, address }) }
+  }
+
+  _ = tx.insert_all_new_and_count(access.history_for_chair(chair), "work, address", rows)
+}
+
+// A past paper is known by its authors, so importing it again adds nothing.
+fn work_id(paper: PastPaper) -> Text {
+  authors = paper.authors.map(author => author.lowercase).sorted().join(" ")
+  codec.hex(sha256.sha256(authors)[..16])
+}
+
+fn clear(chair: Staff<Text>, edit tx: Tx) {
+  tx.execute("delete from {access.history_for_chair(chair)}")
+}
+
+data Coauthor is Row { of_whom: Address, address: Address }
+
+// Returns, for each of `people`, the authors of submitted papers whom they've written with.
+pub fn past_coauthors(edit tx: Tx, people: [Address]) -> Map<Address, Set<Address>> {
+  var coauthors = Map.of(people, person => (person, Set<Address>()))
+  for found in tx.all<Coauthor>("""
+    select distinct mine.address as of_whom, theirs.address
+    from {access.history()} mine join {access.history()} theirs on theirs.work = mine.work
+    where mine.address = any({people}::text[])
+      and theirs.address in (select unnest(paper.authors) from {access.all_papers()})
+    """) {
+    coauthors.get_or_insert(found.of_whom, Set()).add(found.address)
+  }
+
+  coauthors
+}
