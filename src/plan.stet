@@ -1,0 +1,130 @@
+// Who reviews which paper. The workshop's rules are claims on Plan, so the chair's changes and the
+// solver's answers can't make one that breaks them.
+import json { Json }
+import sql { Row }
+import ./addresses { Address }
+import ./conflicts { Conflict, Paper, Reviewer }
+
+pub const panel_size = 3
+
+// Why a paper has no reviewers.
+pub table Reason    | explanation: Str {
+  awaiting_run      | "No run has included this paper yet."
+  too_few_reviewers | "Fewer than three confirmed reviewers had no conflict with it and a cap above 0."
+  reviewers_full    | "Covering it would have put a reviewer over their cap, or left another paper out."
+  late_conflict     | "One of its reviewers turned out to have a conflict with it."
+  cleared_by_chair  | "The chair removed its reviewers."
+}
+
+pub Reason is Json
+pub Reason is Row
+
+pub type Outcome = assigned(List<Address>) | unassigned(Reason)
+pub data Entry { paper: Paper, outcome: Outcome }
+
+pub fn Entry.is_reviewed_by(self, address: Address) -> Bool {
+  @outcome is :assigned(panel) and panel.has(address)
+}
+
+pub type Plan { pub readonly reviewers: Map<Address, Reviewer>, pub readonly entries: List<Entry> }
+  claim every address, reviewer in @reviewers { reviewer.address == address }
+
+  // A paper has three different reviewers, or else a reason.
+  claim every entry in @entries {
+    if entry.outcome is :assigned(panel) {
+      panel.size == 3 and panel[0] != panel[1] and panel[0] != panel[2] and panel[1] != panel[2]
+    }
+  }
+
+  // Each is one of the workshop's reviewers, and has no conflict with it.
+  claim every entry in @entries {
+    if entry.outcome is :assigned(panel) {
+      every address in panel {
+        @reviewers.get(address) is some(reviewer) and conflicts.is_impartial(reviewer, entry.paper)
+      }
+    }
+  }
+
+  // Nobody is over their cap.
+  claim every address, reviewer in @reviewers {
+    @entries.count(entry => entry.is_reviewed_by(address)) <= reviewer.load_cap
+  }
+
+pub fn Plan.new(reviewers: [Reviewer], papers: [Paper]) -> Plan {
+  Plan {
+    reviewers: Map.of(reviewers, reviewer => (reviewer.address, reviewer)),
+    entries: papers.map(paper => Entry { paper, outcome: :unassigned(:awaiting_run) }),
+  }
+}
+
+// Returns where a paper is in `entries`.
+pub fn Plan.position_of(self, paper_id: Int) -> Size? {
+  @entries.find_where(entry => entry.paper.id == paper_id)
+}
+
+pub type Refusal =
+  | already_assigned
+  | not_three_different
+  | not_a_reviewer(Address)
+  | conflict(Address, Conflict)
+  | at_load_cap(Address)
+
+// Gives reviewers to a paper that has none.
+pub fn Plan.assign(edit self, at: Size, panel: [Address]) {
+  require at < @entries.size
+  claim succeeds == (old self).allows(at, panel)
+  claim if succeeds { @entries[at].outcome is :assigned(given) and given == panel }
+  claim if fails { identical(self, old self) }
+  claim @differs_only_in_outcome(old self, at)
+
+  entry = @entries[at]
+  if entry.outcome is :assigned(_) { fail Refusal.already_assigned }
+  [first, second, third] = panel else fail Refusal.not_three_different
+  if first == second or first == third or second == third { fail Refusal.not_three_different }
+
+  for address in panel {
+    reviewer = @reviewers.get(address) else fail Refusal.not_a_reviewer(address)
+    if conflicts.find(reviewer, entry.paper) is some(found) {
+      fail Refusal.conflict(address, found)
+    }
+
+    if @load_of(address) >= reviewer.load_cap { fail Refusal.at_load_cap(address) }
+  }
+
+  @entries[at].outcome = :assigned(copy panel)
+}
+
+pub fn Plan.unassign(edit self, at: Size, reason: Reason) {
+  require at < @entries.size
+  claim @entries[at].outcome == :unassigned(reason)
+  claim @differs_only_in_outcome(old self, at)
+
+  @entries[at].outcome = :unassigned(reason)
+}
+
+fn Plan.load_of(self, address: Address) -> Size {
+  @entries.count(entry => entry.is_reviewed_by(address))
+}
+
+spec fn Plan.allows(self, at: Size, panel: [Address]) -> Bool {
+  @entries.get(at) is some(entry)
+    and entry.outcome is :unassigned(_)
+    and panel.size == 3
+    and panel[0] != panel[1]
+    and panel[0] != panel[2]
+    and panel[1] != panel[2]
+    and every address in panel {
+      @reviewers.get(address) is some(reviewer)
+        and conflicts.is_impartial(reviewer, entry.paper)
+        and @entries.count(each => each.is_reviewed_by(address)) < reviewer.load_cap
+    }
+}
+
+spec fn Plan.differs_only_in_outcome(self, before: Plan, at: Size) -> Bool {
+  identical(@reviewers, before.reviewers)
+    and @entries.size == before.entries.size
+    and every i in 0..@entries.size {
+      @entries[i].paper == before.entries[i].paper
+        and (i == at or @entries[i].outcome == before.entries[i].outcome)
+    }
+}
