@@ -68,6 +68,11 @@ pub fn reviewers_for_chair(_: Staff<Text>) -> sql.Writable<Reviewers, sql.Everyo
   Reviewers.rows()
 }
 
+pub fn confirmed_reviewers() -> sql.Rows<Reviewers> {
+  people = People.whole().shared().read_only()
+  Reviewers.rows().read_only().where("address in (select person.address from {people})")
+}
+
 // A caller whose confirmed address the chair has listed.
 pub check OnCommittee { pub readonly address: Address, pub readonly load_cap: u32 }
 
@@ -100,6 +105,8 @@ pub fn own_declarations(me: OnCommittee) -> sql.Writable<Declarations, sql.Every
   Declarations.rows().restrict_to("reviewer = {me.address}")
 }
 
+pub fn all_declarations() -> sql.Rows<Declarations> { Declarations.rows().read_only() }
+
 // ## The imported history
 // It has a row for each author of each past paper.
 
@@ -111,3 +118,15 @@ pub fn history_for_chair(_: Staff<Text>) -> sql.Writable<PastAuthors, sql.Everyo
 }
 
 pub fn history() -> sql.Rows<PastAuthors> { PastAuthors.rows().read_only() }
+
+// ## Assignments
+// package.stet lets only stored_plan.stet write these.
+
+pub type Assignments {}
+Assignments is tables.Shared { name = "assignment" }
+
+pub fn assignments() -> sql.Rows<Assignments> { Assignments.rows().read_only() }
+
+pub fn assignments_to_save() -> sql.Writable<Assignments, sql.Everyone> { Assignments.rows() }
+
+pub fn papers_to_save() -> sql.Writable<Papers, sql.Everyone> { Papers.whole().shared() }

@@ -58,5 +58,12 @@ fn set_load_cap(chair: Staff<Text>, edit tx: Tx, id: Int, new: NewCap) {
 }
 
 fn remove(chair: Staff<Text>, edit tx: Tx, id: Int) {
-  tx.must_change("delete from {access.reviewers_for_chair(chair)} where id = {id}")
+  reviewers = access.reviewers_for_chair(chair)
+  address = error.found(tx.one<Address>("select address from {reviewers} where id = {id}"))
+  if tx.one<Int>("select paper_id from {access.assignments()} where reviewer = {address} limit 1")
+      is not none {
+    fail error.conflict("The reviewer has papers. Reassign them first.", code: "has_papers")
+  }
+
+  tx.must_change("delete from {reviewers} where id = {id}")
 }

@@ -1,5 +1,6 @@
 // The tables, and how accounts are kept.
 import server/db
+import server/db_rules
 import server/idempotency_sql
 import server/jobs_sql
 import server/members
@@ -75,6 +76,31 @@ pub Migrations is db.Schema {
         create table past_author (work text not null, address text not null, primary key (work, address));
         create index past_author_by_address on past_author (address, work)
         """,
+    ),
+    db.step(
+      "create_assignment",
+      """
+        alter table paper add column unassigned_reason text default 'awaiting_run';
+        create table assignment (
+          paper_id bigint not null references paper on delete cascade,
+          reviewer text not null references reviewer (address),
+          primary key (paper_id, reviewer));
+        create index assignment_by_reviewer on assignment (reviewer)
+        """,
+    ),
+    db_rules.always(
+      "three_reviewers_or_a_reason",
+      "paper",
+      """
+        (select count(*) from assignment where paper_id = paper.id)
+          = case when unassigned_reason is null then 3 else 0 end
+        """,
+    ),
+    db_rules.always(
+      "within_load_cap",
+      "reviewer",
+      "load_cap >= (select count(*) from assignment where assignment.reviewer = reviewer.address)",
+      message: "The reviewer has more papers than that. Reassign some first.",
     ),
   ]
 }

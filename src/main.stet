@@ -17,6 +17,7 @@ import ./papers
 import ./committee
 import ./bidding
 import ./history
+import ./assignments
 
 fn add_routes(edit router: http.Router<Text>, sender: Mailer) {
   from sender
@@ -28,6 +29,7 @@ fn add_routes(edit router: http.Router<Text>, sender: Mailer) {
   committee.add_routes(edit router)
   bidding.add_routes(edit router)
   history.add_routes(edit router)
+  assignments.add_routes(edit router)
   router.health("/healthz", () => true)
 }
 

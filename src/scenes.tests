@@ -77,3 +77,47 @@ pub fn put_bid(reviewer: TestClient, paper: Int, bid: Str) -> Reply {
 pub fn post_history(chair: TestClient, authors: [Text]) -> Reply {
   chair.post("/history", `{"papers":[` + json.object().put("authors", authors).finish() + "]}")
 }
+
+// Papers 1, 2 and so on by ann@mit.edu, and the reviewers a@a.edu, b@b.edu and so on.
+pub data Workshop { chair: TestClient, author: TestClient, reviewers: List<TestClient> }
+
+pub fn Workshop.new(papers: Int, load_caps: [Int]) -> Workshop {
+  (chair, author) = (log_in_chair(), sign_up("ann@mit.edu"))
+  for id in 1..=papers { expect post_paper(author).int_at("id") == id }
+
+  var reviewers = List<TestClient>()
+  for i, load_cap in load_caps {
+    reviewers.push(add_reviewer(chair, email_of("abcdefgh"[i..i + 1]), load_cap))
+  }
+
+  Workshop { chair, author, reviewers }
+}
+
+fn email_of(letter: Str) -> Text { "{letter}@{letter}.edu" }
+
+data Adjustment is json.Json { paper_id: Int, reviewers: List<Text> }
+
+// Each change is a paper's id and its reviewers' letters, as in (1, "a b c").
+pub fn Workshop.adjust(self, changes: [(Int, Str)]) -> Reply {
+  papers = changes.map(((paper_id, letters)) => {
+    Adjustment { paper_id, reviewers: letters.words().map(email_of) }
+  })
+
+  @chair.patch("/assignments", json.object().put("papers", papers).finish())
+}
+
+// Returns, for each paper in order, its reviewers' letters or the reason that it has none.
+pub fn Workshop.outcomes(self) -> List<Text> {
+  shown = json.parse(@chair.get("/assignments").body)
+  var found = List<(Int, Text)>()
+  for paper in shown.at("assigned").items() {
+    letters = paper.at("reviewers").decode<List<Text>>().map(email => email[..1]).join(" ")
+    found.push((paper.at("paper_id").int(), letters))
+  }
+
+  for paper in shown.at("unassigned").items() {
+    found.push((paper.at("paper_id").int(), Text(paper.at("reason").text())))
+  }
+
+  found.sorted().map(paper => paper.1)
+}

@@ -1,0 +1,98 @@
+// Loads and saves the plan. No other module writes who reviews what.
+import error
+import sql { Row }
+import server/db { Tx }
+import ./access
+import ./addresses { Address }
+import ./conflicts { Paper, Reviewer }
+import ./history
+import ./plan { Outcome, Plan, Reason }
+
+pub fn load(edit tx: Tx) -> Plan { restore(load_reviewers(edit tx), load_papers(edit tx)) }
+
+// Lets `change` edit the plan, and saves the outcomes that then differ from the stored ones.
+pub fn update(edit tx: Tx, change: pure fn(edit Plan) fails error.Error) {
+  stored = load_papers(edit tx)
+  var current = restore(load_reviewers(edit tx), stored)
+  change(edit current)
+
+  var ids = List<Int>(), seats = List<Seat>(), ids_by_reason = Map<Reason?, List<Int>>()
+  for at, entry in current.entries {
+    if entry.outcome == stored[at].outcome() { continue }
+    paper_id = entry.paper.id
+    ids.push(paper_id)
+    match entry.outcome {
+      :assigned(panel) => {
+        for reviewer in panel { seats.push(Seat { paper_id, reviewer }) }
+        ids_by_reason.get_or_insert(none, []).push(paper_id)
+      }
+      :unassigned(reason) => ids_by_reason.get_or_insert(reason, []).push(paper_id)
+    }
+  }
+
+  tx.execute("delete from {access.assignments_to_save()} where paper_id = any({ids})")
+  _ = tx.insert_all(access.assignments_to_save(), seats)
+  for reason, papers in ids_by_reason {
+    tx.execute(
+      "update {access.papers_to_save()} set unassigned_reason = {reason} where id = any({papers})"
+    )
+  }
+}
+
+data Seat is Row { paper_id: Int, reviewer: Address }
+
+data StoredPaper is Row {
+  id: Int,
+  title: Text,
+  authors: List<Address>,
+  panel: List<Address>,
+  unassigned_reason: Reason?,
+}
+
+fn StoredPaper.outcome(self) -> Outcome {
+  if @unassigned_reason is some(reason) { :unassigned(reason) } else { :assigned(@panel) }
+}
+
+// A paper whose panel now has a conflict comes back unassigned.
+fn restore(reviewers: [Reviewer], stored: [StoredPaper]) -> Plan {
+  papers = stored.map(paper => Paper { id: paper.id, title: paper.title, authors: paper.authors })
+  var restored = Plan(reviewers, papers)
+  for at, paper in stored {
+    match paper.outcome() {
+      :unassigned(reason) => restored.unassign(at, reason)
+      :assigned(panel) => restored.assign(at, panel) catch refusal {
+        if refusal is not :conflict(_, _) { panic("the database keeps the plan's other rules") }
+        restored.unassign(at, :late_conflict)
+      }
+    }
+  }
+
+  restored
+}
+
+fn load_papers(edit tx: Tx) -> List<StoredPaper> {
+  tx.all<StoredPaper>("""
+    select id, title, authors, unassigned_reason, array(
+      select assignment.reviewer from {access.assignments()}
+      where assignment.paper_id = paper.id order by assignment.reviewer) as panel
+    from {access.all_papers()} order by id
+    """)
+}
+
+data StoredReviewer is Row { address: Address, load_cap: u32, declared_papers: Set<Int> }
+
+// A reviewer who hasn't confirmed their address is left out.
+fn load_reviewers(edit tx: Tx) -> List<Reviewer> {
+  stored = tx.all<StoredReviewer>("""
+    select address, load_cap, array(
+      select declaration.paper_id from {access.all_declarations()}
+      where declaration.reviewer = reviewer.address) as declared_papers
+    from {access.confirmed_reviewers()} order by id
+    """)
+  coauthors = history.past_coauthors(edit tx, stored.map(reviewer => reviewer.address))
+
+  stored.map(reviewer => {
+    StoredReviewer { address, load_cap, declared_papers } = reviewer
+    Reviewer { address, load_cap, declared_papers, past_coauthors: coauthors[address] }
+  })
+}
