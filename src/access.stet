@@ -127,6 +127,12 @@ Assignments is tables.Shared { name = "assignment" }
 
 pub fn assignments() -> sql.Rows<Assignments> { Assignments.rows().read_only() }
 
+pub fn is_assigned(edit tx: Tx, me: OnCommittee, paper_id: Int) -> Bool {
+  tx.one<Int>(
+    "select 1 from {assignments()} where paper_id = {paper_id} and reviewer = {me.address}"
+  ) is not none
+}
+
 pub fn assignments_to_save() -> sql.Writable<Assignments, sql.Everyone> { Assignments.rows() }
 
 pub fn papers_to_save() -> sql.Writable<Papers, sql.Everyone> { Papers.whole().shared() }

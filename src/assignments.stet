@@ -9,7 +9,7 @@ import ./plan { Plan, Reason, Refusal }
 import ./stored_plan
 
 pub fn add_routes(edit router: http.Router<Text>) {
-  router.with(http.Options { max_body: 2 << 20, cpu: 10s }, group => {
+  router.with(http.Options { ..stored_plan.route_options, max_body: 2 << 20 }, group => {
     group.query("GET /assignments", show)
     group.change("PATCH /assignments", adjust)
   })

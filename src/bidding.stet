@@ -10,11 +10,15 @@ import ./access { OnCommittee }
 import ./addresses { Address }
 import ./conflicts { Conflict, Paper, Reviewer }
 import ./history
+import ./stored_plan
 
 pub fn add_routes(edit router: http.Router<Text>) {
   router.query("GET /bids", list)
   router.change("PUT /papers/:id/bid", place_bid)
-  router.change("PUT /papers/:id/conflict", declare_conflict)
+  router.with(
+    stored_plan.route_options,
+    group => group.change("PUT /papers/:id/conflict", declare_conflict),
+  )
   router.change("DELETE /papers/:id/conflict", retract_conflict)
 }
 
@@ -79,6 +83,9 @@ fn declare_conflict(me: OnCommittee, edit tx: Tx, id: Int) {
     insert into {access.own_declarations(me)} (reviewer, paper_id) values ({me.address}, {id})
     on conflict (reviewer, paper_id) do nothing
     """)
+
+  // Most declarations come before any run, and needn't load the whole plan.
+  if access.is_assigned(edit tx, me, id) { stored_plan.release_conflicted_papers(edit tx) }
 }
 
 fn retract_conflict(me: OnCommittee, edit tx: Tx, id: Int) {

@@ -102,5 +102,14 @@ pub Migrations is db.Schema {
       "load_cap >= (select count(*) from assignment where assignment.reviewer = reviewer.address)",
       message: "The reviewer has more papers than that. Reassign some first.",
     ),
+    db_rules.always(
+      "no_declared_conflict",
+      "assignment",
+      """
+        not exists (
+          select 1 from declaration
+          where declaration.reviewer = assignment.reviewer and declaration.paper_id = assignment.paper_id)
+        """,
+    ),
   ]
 }

@@ -8,10 +8,16 @@ import server/http { Staff }
 import server/verbs { Verbs }
 import ./access
 import ./addresses { Address }
+import ./stored_plan
 
 pub fn add_routes(edit router: http.Router<Text>) {
   // A bibliography's other fields, such as titles, may be left in.
-  options = http.Options { max_body: 4 << 20, cpu: 10s, ignores_unknown_names: true }
+  options = http.Options {
+    ..stored_plan.route_options,
+    max_body: 4 << 20,
+    ignores_unknown_names: true,
+  }
+
   router.with(options, group => group.change("POST /history", add))
   router.change("DELETE /history", clear)
 }
@@ -28,6 +34,7 @@ fn add(chair: Staff<Text>, edit tx: Tx, history: History) {
   }
 
   _ = tx.insert_all_new_and_count(access.history_for_chair(chair), "work, address", rows)
+  stored_plan.release_conflicted_papers(edit tx)
 }
 
 // A past paper is known by its authors, so importing it again adds nothing.

@@ -2,11 +2,15 @@
 import error
 import sql { Row }
 import server/db { Tx }
+import server/http
 import ./access
 import ./addresses { Address }
 import ./conflicts { Paper, Reviewer }
 import ./history
 import ./plan { Outcome, Plan, Reason }
+
+// For a route that loads the plan, which checks every assignment again.
+pub const route_options: http.Options = http.Options { cpu: 10s }
 
 pub fn load(edit tx: Tx) -> Plan { restore(load_reviewers(edit tx), load_papers(edit tx)) }
 
@@ -37,6 +41,11 @@ pub fn update(edit tx: Tx, change: pure fn(edit Plan) fails error.Error) {
       "update {access.papers_to_save()} set unassigned_reason = {reason} where id = any({papers})"
     )
   }
+}
+
+// Call this in any change that may give a reviewer a conflict with one of their papers.
+pub fn release_conflicted_papers(edit tx: Tx) {
+  update(edit tx, _ => {})
 }
 
 data Seat is Row { paper_id: Int, reviewer: Address }
