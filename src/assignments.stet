@@ -1,8 +1,10 @@
-// The routes by which the chair reads the assignments and adjusts them by hand.
+// The routes by which the chair reads the assignments, downloads them and adjusts them by hand.
+import csv
 import error
 import json { Json }
 import server/db { Tx }
 import server/http { Staff }
+import server/sheets
 import server/verbs { Verbs }
 import ./addresses { Address }
 import ./plan { Plan, Reason, Refusal }
@@ -11,6 +13,7 @@ import ./stored_plan
 pub fn add_routes(edit router: http.Router<Text>) {
   router.with(http.Options { ..stored_plan.route_options, max_body: 2 << 20 }, group => {
     group.query("GET /assignments", show)
+    group.query("GET /assignments.csv", download)
     group.change("PATCH /assignments", adjust)
   })
 }
@@ -37,6 +40,29 @@ fn show(_: Staff<Text>, edit tx: Tx) -> Table {
   }
 
   shown
+}
+
+fn download(_: Staff<Text>, edit tx: Tx) -> http.Response {
+  var sheet = csv.Writer.for_people(',', [:general, :words, :words, :words, :words, :words])
+  sheet.write_row(["paper_id", "title", "reviewer_1", "reviewer_2", "reviewer_3", "why_unassigned"])
+  for entry in stored_plan.load(edit tx).entries {
+    sheet.write_cell("{entry.paper.id}")
+    sheet.write_cell(entry.paper.title)
+    match entry.outcome {
+      :assigned(reviewers) => {
+        for reviewer in reviewers { sheet.write_cell(reviewer.lowercase) }
+        sheet.write_cell("")
+      }
+      :unassigned(reason) => {
+        for _ in 0..plan.panel_size { sheet.write_cell("") }
+        sheet.write_cell(reason.explanation)
+      }
+    }
+
+    sheet.end_row()
+  }
+
+  sheets.download("assignments.csv", sheet)
 }
 
 // With no reviewers, the paper is left unassigned.

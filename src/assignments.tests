@@ -1,3 +1,4 @@
+import csv
 import tasks
 import server/scenarios
 import ./scenes { Workshop, post_reviewer, with_server }
@@ -79,5 +80,44 @@ test "of several changes at once that each need a reviewer's last place, one is 
     })
 
     expect statuses.sorted() == [204, 409, 409]
+  })
+}
+
+data SheetRow is csv.Csv {
+  paper_id: Int,
+  title: Text,
+  reviewer_1: Text?,
+  reviewer_2: Text?,
+  reviewer_3: Text?,
+  why_unassigned: Text?,
+}
+
+test "the chair's download has every paper, and no title in it runs as a formula" {
+  with_server(() => {
+    workshop = Workshop(papers: 1, load_caps: [1, 1, 1])
+    expect workshop.author.post("/papers", `{"title":"=1+1 \"Über\""}`).status() == 201
+    expect workshop.adjust([(1, "a b c")]).status() == 204
+    expect workshop.reviewers[0].get("/assignments.csv").status() == 403
+
+    reply = workshop.chair.get("/assignments.csv")
+    expect reply.header("content-disposition").contains("assignments.csv")
+    expect csv.decode<SheetRow>(reply.body, ',') == [
+      SheetRow {
+        paper_id: 1,
+        title: "On Flows",
+        reviewer_1: "a@a.edu",
+        reviewer_2: "b@b.edu",
+        reviewer_3: "c@c.edu",
+        why_unassigned: none,
+      },
+      SheetRow {
+        paper_id: 2,
+        title: `'=1+1 "Über"`,
+        reviewer_1: none,
+        reviewer_2: none,
+        reviewer_3: none,
+        why_unassigned: "No run has included this paper yet.",
+      },
+    ]
   })
 }
