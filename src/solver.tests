@@ -1,0 +1,122 @@
+import random
+
+// Each row is a paper, with a letter for each reviewer: eager, willing, unwilling, "." for no bid,
+// or "x" for a conflict.
+fn problem_of(load_caps: [u32], rows: [Text]) -> Problem {
+  candidates = rows.map(row => {
+    var found = List<Candidate>()
+    for reviewer, letter in row.bytes {
+      points = "u.we".find(letter) else continue
+      found.push(Candidate { reviewer, points: points - 1 })
+    }
+
+    found
+  })
+
+  Problem { load_caps: copy load_caps, candidates }
+}
+
+fn reviewers_of(solution: Solution) -> List<Text> {
+  solution.panels.map(panel => panel.map(candidate => "{candidate.reviewer}").join(""))
+}
+
+fn solved(load_caps: [u32], rows: [Text]) -> List<Text> {
+  reviewers_of(solve(problem_of(load_caps, rows)))
+}
+
+expect solved([], []).is_empty() and solved([], [""]) == [""] and solved([1, 1, 1], []).is_empty()
+expect solved([1, 1, 1, 1], ["u.we"]) == ["123"]
+expect solved([1, 1, 1, 1], ["uuxu"]) == ["013"]
+expect solved([4_294_967_295, 4_294_967_295, 4_294_967_295], ["...", "..."]) == ["012", "012"]
+
+test "a reviewer goes where they add the most, and not to the first paper that they want" {
+  expect solved([2, 2, 1, 1], ["eeew", "eeeu"]) == ["013", "012"]
+}
+
+test "a paper that can't be covered holds nobody back from one that can" {
+  expect solved([1, 1, 1], ["eex", "uuu"]) == ["", "012"]
+  expect solved([1, 1, 1, 0], ["eexe", "uuux"]) == ["", "012"]
+}
+
+// ## A plain model, which tries every assignment
+
+// Returns the most points that exactly the papers in `wanted` can get, or none if they can't all
+// be covered.
+fn best_points(problem: Problem, wanted: [Size], edit room: List<u32>) -> Int? {
+  paper = wanted.first() else return 0
+  candidates = problem.candidates[paper]
+  var best: Int? = none
+  for i in 0..candidates.size {
+    for j in 0..i {
+      for k in 0..j {
+        trio = [candidates[i], candidates[j], candidates[k]]
+        if trio.any(one => room[one.reviewer] == 0) { continue }
+        for one in trio { room[one.reviewer] -= 1 }
+        rest = best_points(problem, wanted[1..], edit room)
+        for one in trio { room[one.reviewer] += 1 }
+
+        total = (rest else continue) + trio.sum(one => Int(one.points))
+        best = max(best else total, total)
+      }
+    }
+  }
+
+  best
+}
+
+fn model_points(problem: Problem, wanted: [Size]) -> Int? {
+  var room = copy problem.load_caps
+  best_points(problem, wanted, edit room)
+}
+
+fn random_problem(edit rng: random.Rng, papers: Size, reviewers: Size, most_load: Size) -> Problem {
+  var load_caps = List<u32>(), rows = List<Text>()
+  for _ in 0..reviewers { load_caps.push(u32(rng.below(most_load + 1))) }
+  for _ in 0..papers {
+    var row = ""
+    for _ in 0..reviewers {
+      at = rng.below(6)
+      row.add("u.wexx"[at..at + 1])
+    }
+
+    rows.push(row)
+  }
+
+  problem_of(load_caps, rows)
+}
+
+// Checks the panels' shape and the caps, and returns the papers that are covered.
+fn covered_papers(problem: Problem, solution: Solution) -> List<Size> {
+  var covered = List<Size>()
+  expect solution.panels.size == problem.candidates.size
+  for paper, panel in solution.panels {
+    if panel.is_empty() { continue }
+    expect panel.size == 3 and Set.of(panel.map(one => one.reviewer)).size == 3
+    expect panel.all(one => problem.candidates[paper].has(one))
+    covered.push(paper)
+  }
+
+  for reviewer, load_cap in problem.load_caps {
+    expect solution.panels.count(panel => panel.any(one => one.reviewer == reviewer)) <= load_cap
+  }
+
+  covered
+}
+
+fn total_points(solution: Solution) -> Int {
+  solution.panels.sum(panel => panel.sum(one => Int(one.points)))
+}
+
+test "the covered papers have the most points that they can, and no other paper could be added" {
+  var rng = random.new(1)
+  for _ in 0..1_500 {
+    (papers, reviewers) = (1 + rng.below(5), 3 + rng.below(5))
+    problem = random_problem(edit rng, papers, reviewers, 3)
+    solution = solve(problem)
+    covered = covered_papers(problem, solution)
+    expect model_points(problem, covered) == total_points(solution)
+    for paper in 0..papers {
+      expect covered.has(paper) or model_points(problem, covered + [paper]) is none
+    }
+  }
+}
