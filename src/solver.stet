@@ -3,11 +3,17 @@
 // For a given set of papers this is a minimum-cost flow, which is exact: three units go from the
 // source to each paper, one to each of its reviewers, and at most a reviewer's cap on to the sink.
 // A paper has all three reviewers or none, though, so when they run short the set has to be chosen.
+// That's NP-hard, since it includes set packing, so the search for the best set has a budget.
+part seating
+
 import graph
 import ./plan { panel_size }
 
+const least_points = -1
 const most_points = 2
-pub type Points = Int where -1 <= it <= most_points
+const most_cost = most_points - least_points
+
+pub type Points = Int where least_points <= it <= most_points
 
 // A reviewer who may take a paper, by their position in `load_caps`, and what that adds to the
 // total.
@@ -18,17 +24,28 @@ pub data Problem { load_caps: List<u32>, candidates: List<List<Candidate>> }
 
 // Each paper's panel has three of its candidates, or none. No paper that's left out could be added,
 // and no other panels for the same papers have more points.
-pub data Solution { panels: List<List<Candidate>> }
+// If `is_best`, no other set of papers is larger either, or as large and with more points.
+pub data Solution { panels: List<List<Candidate>>, is_best: Bool }
 
-pub fn solve(problem: Problem) -> Solution {
+// Each step of the search costs as much as the network has edges. This is a few seconds' worth.
+const usual_budget = 20_000_000
+
+pub fn solve(problem: Problem, budget: Size = usual_budget) -> Solution {
   network = Network(problem)
-  choices: List<Choice> = problem.candidates.map(candidates => {
+  start: List<Choice> = problem.candidates.map(candidates => {
     if candidates.size < panel_size { :left_out } else { :open }
   })
 
-  Solution {
-    panels: network.round(choices, network.cheapest_flow(choices, network.reach(choices))),
+  relaxed = network.cheapest_flow(start, network.reach(start))
+  if relaxed.all(panel => not is_short(panel)) {
+    return Solution { panels: relaxed, is_best: true }
   }
+
+  found = network.search(start, network.round(relaxed), budget / network.edges.edge_count)
+  if found.is_best { return found }
+
+  // A search that was cut short may have found a set that still has room for a paper.
+  Solution { panels: network.round(found.panels), is_best: false }
 }
 
 // Whether a paper gets reviewers. An open one may get any number up to three.
@@ -37,6 +54,13 @@ type Choice = covered | open | left_out
 type Panels = List<List<Candidate>>
 
 fn points_of(panel: [Candidate]) -> Int { panel.sum(candidate => Int(candidate.points)) }
+
+fn is_short(panel: [Candidate]) -> Bool { 0 < panel.size < panel_size }
+
+// Covering papers comes before points.
+fn score(panels: Panels) -> (Int, Int) {
+  (panels.sum(panel => panel.size), panels.sum(panel => points_of(panel)))
+}
 
 // The edges are numbered in this order: source to paper, paper to candidate, reviewer to sink.
 type Network {
@@ -78,25 +102,43 @@ fn Network.new(problem: Problem) -> Network {
   Network { problem, edges, source, sink, capacities, costs }
 }
 
-fn Network.capacities_for(self, choices: [Choice]) -> List<u32> {
+// Nobody can review more papers than are covered, which is at most `count`.
+fn Network.capacities_for(self, choices: [Choice], count: Int) -> List<u32> {
   var capacities = copy @capacities
   for paper, choice in choices {
     if choice == :left_out { capacities[paper] = 0 }
   }
 
+  for edge in capacities.size - @problem.load_caps.size..capacities.size {
+    capacities[edge] = min(capacities[edge], u32(count))
+  }
+
   capacities
 }
 
-// Returns how many panels' worth of reviews the papers that aren't left out can get. No more
-// papers than that can be covered.
+// Returns a limit on how many papers can be covered. That many panels' worth of reviews can flow.
 fn Network.reach(self, choices: [Choice]) -> Int {
-  @edges.max_flow(@source, @sink, @capacities_for(choices)).total / panel_size
+  var count: Int = choices.count(choice => choice != :left_out)
+  loop {
+    flowing = @edges.max_flow(@source, @sink, @capacities_for(choices, count)).total / panel_size
+    if flowing >= count { return count }
+    count = flowing
+  }
 }
 
 // Returns the panels with the most points that add up to the reviews of `count` papers. Some may
-// be short.
+// be short, but a covered paper's only is if the covered papers can't all be whole.
 fn Network.cheapest_flow(self, choices: [Choice], count: Int) -> Panels {
-  flow = @edges.min_cost_flow(@source, @sink, @capacities_for(choices), @costs, count * panel_size)
+  // A review for an open paper costs more than all the bids together could make up for.
+  var costs = copy @costs
+  for paper, choice in choices {
+    if choice == :open {
+      costs[paper] = u32(choices.size * panel_size * most_cost + 1)
+    }
+  }
+
+  flow =
+    @edges.min_cost_flow(@source, @sink, @capacities_for(choices, count), costs, count * panel_size)
 
   var panels = Panels(), edge = choices.size
   for candidates in @problem.candidates {
@@ -114,24 +156,44 @@ fn Network.cheapest_flow(self, choices: [Choice], count: Int) -> Panels {
 
 // Turns panels that may be short into whole ones. The papers that are nearest to a whole panel come
 // first, and each is covered if it can be together with those before it.
-fn Network.round(self, choices: [Choice], partial: Panels) -> Panels {
-  limit = @reach(choices)
-  var rounded = List.filled(choices.size, Choice.left_out), count = 0, short = List<Size>()
-  for paper, panel in partial {
-    if panel.size == panel_size {
-      rounded[paper] = :covered
-      count += 1
-    } else if choices[paper] != :left_out {
-      short.push(paper)
+fn Network.round(self, partial: Panels) -> Panels {
+  var papers = List.filled_by(partial.size, paper => paper)
+  papers.sort_by(paper => (-partial[paper].size, -points_of(partial[paper])))
+
+  var seating = Seating(@problem), choices = List.filled(partial.size, Choice.left_out)
+  for paper in papers {
+    if seating.try_to_cover(paper) { choices[paper] = :covered }
+  }
+
+  @cheapest_flow(choices, choices.count(choice => choice == :covered))
+}
+
+// Branch and bound. A flow that may have short panels scores at least as well as any whole ones
+// under the same choices. Where it beats the best so far, try a short paper both in and out.
+fn Network.search(self, start: [Choice], take first_best: Panels, max_steps: Int) -> Solution {
+  var best = first_best, pending: List<List<Choice>> = [copy start]
+  for _ in 0..max_steps {
+    choices = pending.pop() else break
+    panels = @cheapest_flow(choices, @reach(choices))
+    papers = List.filled_by(choices.size, paper => paper)
+    if papers.any(paper => choices[paper] == :covered and panels[paper].size < panel_size) {
+      continue
+    }
+
+    if score(panels) <= score(best) { continue }
+
+    short = papers.filter(paper => is_short(panels[paper]))
+    next = short.max_by(paper => (panels[paper].size, points_of(panels[paper]))) else {
+      best = panels
+      continue
+    }
+
+    for choice in [Choice.left_out, Choice.covered] {
+      var branch = copy choices
+      branch[next] = choice
+      pending.push(branch)
     }
   }
 
-  short.sort_by(paper => (-partial[paper].size, -points_of(partial[paper])))
-  for paper in short {
-    if count == limit { break }
-    rounded[paper] = :covered
-    if @reach(rounded) > count { count += 1 } else { rounded[paper] = :left_out }
-  }
-
-  @cheapest_flow(rounded, count)
+  Solution { panels: best, is_best: pending.is_empty() }
 }

@@ -38,6 +38,14 @@ test "a paper that can't be covered holds nobody back from one that can" {
   expect solved([1, 1, 1, 0], ["eexe", "uuux"]) == ["", "012"]
 }
 
+test "two papers are covered before one that has better bids" {
+  expect solved([1, 1, 1, 1, 1, 1], ["xeeexx", "uuuxxx", "xxxuuu"]) == ["", "012", "345"]
+}
+
+test "when only one paper can be covered, it's the one with the higher total" {
+  expect solved([1, 1, 1], ["eeu", "wwe", "..."]) == ["", "012", ""]
+}
+
 // ## A plain model, which tries every assignment
 
 // Returns the most points that exactly the papers in `wanted` can get, or none if they can't all
@@ -107,16 +115,48 @@ fn total_points(solution: Solution) -> Int {
   solution.panels.sum(panel => panel.sum(one => Int(one.points)))
 }
 
-test "the covered papers have the most points that they can, and no other paper could be added" {
+test "with any budget, the covered papers have the most points that they can, and no other paper could be added" {
   var rng = random.new(1)
   for _ in 0..1_500 {
     (papers, reviewers) = (1 + rng.below(5), 3 + rng.below(5))
     problem = random_problem(edit rng, papers, reviewers, 3)
-    solution = solve(problem)
+    solution = solve(problem, budget: rng.below(200))
     covered = covered_papers(problem, solution)
     expect model_points(problem, covered) == total_points(solution)
     for paper in 0..papers {
       expect covered.has(paper) or model_points(problem, covered + [paper]) is none
     }
   }
+}
+
+// Returns the most papers that can be covered, and the most points for that many.
+fn model_best(problem: Problem) -> (Int, Int) {
+  var best = (0, 0), subsets: List<List<Size>> = [[]]
+  for paper in 0..problem.candidates.size { subsets += subsets.map(subset => subset + [paper]) }
+
+  for subset in subsets {
+    score_of_subset = (Int(subset.size), model_points(problem, subset) else continue)
+    if score_of_subset > best { best = score_of_subset }
+  }
+
+  best
+}
+
+test "a small workshop gets the best of all assignments, and a search only says so if it has" {
+  var rng = random.new(2), improved = 0
+  for _ in 0..1_000 {
+    (papers, reviewers) = (1 + rng.below(6), 3 + rng.below(5))
+    problem = random_problem(edit rng, papers, reviewers, 3)
+    (solution, best) = (solve(problem), model_best(problem))
+    expect solution.is_best
+    expect (covered_papers(problem, solution).size, total_points(solution)) == best
+
+    hurried = solve(problem, budget: rng.below(100))
+    if (covered_papers(problem, hurried).size, total_points(hurried)) != best {
+      expect not hurried.is_best
+      improved += 1
+    }
+  }
+
+  expect improved > 0  // or these problems wouldn't try the search
 }
