@@ -11,6 +11,7 @@ import ./addresses { Address }
 import ./conflicts { Conflict, Paper, Reviewer }
 import ./history
 import ./stored_plan
+import ./bids { Bid }
 
 pub fn add_routes(edit router: http.Router<Text>) {
   router.query("GET /bids", list)
@@ -21,10 +22,6 @@ pub fn add_routes(edit router: http.Router<Text>) {
   )
   router.change("DELETE /papers/:id/conflict", retract_conflict)
 }
-
-pub type Bid = eager | willing | unwilling
-pub Bid is Json
-pub Bid is Row
 
 data PaperAndBid is Row { id: Int, title: Text, abstract: Text, authors: List<Address>, bid: Bid? }
 

@@ -53,7 +53,7 @@ type Choice = covered | open | left_out
 
 type Panels = List<List<Candidate>>
 
-fn points_of(panel: [Candidate]) -> Int { panel.sum(candidate => Int(candidate.points)) }
+pub fn points_of(panel: [Candidate]) -> Int { panel.sum(candidate => Int(candidate.points)) }
 
 fn is_short(panel: [Candidate]) -> Bool { 0 < panel.size < panel_size }
 

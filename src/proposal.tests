@@ -1,0 +1,49 @@
+import ./addresses { address }
+
+fn reviewer(name: Str, load_cap: u32) -> Reviewer {
+  Reviewer { address: address("{name}@{name}.edu"), load_cap }
+}
+
+fn paper(id: Int, author: Str = "ann@mit.edu") -> Paper {
+  Paper { id, title: "On Flows", authors: [address(author)] }
+}
+
+fn outcomes_in(current: Plan) -> List<Text> {
+  current.entries.map(entry => match entry.outcome {
+    :assigned(panel) => panel.map(member => member.lowercase[..1]).join(" ")
+    :unassigned(reason) => Text(reason.name)
+  })
+}
+
+fn bids_on(paper_id: Int, placed: [(Str, Bid)]) -> BidsByReviewer {
+  Map.of(placed, ((name, bid)) => (address("{name}@{name}.edu"), Map.of_pairs([(paper_id, bid)])))
+}
+
+test "the highest bids win, and no bid beats an unwilling one, but a conflict beats them all" {
+  var current =
+    Plan(["a", "b", "c", "d", "e"].map(name => reviewer(name, 1)), [paper(7, "ann@b.edu")])
+  proposed =
+    propose(current, bids_on(7, [("a", :unwilling), ("b", :eager), ("d", :willing), ("e", :eager)]))
+  proposed.apply_to(edit current)
+  expect outcomes_in(current) == ["c d e"] and proposed.total_bid == 3 and proposed.is_best
+}
+
+test "each paper that's left out has its own reason" {
+  reviewers = [reviewer("a", 1), reviewer("z", 0), reviewer("b", 1), reviewer("c", 1)]
+  var current = Plan(reviewers, [paper(1, "ann@a.edu"), paper(2), paper(3)])
+  propose(current, bids_on(3, [("b", :willing)])).apply_to(edit current)
+  expect outcomes_in(current) == ["too_few_reviewers", "reviewers_full", "a b c"]
+}
+
+test "a proposal survives a withdrawal and a new paper, but not a new conflict or a lower cap" {
+  reviewers = ["a", "b", "c"].map(name => reviewer(name, 2))
+  proposed = propose(Plan(reviewers, [paper(1), paper(2)]), Map())
+
+  var later = Plan(reviewers, [paper(2), paper(3)])
+  proposed.apply_to(edit later)
+  expect outcomes_in(later) == ["a b c", "awaiting_run"]
+
+  changed = each(reviewer("c", 1), Reviewer { ..reviewer("c", 2), declared_papers: Set.of([2]) })
+  var stale = Plan([reviewers[0], reviewers[1], changed], [paper(1), paper(2)])
+  expect proposed.apply_to(edit stale) fails _
+}
