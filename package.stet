@@ -12,4 +12,5 @@ limits src/main.stet
   only src/stored_plan may use src/access.confirmed_reviewers, src/access.all_declarations
   only src/committee, src/stored_plan may use src/access.assignments
   only src/stored_plan may use src/access.assignments_to_save, src/access.papers_to_save
+  only src/runs may use src/access.all_bids, src/access.runs_for_job
   nobody may use db.unchecked

@@ -105,6 +105,8 @@ pub fn own_declarations(me: OnCommittee) -> sql.Writable<Declarations, sql.Every
   Declarations.rows().restrict_to("reviewer = {me.address}")
 }
 
+pub fn all_bids() -> sql.Rows<Bids> { Bids.rows().read_only() }
+
 pub fn all_declarations() -> sql.Rows<Declarations> { Declarations.rows().read_only() }
 
 // ## The imported history
@@ -136,3 +138,12 @@ pub fn is_assigned(edit tx: Tx, me: OnCommittee, paper_id: Int) -> Bool {
 pub fn assignments_to_save() -> sql.Writable<Assignments, sql.Everyone> { Assignments.rows() }
 
 pub fn papers_to_save() -> sql.Writable<Papers, sql.Everyone> { Papers.whole().shared() }
+
+// ## Runs
+
+pub type Runs {}
+Runs is tables.Shared { name = "run" }
+
+pub fn runs_for_chair(_: Staff<Text>) -> sql.Writable<Runs, sql.Everyone> { Runs.rows() }
+
+pub fn runs_for_job() -> sql.Writable<Runs, sql.Everyone> { Runs.rows() }

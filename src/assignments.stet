@@ -9,6 +9,7 @@ import server/verbs { Verbs }
 import ./addresses { Address }
 import ./plan { Plan, Reason, Refusal }
 import ./stored_plan
+import ./runs
 
 pub fn add_routes(edit router: http.Router<Text>) {
   router.with(http.Options { ..stored_plan.route_options, max_body: 2 << 20 }, group => {
@@ -69,7 +70,8 @@ fn download(_: Staff<Text>, edit tx: Tx) -> http.Response {
 data Adjustment { paper_id: Int, reviewers: List<Address> }
 data Adjustments is Json { papers: List<Adjustment> }
 
-fn adjust(_: Staff<Text>, edit tx: Tx, wanted: Adjustments) {
+fn adjust(chair: Staff<Text>, edit tx: Tx, wanted: Adjustments) {
+  runs.check_none_is_running(edit tx, chair)  // which would overwrite the change
   if Set.of(wanted.papers.map(paper => paper.paper_id)).size != wanted.papers.size {
     fail error.bad_request("A paper is listed twice.", code: "repeated_paper")
   }

@@ -111,5 +111,20 @@ pub Migrations is db.Schema {
           where declaration.reviewer = assignment.reviewer and declaration.paper_id = assignment.paper_id)
         """,
     ),
+    db.step(
+      "create_run",
+      """
+        create table run (
+          id bigserial primary key,
+          status text not null check (status in ('running', 'done', 'failed')),
+          started_at timestamptz not null default now(),
+          ended_at timestamptz,
+          assigned bigint,
+          unassigned bigint,
+          total_bid bigint,
+          is_best boolean);
+        create unique index one_run_at_a_time on run (status) where status = 'running'
+        """,
+    ),
   ]
 }

@@ -18,6 +18,7 @@ import ./committee
 import ./bidding
 import ./history
 import ./assignments
+import ./runs
 
 fn add_routes(edit router: http.Router<Text>, sender: Mailer) {
   from sender
@@ -30,6 +31,7 @@ fn add_routes(edit router: http.Router<Text>, sender: Mailer) {
   bidding.add_routes(edit router)
   history.add_routes(edit router)
   assignments.add_routes(edit router)
+  runs.add_routes(edit router)
   router.health("/healthz", () => true)
 }
 
