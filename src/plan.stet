@@ -23,6 +23,8 @@ pub type Outcome = assigned(List<Address>) | unassigned(Reason)
 pub data Entry { paper: Paper, outcome: Outcome }
 
 pub fn Entry.is_reviewed_by(self, address: Address) -> Bool {
+  claim result == (@outcome is :assigned(panel) and any member in panel { member == address })
+
   @outcome is :assigned(panel) and panel.has(address)
 }
 
@@ -51,6 +53,11 @@ pub type Plan { pub readonly reviewers: Map<Address, Reviewer>, pub readonly ent
   }
 
 pub fn Plan.new(reviewers: [Reviewer], papers: [Paper]) -> Plan {
+  // No paper is lost, and the rules are judged by the reviewers and papers as they were given.
+  claim result.entries.size == papers.size
+  claim every at in 0..papers.size { result.entries[at].paper == papers[at] }
+  claim every _, reviewer in result.reviewers { reviewers.has(reviewer) }
+
   Plan {
     reviewers: Map.of(reviewers, reviewer => (reviewer.address, reviewer)),
     entries: papers.map(paper => Entry { paper, outcome: :unassigned(:awaiting_run) }),
