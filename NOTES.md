@@ -14,3 +14,20 @@
 5. An address's domain is the lowercase part after its last @, so a change of case hides no conflict.
 6. Nobody submits, bids or is assigned under an address that they haven't confirmed.
 7. Only the chair sees who reviews a paper, or changes that.
+
+## Other rules
+- A paper has three reviewers or none. If one of them turns out to have a conflict, it loses all three, and is listed as `late_conflict` until the chair or a run fills it.
+- A run starts afresh, so it replaces the chair's adjustments. While one is under way, adjustments and other runs get 409.
+- A run uses the papers and bids that there were when it began. If a conflict, a cap or a removal spoils its answer, it starts again, and after eight tries it fails and changes nothing.
+- An unassigned paper's reason says what happened when it was left out, and isn't updated when caps or conflicts change.
+- A reviewer may have as many papers as their cap. A cap can't go below the papers that they have, and a reviewer who has papers can't be removed.
+- A reviewer's bids and declared conflicts are kept if they're removed and listed again.
+- A reviewer never gets their own paper, even with a webmail address.
+- A bid on a paper that the reviewer has a conflict with is saved, and has no effect.
+- Reviewers see every paper's authors, so that they can tell what to declare. They aren't shown their assignments: the chair passes on the final table.
+- The chair may also submit and review, and still sees everything. The chair's address comes from the settings, and isn't confirmed by mail.
+- Only a paper's submitter has to confirm their address. A paper is a title and an abstract, with no file. To change one, withdraw it and submit it again, which loses its bids and declared conflicts.
+- A person is one address, ignoring case, so ann+x@gmail.com isn't ann@gmail.com. The history should use the addresses that people use here.
+- An address is ASCII, with no quoted part. Write an international domain in its xn-- form.
+- There are no deadlines for submitting or bidding.
+- The quotas are 2,000 papers, 50 for each submitter, 100 coauthors for each paper, 1,000 reviewers, and 4 MB for each import. A title has up to 500 characters, and an abstract 10,000.

@@ -1,3 +1,68 @@
 # Paper reviewer assignment
 
-An HTTP service on Postgres that assigns three reviewers to each of a workshop's papers. SPEC.md describes it.
+An HTTP service on Postgres that gives each of a workshop's papers three reviewers. It keeps to conflicts of interest and load caps, and chooses the highest total bid. NOTES.md has the rules, and the choices that SPEC.md left open.
+
+## Running it
+Build it with `stet build`. It needs Postgres 14 or later, and these settings:
+
+| Setting | |
+|-|-|
+| `DATABASE_URL` | The Postgres database. The server makes its tables |
+| `CHAIR_EMAIL`, `CHAIR_PASSWORD` | The chair's account, which is made at the first start |
+| `SMTP`, `MAIL_FROM` | The mail relay's HOST:PORT, or `log` to print each mail, and the sender's address |
+| `SMTP_LOGIN` | user:password@HOST, if the relay needs it |
+| `HOST`, `PORT`, `HOSTS` | Where it listens, 127.0.0.1:8080 by default, and the names that it answers to |
+
+To try it on a development database:
+
+    export CHAIR_EMAIL=chair@example.org CHAIR_PASSWORD='a long password' SMTP=log MAIL_FROM=papers@example.org
+    kit/bin/with-database tmp/main
+
+And then, as the chair:
+
+    token=$(curl -s 127.0.0.1:8080/login --json '{"email":"chair@example.org","password":"a long password"}' | sed 's/.*"token":"\([^"]*\)".*/\1/')
+    chair() { curl -s -H "Authorization: Bearer $token" "127.0.0.1:8080$@"; }
+    chair /reviewers --json '{"email":"rae@eth.ch","load_cap":6}'
+    chair /papers --json '{"title":"On Flows","coauthors":["bo@cmu.edu"]}'
+    chair /runs -X POST
+    chair /runs/1
+    chair /assignments.csv
+
+## Routes
+Bodies are JSON. Signing up or logging in returns a `token`, to send as a bearer token. The lists of papers, bids, reviewers and runs come 100 at a time: pass a page's `next` as `?after=`.
+
+| Who | Route | Body | |
+|-|-|-|-|
+| Anyone | `POST /email-codes` | `email` | Mails a code |
+| | `POST /signup` | `email`, `code`, `password` | Confirms the address and makes the account |
+| | `POST /login` | `email`, `password` | |
+| | `POST /reset-codes`, `POST /reset` | `email`; then `code`, `password` | Replaces a forgotten password |
+| Signed in | `POST /logout` | | |
+| | `POST /papers` | `title`, optional `abstract` and `coauthors` | Submits a paper |
+| | `GET /papers`, `DELETE /papers/:id` | | Your own, or anyone's for the chair |
+| Reviewer | `GET /bids` | | Every paper, with your `bid` and any `conflict` |
+| | `PUT /papers/:id/bid` | `bid`: `eager`, `willing` or `unwilling` | |
+| | `PUT`, `DELETE /papers/:id/conflict` | | Declares or retracts a conflict |
+| Chair | `POST /reviewers` | `email`, `load_cap` | Lists a reviewer, before or after they sign up |
+| | `GET /reviewers`, `DELETE /reviewers/:id` | | |
+| | `PATCH /reviewers/:id` | `load_cap` | |
+| | `POST /history` | `papers`: `[{"authors": [address, …]}, …]` | Adds to the coauthorship history |
+| | `DELETE /history` | | Clears it |
+| | `POST /runs` | | Starts an assignment in the background |
+| | `GET /runs`, `GET /runs/:id` | | `status` is `running`, `done` or `failed` |
+| | `GET /assignments`, `GET /assignments.csv` | | Each paper's reviewers, or why it has none |
+| | `PATCH /assignments` | `papers`: `[{"paper_id": 1, "reviewers": [three addresses, or none]}, …]` | Makes all of the changes or none, so reviewers can swap |
+
+If there are reviewers enough for every paper that has three without a conflict, a run finds the highest total bid. If not, it also has to choose which papers to leave out, and that search has a budget. A run's `is_best` is false if the budget ran out, and another choice of papers might then cover more or have a higher total. Raise some caps and run it again.
+
+## What's checked
+**Proved:**
+- An address's domain is the lowercase part after its last @.
+- A conflict is found exactly when the reviewer is one of the authors, shares an author's domain that isn't on the webmail list, has one of them as a past coauthor, or has declared one. The list, in src/addresses.stet, is only spot-checked.
+- In any plan, whether a run or the chair made it, every paper has three different reviewers or a reason, nobody has a paper that they have a conflict with, and nobody is over their cap. Three reviewers who keep those rules are always accepted for a paper that has none.
+
+Every assignment is saved from a plan and shown from one. Loading its papers, caps, declarations and history from the database, saving it and showing it are only tested.
+
+**Checked by the database at each commit:** three different reviewers or a reason, load caps, and declared conflicts.
+
+**Only tested:** that a run's total is the highest and its reasons are right (against trying every assignment of small workshops, and by an independent check at 300 papers), which texts count as addresses, confirming an address, who may use each route, changes that race, and runs that crash or fail.
