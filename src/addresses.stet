@@ -16,6 +16,13 @@ pub Address is FromText {
   misfit = "must be an email address, in ASCII"
 
   fn read(text: Str) -> Address? {
+    claim (result is not none)
+      == (text.is_ascii() and account.is_email(text) and text.bytes.has('@'))
+    claim if result is some(address) {
+      is_lowercase_of(address.lowercase.bytes, text.bytes)
+        and is_domain_of(address.domain.bytes, text.bytes)
+    }
+
     if not (text.is_ascii() and account.is_email(text)) { return none }
     lowercase = text.lower_ascii()
     domain = try domain_of(lowercase)
@@ -36,6 +43,19 @@ spec fn is_domain_of(domain: [u8], address: [u8]) -> Bool {
   start = address.size - domain.size
   start >= 1 and address[start - 1] == '@' and every i in 0..domain.size {
     address[start + i] != '@' and domain[i] == lowered(address[start + i])
+  }
+}
+
+spec fn is_lowercase_of(lowercase: [u8], text: [u8]) -> Bool {
+  lowercase.size == text.size and every i in 0..text.size { lowercase[i] == lowered(text[i]) }
+}
+
+// A change of case makes no second person, and so hides no conflict.
+pub proof fn case_is_ignored(one: Str, other: Str) {
+  require one.size == other.size
+  require every i in 0..one.size { lowered(one.bytes[i]) == lowered(other.bytes[i]) }
+  claim if Address.read(one) is some(first) and Address.read(other) is some(second) {
+    first == second
   }
 }
 
