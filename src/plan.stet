@@ -56,12 +56,22 @@ pub fn Plan.new(reviewers: [Reviewer], papers: [Paper]) -> Plan {
   // No paper is lost, and the rules are judged by the reviewers and papers as they were given.
   claim result.entries.size == papers.size
   claim every at in 0..papers.size { result.entries[at].paper == papers[at] }
-  claim every _, reviewer in result.reviewers { reviewers.has(reviewer) }
+  claim every entry in result.entries { entry.outcome is :unassigned(:awaiting_run) }
+  claim result.has_just(reviewers)
 
   Plan {
     reviewers: Map.of(reviewers, reviewer => (reviewer.address, reviewer)),
     entries: papers.map(paper => Entry { paper, outcome: :unassigned(:awaiting_run) }),
   }
+}
+
+// Whether these are the plan's reviewers, with none lost, added or altered. If two have the same
+// address, which the database rules out, the plan has one of them.
+pub spec fn Plan.has_just(self, reviewers: [Reviewer]) -> Bool {
+  (every reviewer in reviewers { @reviewers.has(reviewer.address) })
+    and every _, kept in @reviewers {
+      any given in reviewers { identical(kept, given) }
+    }
 }
 
 // Returns where a paper is in `entries`.
