@@ -77,4 +77,8 @@ call 204 PATCH /assignments --json @all.json
 paper=$(sql -c "select min(paper_id) from assignment where reviewer = 'chair@workshop.org'")
 call 204 PUT "/papers/$paper/conflict"
 [ "$(sql -c "select unassigned_reason from paper where id = $paper")" = late_conflict ]
+
+# The database checks an import against every assignment, so import it again now that there are some.
+call 204 DELETE /history
+call 204 POST /history --json @history.json
 grep VmHWM "/proc/$server/status" || true

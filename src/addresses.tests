@@ -1,4 +1,7 @@
 import json
+import server/scenarios
+import server/test_db
+import ./scenes
 
 pub fn address(text: Str) -> Address { Address.read(text) else panic("not an address") }
 
@@ -26,3 +29,11 @@ test "what isn't an address, or could spell a domain in a second way, is refused
 
 expect is_webmail(address("ann@GMail.com").domain) and is_webmail("163.com")
 expect not is_webmail("mit.edu") and not is_webmail("gmail.com.example.org") and not is_webmail("")
+
+// The database's copy is in a migration, which can't be edited, so a slip in the code's list shows.
+test "the webmail list is the one that the database checks assignments by" with scenarios {
+  scenes.with_server(() => {
+    stored = test_db.rows("select domain from webmail_domain").filter_map(row => row[0])
+    expect stored.sorted() == webmail_domains.keys().sorted()
+  })
+}

@@ -126,5 +126,82 @@ pub Migrations is db.Schema {
         create unique index one_run_at_a_time on run (status) where status = 'running'
         """,
     ),
+
+    // The rest of the conflicts. A change that makes one has to release the paper, or it's refused.
+    // A test keeps this list the same as the one in addresses.stet.
+    db.step(
+      "create_webmail_domain",
+      """
+        create table webmail_domain (domain text primary key);
+        insert into webmail_domain select found[1] from regexp_matches('
+          gmail.com googlemail.com
+          outlook.com outlook.de outlook.es outlook.fr outlook.jp msn.com
+          hotmail.com hotmail.co.uk hotmail.de hotmail.es hotmail.fr hotmail.it
+          live.com live.ca live.cn live.co.uk live.de live.fr live.it live.nl
+          yahoo.com yahoo.ca yahoo.co.in yahoo.co.jp yahoo.co.uk yahoo.com.au yahoo.com.br
+          yahoo.de yahoo.es yahoo.fr yahoo.it ymail.com rocketmail.com aol.com
+          icloud.com me.com mac.com
+          proton.me protonmail.com protonmail.ch pm.me tuta.com tuta.io tutanota.com
+          fastmail.com fastmail.fm hey.com mail.com mailbox.org posteo.de zoho.com zohomail.com
+          gmx.com gmx.at gmx.ch gmx.de gmx.net web.de t-online.de
+          free.fr laposte.net orange.fr libero.it seznam.cz wp.pl
+          mail.ru bk.ru inbox.ru list.ru yandex.com yandex.ru ya.ru ukr.net
+          qq.com foxmail.com 126.com 163.com yeah.net sina.com sohu.com aliyun.com
+          naver.com daum.net hanmail.net rediffmail.com
+        ', '[a-z0-9.-]+', 'g') found
+        """,
+    ),
+    db_rules.always(
+      "no_author_or_colleague",
+      "assignment",
+      """
+        not exists (
+          select 1 from paper, unnest(paper.authors) author (address)
+          where paper.id = assignment.paper_id and (
+            author.address = assignment.reviewer
+            or split_part(author.address, '@', -1) = split_part(assignment.reviewer, '@', -1)
+              and not exists (
+                select 1 from webmail_domain where domain = split_part(assignment.reviewer, '@', -1))))
+        """,
+    ),
+
+    // db_rules would check this again for each row of the history, which is too slow for a large
+    // import. So a transaction's first change asks for one check of every assignment, at its
+    // commit. That takes no locks, and relies on transactions being serializable. The error's code
+    // is the one that db_rules uses, which makes it a 500.
+    db.step(
+      "no_past_coauthor",
+      """
+        create function is_first_to_need_check() returns boolean language sql as $$
+          select case when current_setting('workshop.check_is_due', true) = 'yes' then false
+            else set_config('workshop.check_is_due', 'yes', true) = 'yes' end
+        $$;
+        create function check_no_past_coauthor() returns trigger language plpgsql as $$
+        begin
+          perform set_config('workshop.check_is_due', 'no', true);
+          if exists (
+            select mine.address, theirs.address
+            from past_author mine join past_author theirs on theirs.work = mine.work
+            where mine.address in (select reviewer from assignment)
+            intersect
+            select reviewer, unnest(authors) from assignment join paper on paper.id = paper_id
+          ) then
+            raise using errcode = '23R01', constraint = 'no_past_coauthor',
+              message = 'the transaction would break the rule no_past_coauthor';
+          end if;
+          return null;
+        end
+        $$;
+        create constraint trigger no_past_coauthor after insert or update on assignment
+          initially deferred for each row when (is_first_to_need_check())
+          execute function check_no_past_coauthor();
+        create constraint trigger no_past_coauthor after insert or update on past_author
+          initially deferred for each row when (is_first_to_need_check())
+          execute function check_no_past_coauthor();
+        create constraint trigger no_past_coauthor after update of authors on paper
+          initially deferred for each row when (is_first_to_need_check())
+          execute function check_no_past_coauthor()
+        """,
+    ),
   ]
 }
