@@ -37,3 +37,30 @@ test "the webmail list is the one that the database checks assignments by" with 
     expect stored.sorted() == webmail_domains.keys().sorted()
   })
 }
+
+// These hold even if the same slip is made in both lists.
+test "nothing on the webmail list is named as a university or a government body is" {
+  for domain in webmail_domains {
+    expect is_webmail(address("ann@{domain}").domain)
+    expect not is_webmail("cs.{domain}") and not is_webmail("not{domain}")
+    for label in domain.split('.') {
+      expect label is not "edu" | "ac" | "gov" | "mil" and not label.starts_with("uni")
+    }
+  }
+}
+
+test "the companies that run webmail are institutions, at their staff's own domains" {
+  for (webmail, staff) in [
+    ("gmail.com", "google.com"),
+    ("outlook.com", "microsoft.com"),
+    ("yahoo.com", "yahooinc.com"),
+    ("icloud.com", "apple.com"),
+    ("proton.me", "proton.ch"),
+    ("qq.com", "tencent.com"),
+    ("163.com", "corp.netease.com"),
+    ("yandex.ru", "yandex-team.ru"),
+    ("naver.com", "navercorp.com"),
+  ] {
+    expect is_webmail(webmail) and not is_webmail(staff)
+  }
+}
