@@ -203,5 +203,16 @@ pub Migrations is db.Schema {
           execute function check_no_past_coauthor()
         """,
     ),
+    db.step(
+      "assign_only_confirmed",
+      """
+        alter table assignment add constraint reviewer_is_confirmed
+          foreign key (reviewer) references person (address) not valid
+        """,
+    ),
+    db.step(
+      "validate_assign_only_confirmed",
+      "alter table assignment validate constraint reviewer_is_confirmed",
+    ),
   ]
 }

@@ -1,9 +1,10 @@
+import error
 import sql
 import tasks
 import server/db
 import server/scenarios
 import server/test_db
-import ./scenes { Workshop, add_reviewer, post_history, post_paper, with_server }
+import ./scenes { Workshop, add_reviewer, post_history, post_paper, post_reviewer, with_server }
 
 with scenarios
 
@@ -123,5 +124,19 @@ test "the database itself refuses each kind of found conflict, whichever side of
       `{"papers":[{"paper_id":1,"reviewers":["a@a.edu","b@b.edu","rae@gmail.com"]}]}`,
     ).status() == 204
     expect workshop.outcomes() == ["a b r"]
+  })
+}
+
+test "the database itself refuses a reviewer who hasn't confirmed their address" {
+  with_server(() => {
+    workshop = Workshop(papers: 1, load_caps: [1, 1, 1])
+    expect post_reviewer(workshop.chair, "d@d.edu", 1).status() == 201
+    expect workshop.adjust([(1, "a b c")]).status() == 204
+
+    with db.Pool = db.new_pool(), db.Db = test_db.of_scene() {
+      expect db.execute(
+        "update assignment set reviewer = 'd@d.edu' where reviewer = 'a@a.edu'"
+      ) fails error.Error { cause: :foreign_key("reviewer_is_confirmed"), .. }
+    }
   })
 }
