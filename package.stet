@@ -13,4 +13,9 @@ limits src/main.stet
   only src/committee, src/stored_plan may use src/access.assignments
   only src/stored_plan may use src/access.assignments_to_save, src/access.papers_to_save
   only src/runs may use src/access.all_bids, src/access.runs_for_job
+
+  // Only the chair's routes and the run see who reviews a paper.
+  only src/stored_plan may use src/access.is_assigned
+  only src/assignments, src/runs may use src/stored_plan.load, src/stored_plan.update
+
   nobody may use db.unchecked

@@ -81,8 +81,7 @@ fn declare_conflict(me: OnCommittee, edit tx: Tx, id: Int) {
     on conflict (reviewer, paper_id) do nothing
     """)
 
-  // Most declarations come before any run, and needn't load the whole plan.
-  if access.is_assigned(edit tx, me, id) { stored_plan.release_conflicted_papers(edit tx) }
+  stored_plan.release_if_assigned(edit tx, me, id)
 }
 
 fn retract_conflict(me: OnCommittee, edit tx: Tx, id: Int) {

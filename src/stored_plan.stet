@@ -3,7 +3,7 @@ import error
 import sql { Row }
 import server/db { Tx }
 import server/http
-import ./access
+import ./access { OnCommittee }
 import ./addresses { Address }
 import ./conflicts { Paper, Reviewer }
 import ./history
@@ -46,6 +46,12 @@ pub fn update(edit tx: Tx, change: pure fn(edit Plan) fails error.Error) {
 // Call this in any change that may give a reviewer a conflict with one of their papers.
 pub fn release_conflicted_papers(edit tx: Tx) {
   update(edit tx, _ => {})
+}
+
+// The same, for one reviewer's new conflict with one paper. It doesn't say whether they had it.
+pub fn release_if_assigned(edit tx: Tx, me: OnCommittee, paper_id: Int) {
+  // Most declarations come before any run, and needn't load the whole plan.
+  if access.is_assigned(edit tx, me, paper_id) { release_conflicted_papers(edit tx) }
 }
 
 data Seat is Row { paper_id: Int, reviewer: Address }
