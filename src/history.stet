@@ -51,15 +51,39 @@ data Coauthor is Row { of_whom: Address, address: Address }
 
 // Returns, for each of `people`, the authors of submitted papers whom they've written with.
 pub fn past_coauthors(edit tx: Tx, people: [Address]) -> Map<Address, Set<Address>> {
-  var coauthors = Map.of(people, person => (person, Set<Address>()))
-  for found in tx.all<Coauthor>("""
+  claim if succeeds {
+    any Tx.all<Coauthor>(_, _) returned pairs { has_just(result, pairs) }
+  }
+
+  by_person(people, tx.all<Coauthor>("""
     select distinct mine.address as of_whom, theirs.address
     from {access.history()} mine join {access.history()} theirs on theirs.work = mine.work
     where mine.address = any({people}::text[])
       and theirs.address in (select unnest(paper.authors) from {access.all_papers()})
-    """) {
+    """))
+}
+
+fn by_person(people: [Address], pairs: [Coauthor]) -> Map<Address, Set<Address>> {
+  claim has_just(result, pairs)
+
+  var coauthors = Map.of(people, person => (person, Set<Address>()))
+  for at, found in pairs {
+    invariant has_just(coauthors, pairs[..at])
+
     coauthors.get_or_insert(found.of_whom, Set()).add(found.address)
   }
 
   coauthors
+}
+
+// No pair is lost, and none is added.
+spec fn has_just(coauthors: Map<Address, Set<Address>>, pairs: [Coauthor]) -> Bool {
+  (every pair in pairs {
+    coauthors.get(pair.of_whom) is some(theirs) and theirs.has(pair.address)
+  })
+    and every person, theirs in coauthors {
+      every other in theirs {
+        any pair in pairs { pair.of_whom == person and pair.address == other }
+      }
+    }
 }

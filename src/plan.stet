@@ -92,6 +92,7 @@ pub fn Plan.assign(edit self, at: Size, panel: [Address]) {
   claim succeeds == (old self).allows(at, panel)
   claim if succeeds { @entries[at].outcome is :assigned(given) and given == panel }
   claim if fails { identical(self, old self) }
+  claim if fails :conflict(who, _) { panel.has(who) and @has_conflict(who, @entries[at].paper) }
   claim @differs_only_in_outcome(old self, at)
 
   entry = @entries[at]
@@ -121,6 +122,10 @@ pub fn Plan.unassign(edit self, at: Size, reason: Reason) {
 
 fn Plan.load_of(self, address: Address) -> Size {
   @entries.count(entry => entry.is_reviewed_by(address))
+}
+
+pub spec fn Plan.has_conflict(self, address: Address, paper: Paper) -> Bool {
+  @reviewers.get(address) is some(reviewer) and not conflicts.is_impartial(reviewer, paper)
 }
 
 spec fn Plan.allows(self, at: Size, panel: [Address]) -> Bool {

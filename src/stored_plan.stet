@@ -7,12 +7,22 @@ import ./access { OnCommittee }
 import ./addresses { Address }
 import ./conflicts { Paper, Reviewer }
 import ./history
-import ./plan { Outcome, Plan, Reason }
+import ./plan { Entry, Outcome, Plan, Reason }
 
 // For a route that loads the plan, which checks every assignment again.
 pub const route_options: http.Options = http.Options { cpu: 10s }
 
-pub fn load(edit tx: Tx) -> Plan { restore(load_reviewers(edit tx), load_papers(edit tx)) }
+pub fn load(edit tx: Tx) -> Plan {
+  claim if succeeds { was_loaded(result) }
+
+  restore(load_reviewers(edit tx), load_papers(edit tx))
+}
+
+spec fn was_loaded(loaded: Plan) -> Bool {
+  any load_reviewers(_) returned reviewers {
+    any load_papers(_) returned stored { is_restored_from(loaded, reviewers, stored) }
+  }
+}
 
 // Lets `change` edit the plan, and saves the outcomes that then differ from the stored ones.
 pub fn update(edit tx: Tx, change: pure fn(edit Plan) fails error.Error) {
@@ -70,9 +80,15 @@ fn StoredPaper.outcome(self) -> Outcome {
 
 // A paper whose panel now has a conflict comes back unassigned.
 fn restore(reviewers: [Reviewer], stored: [StoredPaper]) -> Plan {
+  claim is_restored_from(result, reviewers, stored)
+
   papers = stored.map(paper => Paper { id: paper.id, title: paper.title, authors: paper.authors })
   var restored = Plan(reviewers, papers)
   for at, paper in stored {
+    invariant restored.has_just(reviewers) and restored.entries.size == stored.size
+    invariant every i in 0..stored.size { restored.entries[i].paper == papers[i] }
+    invariant every i in 0..at { has_outcome_of(restored, restored.entries[i], stored[i]) }
+
     match paper.outcome() {
       :unassigned(reason) => restored.unassign(at, reason)
       :assigned(panel) => restored.assign(at, panel) catch refusal {
@@ -83,6 +99,31 @@ fn restore(reviewers: [Reviewer], stored: [StoredPaper]) -> Plan {
   }
 
   restored
+}
+
+spec fn is_restored_from(restored: Plan, reviewers: [Reviewer], stored: [StoredPaper]) -> Bool {
+  restored.has_just(reviewers)
+    and restored.entries.size == stored.size
+    and every at in 0..stored.size {
+      entry = restored.entries[at]
+      entry.paper.id == stored[at].id
+        and entry.paper.title == stored[at].title
+        and entry.paper.authors == stored[at].authors
+        and has_outcome_of(restored, entry, stored[at])
+    }
+}
+
+// A stored panel is kept unless one of its members has a conflict.
+spec fn has_outcome_of(restored: Plan, entry: Entry, stored: StoredPaper) -> Bool {
+  match entry.outcome {
+    :assigned(panel) => stored.unassigned_reason is none and panel == stored.panel
+    :unassigned(reason) => if stored.unassigned_reason is some(given) {
+      reason == given
+    } else {
+      reason == :late_conflict
+        and any member in stored.panel { restored.has_conflict(member, entry.paper) }
+    }
+  }
 }
 
 fn load_papers(edit tx: Tx) -> List<StoredPaper> {
@@ -98,6 +139,20 @@ data StoredReviewer is Row { address: Address, load_cap: u32, declared_papers: S
 
 // A reviewer who hasn't confirmed their address is left out.
 fn load_reviewers(edit tx: Tx) -> List<Reviewer> {
+  // Each row becomes a reviewer with its cap and its declarations, and with that person's history.
+  claim if succeeds {
+    any Tx.all<StoredReviewer>(_, _) returned rows {
+      any history.past_coauthors(_, _) returned coauthors {
+        result.size == rows.size and every at in 0..rows.size {
+          result[at].address == rows[at].address
+            and result[at].load_cap == rows[at].load_cap
+            and result[at].declared_papers == rows[at].declared_papers
+            and coauthors.get(rows[at].address) == some(result[at].past_coauthors)
+        }
+      }
+    }
+  }
+
   stored = tx.all<StoredReviewer>("""
     select address, load_cap, array(
       select declaration.paper_id from {access.all_declarations()}
