@@ -26,27 +26,103 @@ spec fn was_loaded(loaded: Plan) -> Bool {
 
 // Lets `change` edit the plan, and saves the outcomes that then differ from the stored ones.
 pub fn update(edit tx: Tx, change: pure fn(edit Plan) fails error.Error) {
+  // No `change` can swap in other papers or reviewers, by which the rules would then be judged.
+  claim before save(_, stored, saved) {
+    (any load_papers(_) returned papers { identical(papers, stored) })
+      and any load_reviewers(_) returned reviewers { is_plan_for(saved, reviewers, stored) }
+  }
+
+  claim if succeeds { save returned _ }
+
   stored = load_papers(edit tx)
   var current = restore(load_reviewers(edit tx), stored)
   change(edit current)
+  save(edit tx, stored, current)
+}
+
+fn save(edit tx: Tx, stored: [StoredPaper], saved: Plan) {
+  require stored.size == saved.entries.size
+  claim before write(_, changes) { changes.are_just(changed_entries(stored, saved)) }
+  claim if succeeds { write returned _ }
+
+  write(edit tx, Changes(changed_entries(stored, saved)))
+}
+
+fn changed_entries(stored: [StoredPaper], saved: Plan) -> List<Entry> {
+  require stored.size == saved.entries.size
+  claim every at, entry in saved.entries { stored[at].has(entry.outcome) or result.has(entry) }
+  claim every entry in result { saved.entries.has(entry) }
+
+  var changed = List<Entry>()
+  for at, entry in saved.entries {
+    invariant every i in 0..at {
+      stored[i].has(saved.entries[i].outcome) or changed.has(saved.entries[i])
+    }
+
+    if entry.outcome != stored[at].outcome() { changed.push(entry) }
+  }
+
+  changed
+}
+
+// The papers whose rows are replaced, and their new rows. A reason of none means assigned.
+data Changes { ids: List<Int>, seats: List<Seat>, ids_by_reason: Map<Reason?, List<Int>> }
+
+fn Changes.new(changed: [Entry]) -> Changes {
+  claim result.are_just(changed)
 
   var ids = List<Int>(), seats = List<Seat>(), ids_by_reason = Map<Reason?, List<Int>>()
-  for at, entry in current.entries {
-    if entry.outcome == stored[at].outcome() { continue }
+  for at, entry in changed {
+    invariant Changes { ids, seats, ids_by_reason }.are_just(changed[..at])
+
     paper_id = entry.paper.id
     ids.push(paper_id)
     match entry.outcome {
       :assigned(panel) => {
-        for reviewer in panel { seats.push(Seat { paper_id, reviewer }) }
+        seats += panel.map(reviewer => Seat { paper_id, reviewer })
         ids_by_reason.get_or_insert(none, []).push(paper_id)
       }
       :unassigned(reason) => ids_by_reason.get_or_insert(reason, []).push(paper_id)
     }
   }
 
-  tx.execute("delete from {access.assignments_to_save()} where paper_id = any({ids})")
-  _ = tx.insert_all(access.assignments_to_save(), seats)
-  for reason, papers in ids_by_reason {
+  Changes { ids, seats, ids_by_reason }
+}
+
+spec fn Changes.are_just(self, changed: [Entry]) -> Bool {
+  @ids == changed.map(entry => entry.paper.id)
+    and (every entry in changed {
+      @ids_by_reason.get(reason_in(entry.outcome)) is some(ids) and ids.has(entry.paper.id)
+    })
+    and (every reason, ids in @ids_by_reason {
+      every id in ids {
+        any entry in changed { entry.paper.id == id and reason_in(entry.outcome) == reason }
+      }
+    })
+    and (every entry in changed {
+      if entry.outcome is :assigned(panel) {
+        every reviewer in panel { @seats.has(Seat { paper_id: entry.paper.id, reviewer }) }
+      }
+    })
+    and every seat in @seats {
+      any entry in changed {
+        entry.paper.id == seat.paper_id and entry.is_reviewed_by(seat.reviewer)
+      }
+    }
+}
+
+spec fn reason_in(outcome: Outcome) -> Reason? {
+  if outcome is :unassigned(reason) { reason } else { none }
+}
+
+spec fn StoredPaper.has(self, outcome: Outcome) -> Bool {
+  @unassigned_reason == reason_in(outcome) and if outcome is :assigned(panel) { panel == @panel }
+}
+
+fn write(edit tx: Tx, changes: Changes) {
+  tx.execute("delete from {access.assignments_to_save()} where paper_id = any({changes.ids})")
+  _ = tx.insert_all(access.assignments_to_save(), changes.seats)
+  for reason, papers in changes.ids_by_reason {
     tx.execute(
       "update {access.papers_to_save()} set unassigned_reason = {reason} where id = any({papers})"
     )
@@ -102,14 +178,17 @@ fn restore(reviewers: [Reviewer], stored: [StoredPaper]) -> Plan {
 }
 
 spec fn is_restored_from(restored: Plan, reviewers: [Reviewer], stored: [StoredPaper]) -> Bool {
-  restored.has_just(reviewers)
-    and restored.entries.size == stored.size
-    and every at in 0..stored.size {
-      entry = restored.entries[at]
+  is_plan_for(restored, reviewers, stored)
+    and every at in 0..stored.size { has_outcome_of(restored, restored.entries[at], stored[at]) }
+}
+
+spec fn is_plan_for(current: Plan, reviewers: [Reviewer], stored: [StoredPaper]) -> Bool {
+  current.has_just(reviewers)
+    and current.entries.size == stored.size
+    and every at, entry in current.entries {
       entry.paper.id == stored[at].id
         and entry.paper.title == stored[at].title
         and entry.paper.authors == stored[at].authors
-        and has_outcome_of(restored, entry, stored[at])
     }
 }
 
