@@ -7,7 +7,7 @@ import server/http { Staff }
 import server/sheets
 import server/verbs { Verbs }
 import ./addresses { Address }
-import ./plan { Plan, Reason, Refusal }
+import ./plan { Entry, Plan, Reason, Refusal }
 import ./stored_plan
 import ./runs
 
@@ -24,8 +24,20 @@ data Unassigned { paper_id: Int, title: Text, reason: Reason, explanation: Text 
 data Table is Json { assigned: List<Assigned>, unassigned: List<Unassigned> }
 
 fn show(_: Staff<Text>, edit tx: Tx) -> Table {
+  claim if succeeds {
+    any stored_plan.load(_) returned current { result.shows(current.entries) }
+  }
+
+  Table(stored_plan.load(edit tx).entries)
+}
+
+fn Table.new(entries: [Entry]) -> Table {
+  claim result.shows(entries)
+
   var shown = Table { assigned: [], unassigned: [] }
-  for entry in stored_plan.load(edit tx).entries {
+  for at, entry in entries {
+    invariant shown.shows(entries[..at])
+
     (paper_id, title) = (entry.paper.id, entry.paper.title)
     match entry.outcome {
       :assigned(reviewers) => shown.assigned.push(Assigned { paper_id, title, reviewers })
@@ -43,27 +55,69 @@ fn show(_: Staff<Text>, edit tx: Tx) -> Table {
   shown
 }
 
-fn download(_: Staff<Text>, edit tx: Tx) -> http.Response {
-  var sheet = csv.Writer.for_people(',', [:general, :words, :words, :words, :words, :words])
-  sheet.write_row(["paper_id", "title", "reviewer_1", "reviewer_2", "reviewer_3", "why_unassigned"])
-  for entry in stored_plan.load(edit tx).entries {
-    sheet.write_cell("{entry.paper.id}")
-    sheet.write_cell(entry.paper.title)
+// Each paper has a row with its reviewers or its reason, and there are no other rows.
+spec fn Table.shows(self, entries: [Entry]) -> Bool {
+  @assigned.size + @unassigned.size == entries.size and every entry in entries {
     match entry.outcome {
-      :assigned(reviewers) => {
-        for reviewer in reviewers { sheet.write_cell(reviewer.lowercase) }
-        sheet.write_cell("")
+      :assigned(panel) => any row in @assigned {
+        row.paper_id == entry.paper.id and row.title == entry.paper.title and row.reviewers == panel
       }
-      :unassigned(reason) => {
-        for _ in 0..plan.panel_size { sheet.write_cell("") }
-        sheet.write_cell(reason.explanation)
+      :unassigned(reason) => any row in @unassigned {
+        row.paper_id == entry.paper.id
+          and row.title == entry.paper.title
+          and row.reason == reason
+          and row.explanation == reason.explanation
       }
     }
+  }
+}
 
-    sheet.end_row()
+fn download(_: Staff<Text>, edit tx: Tx) -> http.Response {
+  // The sheet is given a header and each paper's row, and nothing else.
+  claim if succeeds {
+    any stored_plan.load(_) returned current {
+      csv.Writer.write_row.calls.size == 1 + current.entries.size
+        and every entry in current.entries { has_written(entry) }
+    }
+  }
+
+  var sheet = csv.Writer.for_people(',', [:general, :words, :words, :words, :words, :words])
+  sheet.write_row(["paper_id", "title", "reviewer_1", "reviewer_2", "reviewer_3", "why_unassigned"])
+  entries = stored_plan.load(edit tx).entries
+  for at, entry in entries {
+    invariant csv.Writer.write_row.calls.size == 1 + at
+    invariant every done in entries[..at] { has_written(done) }
+
+    sheet.write_row(row_for(entry))
   }
 
   sheets.download("assignments.csv", sheet)
+}
+
+spec fn has_written(entry: Entry) -> Bool {
+  any csv.Writer.write_row(_, cells) returned _ { is_row_for(cells, entry) }
+}
+
+fn row_for(entry: Entry) -> List<Text> {
+  start: List<Text> = ["{entry.paper.id}", entry.paper.title]
+  match entry.outcome {
+    :assigned(reviewers) => start + reviewers.map(reviewer => reviewer.lowercase) + [""]
+    :unassigned(reason) => start + ["", "", "", reason.explanation]
+  }
+}
+
+spec fn is_row_for(cells: [Text], entry: Entry) -> Bool {
+  cells.size == 6
+    and cells[0].bytes == signed_decimal(entry.paper.id)
+    and cells[1] == entry.paper.title
+    and match entry.outcome {
+      :assigned(panel) => {
+        panel.size == 3
+          and cells[5] == ""
+          and every i in 0..3 { cells[2 + i] == panel[i].lowercase }
+      }
+      :unassigned(reason) => cells[5] == reason.explanation and every i in 2..5 { cells[i] == "" }
+    }
 }
 
 // With no reviewers, the paper is left unassigned.
