@@ -79,6 +79,16 @@ pub fn Plan.position_of(self, paper_id: Int) -> Size? {
   @entries.find_where(entry => entry.paper.id == paper_id)
 }
 
+pub fn Plan.outcome_of(self, paper_id: Int) -> Outcome? {
+  claim if result is some(outcome) {
+    any entry in @entries { entry.paper.id == paper_id and entry.outcome == outcome }
+  } else {
+    every entry in @entries { entry.paper.id != paper_id }
+  }
+
+  @entries[try @position_of(paper_id)].outcome
+}
+
 pub type Refusal =
   | already_assigned
   | not_three_different
@@ -142,11 +152,14 @@ spec fn Plan.allows(self, at: Size, panel: [Address]) -> Bool {
     }
 }
 
+// Whether the two have the same reviewers and papers, whatever the outcomes.
+pub spec fn Plan.is_same_workshop(self, other: Plan) -> Bool {
+  identical(@reviewers, other.reviewers)
+    and @entries.size == other.entries.size
+    and every i in 0..@entries.size { @entries[i].paper == other.entries[i].paper }
+}
+
 spec fn Plan.differs_only_in_outcome(self, before: Plan, at: Size) -> Bool {
-  identical(@reviewers, before.reviewers)
-    and @entries.size == before.entries.size
-    and every i in 0..@entries.size {
-      @entries[i].paper == before.entries[i].paper
-        and (i == at or @entries[i].outcome == before.entries[i].outcome)
-    }
+  @is_same_workshop(before)
+    and every i in 0..@entries.size { i == at or @entries[i].outcome == before.entries[i].outcome }
 }

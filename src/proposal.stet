@@ -8,11 +8,16 @@ import ./solver { Candidate, Problem }
 // Each reviewer's bids, by paper id.
 pub type BidsByReviewer = Map<Address, Map<Int, Bid>>
 
-// `outcomes` is by paper id. See `solver.Solution` for `is_best`.
-pub data Proposal { outcomes: Map<Int, Outcome>, total_bid: Int, is_best: Bool }
+// `plan` is for the workshop as it was when the run began. See `solver.Solution` for `is_best`.
+pub data Proposal { plan: Plan, total_bid: Int, is_best: Bool }
+
+// The solver's answer didn't pass a check, which is a bug.
+pub data WrongAnswer {}
 
 // Starts afresh, whatever outcomes the plan has.
 pub fn propose(current: Plan, placed: BidsByReviewer) -> Proposal {
+  claim if succeeds { result.plan.is_same_workshop(current) }
+
   reviewers = current.reviewers.values().filter(reviewer => reviewer.load_cap > 0)
   problem = Problem {
     load_caps: reviewers.map(reviewer => reviewer.load_cap),
@@ -20,19 +25,24 @@ pub fn propose(current: Plan, placed: BidsByReviewer) -> Proposal {
   }
 
   solution = solver.solve(problem)
-  var outcomes = Map<Int, Outcome>()
+  var outcomes = List<Outcome?>()
   for at, panel in solution.panels {
-    outcomes[current.entries[at].paper.id] = if not panel.is_empty() {
-      :assigned(panel.map(chosen => reviewers[chosen.reviewer].address))
-    } else if problem.candidates[at].size < plan.panel_size {
-      :unassigned(:too_few_reviewers)
-    } else {
-      :unassigned(:reviewers_full)
-    }
+    outcomes.push(
+      if not panel.is_empty() {
+        :assigned(panel.map(chosen => reviewers[chosen.reviewer].address))
+      } else if problem.candidates[at].size < plan.panel_size {
+        :unassigned(:too_few_reviewers)
+      } else {
+        :unassigned(:reviewers_full)
+      }
+    )
   }
 
+  var proposed = copy current
+  set_outcomes(edit proposed, outcomes) catch _ { fail WrongAnswer {} }
+
   total_bid = solution.panels.sum(panel => solver.points_of(panel))
-  Proposal { outcomes, total_bid, is_best: solution.is_best }
+  Proposal { plan: proposed, total_bid, is_best: solution.is_best }
 }
 
 fn candidates_for(paper: Paper, reviewers: [Reviewer], placed: BidsByReviewer) -> List<Candidate> {
@@ -49,12 +59,54 @@ fn candidates_for(paper: Paper, reviewers: [Reviewer], placed: BidsByReviewer) -
 // The workshop may have changed since the proposal was made. A paper that's been withdrawn is
 // skipped, and a new one is left as it is. Fails if a panel is no longer allowed.
 pub fn Proposal.apply_to(self, edit current: Plan) {
-  outcomes = current.entries.map(entry => @outcomes.get(entry.paper.id))
+  claim current.is_same_workshop(old current)
+  claim if succeeds { @is_kept_by(current) }
+  claim every at, entry in (old current).entries {
+    if @plan.outcome_of(entry.paper.id) is none { current.entries[at].outcome == entry.outcome }
+  }
+
+  outcomes = current.entries.map(entry => @plan.outcome_of(entry.paper.id))
+  set_outcomes(edit current, outcomes)
+}
+
+// Each of its papers that's still there has the proposed reviewers, or the proposed reason.
+pub spec fn Proposal.is_kept_by(self, current: Plan) -> Bool {
+  every entry in current.entries {
+    if @plan.outcome_of(entry.paper.id) is some(proposed) { entry.outcome == proposed }
+  }
+}
+
+// A paper whose outcome is none is left as it is.
+fn set_outcomes(edit current: Plan, outcomes: [Outcome?]) {
+  require outcomes.size == current.entries.size
+  claim current.is_same_workshop(old current)
+  claim every at, outcome in outcomes {
+    if outcome is some(given) {
+      fails or current.entries[at].outcome == given
+    } else {
+      current.entries[at].outcome == (old current).entries[at].outcome
+    }
+  }
+
   for at, outcome in outcomes {
+    invariant current.is_same_workshop(old current)
+    invariant every i, each in outcomes {
+      each is not none or current.entries[i].outcome == (old current).entries[i].outcome
+    }
+
     if outcome is not none { current.unassign(at, :awaiting_run) }
   }
 
   for at, outcome in outcomes {
+    invariant current.is_same_workshop(old current)
+    invariant every i, each in outcomes {
+      if each is some(given) {
+        i >= at or current.entries[i].outcome == given
+      } else {
+        current.entries[i].outcome == (old current).entries[i].outcome
+      }
+    }
+
     match outcome {
       some(:assigned(panel)) => current.assign(at, panel)
       some(:unassigned(reason)) => current.unassign(at, reason)

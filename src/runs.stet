@@ -88,9 +88,20 @@ fn work() {
 }
 
 fn solve() -> Proposal {
+  // The answer is the one for the stored workshop and the stored bids.
+  claim before proposal.propose(current, placed) {
+    (any stored_plan.load(_) returned loaded { identical(loaded, current) })
+      and any load_bids(_) returned loaded { identical(loaded, placed) }
+  }
+
+  claim if succeeds {
+    any proposal.propose(_, _) returned proposed { identical(proposed, result) }
+  }
+
   (current, placed) = db.snapshot(tx => (stored_plan.load(edit tx), load_bids(edit tx)))
-  cores.compute(() => proposal.propose(current, placed))
-    else fail error.unavailable("the run was interrupted")
+  cores.compute(() => {
+    proposal.propose(current, placed) catch _ { fail error.other("the solver's answer was wrong") }
+  }) else fail error.unavailable("the run was interrupted")
 }
 
 data SameBids is Row { reviewer: Address, level: Bid, paper_ids: List<Int> }
@@ -145,6 +156,13 @@ spec fn has_just(placed: BidsByReviewer, groups: [SameBids]) -> Bool {
 
 // If this fails, nothing is saved, and the next try solves the workshop as it is then.
 fn finish(_: Text, edit tx: Tx, run_id: Text, outcome: jobs_sql.Outcome<Proposal>) {
+  // What's saved is what was proposed, and a run that gave up saves no plan.
+  claim before stored_plan.save(_, _, saved) {
+    outcome is :answered(proposed) and proposed.is_kept_by(saved)
+  }
+
+  claim if succeeds and outcome is :answered(_) { stored_plan.save returned _ }
+
   runs = access.runs_for_job()
   :answered(proposed) = outcome else {
     tx.must_change(
@@ -159,10 +177,10 @@ fn finish(_: Text, edit tx: Tx, run_id: Text, outcome: jobs_sql.Outcome<Proposal
     }
   })
 
-  assigned = proposed.outcomes.count((_, found) => found is :assigned(_))
+  assigned = proposed.plan.entries.count(entry => entry.outcome is :assigned(_))
   tx.must_change("""
     update {runs} set status = 'done', ended_at = now(),
-      assigned = {assigned}, unassigned = {proposed.outcomes.size - assigned},
+      assigned = {assigned}, unassigned = {proposed.plan.entries.size - assigned},
       total_bid = {proposed.total_bid}, is_best = {proposed.is_best}
     where id = {run_id}::int8
     """)
