@@ -1,6 +1,7 @@
 // What reviewers say of papers, and what that adds to an assignment's total.
 import json { Json }
 import sql { Row }
+import ./addresses { Address }
 import ./solver { Points }
 
 pub type Bid = eager | willing | unwilling
@@ -13,4 +14,11 @@ pub table points(bid: Bid?) -> Points {
   some(:willing)   => 1
   none             => 0
   some(:unwilling) => -1
+}
+
+// Each reviewer's bids, by paper id.
+pub type BidsByReviewer = Map<Address, Map<Int, Bid>>
+
+pub fn points_for(placed: BidsByReviewer, reviewer: Address, paper_id: Int) -> Points {
+  points(placed.get(reviewer)?.get(paper_id))
 }

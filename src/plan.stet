@@ -130,7 +130,7 @@ pub fn Plan.unassign(edit self, at: Size, reason: Reason) {
   @entries[at].outcome = :unassigned(reason)
 }
 
-fn Plan.load_of(self, address: Address) -> Size {
+pub fn Plan.load_of(self, address: Address) -> Size {
   @entries.count(entry => entry.is_reviewed_by(address))
 }
 

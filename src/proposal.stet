@@ -1,12 +1,9 @@
 // Puts the workshop to the solver, and its answer into a plan.
-import ./addresses { Address }
-import ./bids { Bid }
+import ./audit
+import ./bids { BidsByReviewer }
 import ./conflicts { Paper, Reviewer }
 import ./plan { Outcome, Plan }
 import ./solver { Candidate, Problem }
-
-// Each reviewer's bids, by paper id.
-pub type BidsByReviewer = Map<Address, Map<Int, Bid>>
 
 // `plan` is for the workshop as it was when the run began. See `solver.Solution` for `is_best`.
 pub data Proposal { plan: Plan, total_bid: Int, is_best: Bool }
@@ -17,6 +14,8 @@ pub data WrongAnswer {}
 // Starts afresh, whatever outcomes the plan has.
 pub fn propose(current: Plan, placed: BidsByReviewer) -> Proposal {
   claim if succeeds { result.plan.is_same_workshop(current) }
+  claim if succeeds { audit.has_highest_total(result.plan, placed) }
+  claim if succeeds { result.total_bid == audit.total_of(result.plan, placed) }
 
   reviewers = current.reviewers.values().filter(reviewer => reviewer.load_cap > 0)
   problem = Problem {
@@ -41,7 +40,11 @@ pub fn propose(current: Plan, placed: BidsByReviewer) -> Proposal {
   var proposed = copy current
   set_outcomes(edit proposed, outcomes) catch _ { fail WrongAnswer {} }
 
-  total_bid = solution.panels.sum(panel => solver.points_of(panel))
+  var prices = audit.Prices()
+  for at, price in solver.prices_for(problem, solution) { prices[reviewers[at].address] = price }
+  if not audit.shows_highest_total(prices, proposed, placed) { fail WrongAnswer {} }
+
+  total_bid = audit.total_bid(proposed, placed)
   Proposal { plan: proposed, total_bid, is_best: solution.is_best }
 }
 
@@ -49,8 +52,8 @@ fn candidates_for(paper: Paper, reviewers: [Reviewer], placed: BidsByReviewer) -
   var candidates = List<Candidate>()
   for at, reviewer in reviewers {
     if conflicts.find(reviewer, paper) is not none { continue }
-    bid = placed.get(reviewer.address)?.get(paper.id)
-    candidates.push(Candidate { reviewer: at, points: bids.points(bid) })
+    points = bids.points_for(placed, reviewer.address, paper.id)
+    candidates.push(Candidate { reviewer: at, points })
   }
 
   candidates

@@ -1,4 +1,6 @@
+import random
 import ./addresses { address }
+import ./bids { Bid }
 
 fn reviewer(name: Str, load_cap: u32) -> Reviewer {
   Reviewer { address: address("{name}@{name}.edu"), load_cap }
@@ -46,4 +48,29 @@ test "a proposal survives a withdrawal and a new paper, but not a new conflict o
   changed = each(reviewer("c", 1), Reviewer { ..reviewer("c", 2), declared_papers: Set.of([2]) })
   var stale = Plan([reviewers[0], reviewers[1], changed], [paper(1), paper(2)])
   expect proposed.apply_to(edit stale) fails _
+}
+
+// The proof says that an answer which passes the audit is right. This says that the solver's does.
+test "a workshop always gets a proposal, however short of reviewers or full of conflicts it is" {
+  var rng = random.new(3)
+  for _ in 0..400 {
+    papers = List.filled_by(rng.below(10), id => paper(id))
+    var reviewers = List<Reviewer>(), placed = BidsByReviewer()
+    conflicts_in_ten = rng.below(8)
+    for at in 0..rng.below(12) {
+      var next = reviewer("r{at}", u32(rng.below(5))), theirs = Map<Int, Bid>()
+      for id in 0..papers.size {
+        if rng.below(10) < conflicts_in_ten { next.declared_papers.add(id) }
+        if Bid.all.get(rng.below(4)) is some(bid) { theirs[id] = bid }
+      }
+
+      placed[next.address] = theirs
+      reviewers.push(next)
+    }
+
+    var current = Plan(reviewers, papers)
+    proposed = propose(current, placed)
+    proposed.apply_to(edit current)
+    expect current.entries == proposed.plan.entries
+  }
 }

@@ -13,8 +13,8 @@ import server/row
 import server/verbs { Verbs }
 import ./access
 import ./addresses { Address }
-import ./bids { Bid }
-import ./proposal { BidsByReviewer, Proposal }
+import ./bids { Bid, BidsByReviewer }
+import ./proposal { Proposal }
 import ./stored_plan
 
 pub fn add_routes(edit router: http.Router<Text>) {

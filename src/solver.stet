@@ -4,7 +4,7 @@
 // source to each paper, one to each of its reviewers, and at most a reviewer's cap on to the sink.
 // A paper has all three reviewers or none, though, so when they run short the set has to be chosen.
 // That's NP-hard, since it includes set packing, so the search for the best set has a budget.
-part seating
+part seating, evidence
 
 import graph
 import ./plan { panel_size }
@@ -53,7 +53,7 @@ type Choice = covered | open | left_out
 
 type Panels = List<List<Candidate>>
 
-pub fn points_of(panel: [Candidate]) -> Int { panel.sum(candidate => Int(candidate.points)) }
+fn points_of(panel: [Candidate]) -> Int { panel.sum(candidate => Int(candidate.points)) }
 
 fn is_short(panel: [Candidate]) -> Bool { 0 < panel.size < panel_size }
 

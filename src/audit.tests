@@ -1,0 +1,52 @@
+import ./addresses { address }
+import ./bids { Bid }
+
+fn email_of(letter: Str) -> Address { address("{letter}@{letter}.edu") }
+
+// The reviewers are a, b and so on. Each paper has a panel such as "a b c", or "" for none, and is
+// by a colleague of the reviewers in `conflicted`.
+fn plan_of(load_caps: [u32], panels: [Str], conflicted: [Str] = []) -> Plan {
+  reviewers = List.filled_by(load_caps.size, at => {
+    Reviewer { address: email_of("abcdefgh"[at..at + 1]), load_cap: load_caps[at] }
+  })
+
+  papers = List.filled_by(panels.size, id => {
+    authors = (conflicted.get(id) else "").words().map(letter => address("ann@{letter}.edu"))
+    Paper { id, title: "On Flows", authors }
+  })
+
+  var made = Plan(reviewers, papers)
+  for at, panel in panels {
+    if panel != "" { made.assign(at, panel.words().map(email_of)) }
+  }
+
+  made
+}
+
+// c is eager for both papers. d is willing to take the first and unwilling to take the second.
+fn two_bidders() -> BidsByReviewer {
+  Map.of_pairs([
+    (email_of("c"), Map.of_pairs([(0, Bid.eager), (1, Bid.eager)])),
+    (email_of("d"), Map.of_pairs([(0, Bid.willing), (1, Bid.unwilling)])),
+  ])
+}
+
+expect total_bid(plan_of([2, 2, 1, 1], ["a b d", "a b c"]), two_bidders()) == 3
+expect total_bid(plan_of([2, 2, 1, 1], ["a b c", "a b d"]), two_bidders()) == 1
+
+test "the right prices show that the highest total is, and no prices show it of a lower one" {
+  (best, worse) =
+    (plan_of([2, 2, 1, 1], ["a b d", "a b c"]), plan_of([2, 2, 1, 1], ["a b c", "a b d"]))
+  expect shows_highest_total(Map.of_pairs([(email_of("c"), u32(2))]), best, two_bidders())
+  expect not shows_highest_total(Map(), best, two_bidders())
+
+  prices = Map.of(["a", "b", "c", "d"], letter => (email_of(letter), u32(each(0..4))))
+  expect not shows_highest_total(prices, worse, two_bidders())
+}
+
+test "a price can't excuse passing over an eager reviewer who has room, but a conflict can" {
+  prices: Prices = Map.of_pairs([(email_of("c"), u32(2))])
+  expect not shows_highest_total(prices, plan_of([1, 1, 1, 1], ["a b d"]), two_bidders())
+  expect shows_highest_total(Map(), plan_of([1, 1, 1, 1], ["a b d"], ["c"]), two_bidders())
+  expect shows_highest_total(Map(), plan_of([1, 1, 0, 1], ["a b d"]), two_bidders())
+}
