@@ -101,3 +101,71 @@ fn price_of(prices: Prices, address: Address) -> u32 { prices.get(address) else 
 fn gain(prices: Prices, placed: BidsByReviewer, address: Address, paper_id: Int) -> Int {
   bids.points_for(placed, address, paper_id) - Int(price_of(prices, address))
 }
+
+// ## No paper left out for nothing
+
+// No plan that keeps the workshop's rules covers these papers and another as well.
+pub spec fn has_no_room_for_more(current: Plan) -> Bool {
+  every rival: Plan {
+    if rival.is_same_workshop(current) and covers_all_of(rival, current) {
+      covers_all_of(current, rival)
+    }
+  }
+}
+
+// Reviewers whose caps don't stretch to the covered papers and any one of those in `shuts_out`,
+// even if each paper turns to everyone else first. Papers go by their position in the plan.
+pub data Bottleneck { reviewers: Set<Address>, shuts_out: List<Size> }
+
+pub fn shows_no_room(bottlenecks: [Bottleneck], current: Plan) -> Bool {
+  claim if result { has_no_room_for_more(current) }
+
+  if not bottlenecks.all(bottleneck => bottleneck.holds_in(current)) { return false }
+  for at, entry in current.entries {
+    if entry.outcome is :assigned(_) { continue }
+    if not bottlenecks.any(bottleneck => bottleneck.shuts_out.has(at)) { return false }
+  }
+
+  prove has_no_room_for_more(current) by { bottlenecks_leave_no_room(bottlenecks, current) }
+  true
+}
+
+fn Bottleneck.holds_in(self, current: Plan) -> Bool {
+  claim if result {
+    every at in @shuts_out { is_shut_out(@reviewers, current, at) }
+  }
+
+  everyone = current.reviewers.keys()
+  others = everyone.filter(address => not @reviewers.has(address))
+  var spare = everyone.sum(address => cap_within(@reviewers, current, address))
+  for at, entry in current.entries {
+    invariant spare == spare_after(@reviewers, current, current.entries[..at])
+
+    if uses_any(@reviewers, entry) { spare -= shortfall(others, current, entry.paper) }
+  }
+
+  @shuts_out.all(at => {
+    current.entries.get(at) is some(entry) and shortfall(others, current, entry.paper) > spare
+  })
+}
+
+fn cap_within(group: Set<Address>, current: Plan, address: Address) -> Int {
+  if group.has(address) and current.reviewers.get(address) is some(reviewer) {
+    reviewer.load_cap
+  } else {
+    0
+  }
+}
+
+fn uses_any(group: Set<Address>, entry: Entry) -> Bool {
+  entry.outcome is :assigned(panel) and panel.any(member => group.has(member))
+}
+
+// How many of the paper's three reviewers can't come from `others`.
+fn shortfall(others: [Address], current: Plan, paper: Paper) -> Int {
+  max(plan.panel_size - others.count(address => could_review(current, address, paper)), 0)
+}
+
+fn could_review(current: Plan, address: Address, paper: Paper) -> Bool {
+  current.reviewers.get(address) is some(reviewer) and is_eligible(reviewer, paper)
+}

@@ -50,3 +50,23 @@ test "a price can't excuse passing over an eager reviewer who has room, but a co
   expect shows_highest_total(Map(), plan_of([1, 1, 1, 1], ["a b d"], ["c"]), two_bidders())
   expect shows_highest_total(Map(), plan_of([1, 1, 0, 1], ["a b d"]), two_bidders())
 }
+
+fn bottleneck(letters: Str, shuts_out: [Size]) -> Bottleneck {
+  Bottleneck { reviewers: Set.of(letters.words().map(email_of)), shuts_out: copy shuts_out }
+}
+
+expect shows_no_room([], plan_of([1, 1, 1], ["a b c"]))
+expect shows_no_room([bottleneck("", [0])], plan_of([1, 1, 1, 0], [""], ["a"]))
+
+test "each paper that's left out needs a bottleneck, which may have too little room and not none" {
+  short = plan_of([2, 2, 1], ["a b c", "", ""])
+  expect shows_no_room([bottleneck(each("c", "a b c"), [1, 2])], short)
+  expect not shows_no_room([bottleneck("c", [1])], short)
+  expect not shows_no_room([bottleneck("a b", [1, 2])], short)
+}
+
+test "no bottleneck shuts out a paper that could be covered by moving a reviewer" {
+  movable = plan_of([2, 2, 1, 1], ["a b c", ""], ["", "d"])
+  group = "{each("", "a")} {each("", "b")} {each("", "c")} {each("", "d")}"
+  expect not shows_no_room([bottleneck(group, [1])], movable)
+}

@@ -23,3 +23,21 @@ pub fn prices_for(problem: Problem, solution: Solution) -> List<u32> {
 
   prices
 }
+
+// Returns groups of reviewers, each with the papers that it has no room for. A paper that's left
+// out but could be covered is in none of them.
+pub fn bottlenecks_for(problem: Problem, solution: Solution) -> Map<List<Size>, List<Size>> {
+  var seating = Seating(problem), bottlenecks = Map<List<Size>, List<Size>>()
+  for paper, panel in solution.panels {
+    for member in panel { seating.seat(paper, member.reviewer) }
+  }
+
+  for paper, panel in solution.panels {
+    if not panel.is_empty() { continue }
+    seating.cover(paper) catch all_full {
+      bottlenecks.get_or_insert(all_full.reviewers, []).push(paper)
+    }
+  }
+
+  bottlenecks
+}

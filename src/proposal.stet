@@ -15,6 +15,7 @@ pub data WrongAnswer {}
 pub fn propose(current: Plan, placed: BidsByReviewer) -> Proposal {
   claim if succeeds { result.plan.is_same_workshop(current) }
   claim if succeeds { audit.has_highest_total(result.plan, placed) }
+  claim if succeeds { audit.has_no_room_for_more(result.plan) }
   claim if succeeds { result.total_bid == audit.total_of(result.plan, placed) }
 
   reviewers = current.reviewers.values().filter(reviewer => reviewer.load_cap > 0)
@@ -43,6 +44,12 @@ pub fn propose(current: Plan, placed: BidsByReviewer) -> Proposal {
   var prices = audit.Prices()
   for at, price in solver.prices_for(problem, solution) { prices[reviewers[at].address] = price }
   if not audit.shows_highest_total(prices, proposed, placed) { fail WrongAnswer {} }
+
+  bottlenecks = solver.bottlenecks_for(problem, solution).map((group, shuts_out) => {
+    audit.Bottleneck { reviewers: Set.of(group.map(at => reviewers[at].address)), shuts_out }
+  })
+
+  if not audit.shows_no_room(bottlenecks, proposed) { fail WrongAnswer {} }
 
   total_bid = audit.total_bid(proposed, placed)
   Proposal { plan: proposed, total_bid, is_best: solution.is_best }

@@ -13,21 +13,22 @@ fn Seating.new(problem: Problem) -> Seating {
   }
 }
 
+// Every reviewer who could have made room for a paper is at their cap.
+data AllFull { reviewers: List<Size> }
+
 // The papers that were covered stay covered, though perhaps by other reviewers.
-fn Seating.try_to_cover(edit self, paper: Size) -> Bool {
+fn Seating.cover(edit self, paper: Size) {
   for _ in 0..panel_size {
-    if not @try_to_add_reviewer(paper) {
+    @add_reviewer(paper) catch all_full {
       for reviewer in copy @reviewers_of[paper] { @unseat(paper, reviewer) }
-      return false
+      fail all_full
     }
   }
-
-  true
 }
 
 // Searches breadth first for an augmenting path: the paper takes a reviewer from a second paper,
 // which takes one from a third, and so on, until one takes a reviewer who has room.
-fn Seating.try_to_add_reviewer(edit self, wanting: Size) -> Bool {
+fn Seating.add_reviewer(edit self, wanting: Size) {
   var taken_by: List<Size?> = List.filled(@papers_of.size, none)
   var gives_up: List<Size?> = List.filled(@reviewers_of.size, none)
   var queue = Deque<Size>()
@@ -40,7 +41,7 @@ fn Seating.try_to_add_reviewer(edit self, wanting: Size) -> Bool {
       taken_by[reviewer] = paper
       if @papers_of[reviewer].size < @problem.load_caps[reviewer] {
         @move_along(reviewer, taken_by, gives_up)
-        return true
+        return
       }
 
       for other in @papers_of[reviewer] {
@@ -51,7 +52,8 @@ fn Seating.try_to_add_reviewer(edit self, wanting: Size) -> Bool {
     }
   }
 
-  false
+  everyone: List<Size> = List.filled_by(taken_by.size, reviewer => reviewer)
+  fail AllFull { reviewers: everyone.filter(reviewer => taken_by[reviewer] is not none) }
 }
 
 // Follows the path back from the reviewer who has room to the paper that wanted one.
@@ -59,11 +61,15 @@ fn Seating.move_along(edit self, with_room: Size, taken_by: [Size?], gives_up: [
   var reviewer = with_room
   loop {
     paper = taken_by[reviewer] else panic("the search reached this reviewer")
-    @reviewers_of[paper].push(reviewer)
-    @papers_of[reviewer].push(paper)
+    @seat(paper, reviewer)
     reviewer = gives_up[paper] else return
     @unseat(paper, reviewer)
   }
+}
+
+fn Seating.seat(edit self, paper: Size, reviewer: Size) {
+  @reviewers_of[paper].push(reviewer)
+  @papers_of[reviewer].push(paper)
 }
 
 fn Seating.unseat(edit self, paper: Size, reviewer: Size) {

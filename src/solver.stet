@@ -162,7 +162,8 @@ fn Network.round(self, partial: Panels) -> Panels {
 
   var seating = Seating(@problem), choices = List.filled(partial.size, Choice.left_out)
   for paper in papers {
-    if seating.try_to_cover(paper) { choices[paper] = :covered }
+    seating.cover(paper) catch _ { continue }
+    choices[paper] = :covered
   }
 
   @cheapest_flow(choices, choices.count(choice => choice == :covered))

@@ -183,3 +183,131 @@ proof fn best_buys_are_highest(prices: Prices, current: Plan, placed: BidsByRevi
     rival_is_no_higher(prices, current, rival, placed)
   }
 }
+
+// ## No paper left out for nothing
+
+// The fewest of the group that can be on a panel for this paper.
+spec fn needed_from(group: Set<Address>, current: Plan, paper: Paper) -> Int {
+  others = current.reviewers.keys().filter(address => not group.has(address))
+  max(3 - others.count(address => could_review(current, address, paper)), 0)
+}
+
+spec fn taken_by(group: Set<Address>, current: Plan, entry: Entry) -> Int {
+  if uses_any(group, entry) { needed_from(group, current, entry.paper) } else { 0 }
+}
+
+spec fn spare_after(group: Set<Address>, current: Plan, entries: [Entry]) -> Int {
+  current.reviewers.keys().sum(address => cap_within(group, current, address))
+    - entries.sum(entry => taken_by(group, current, entry))
+}
+
+spec fn is_shut_out(group: Set<Address>, current: Plan, at: Int) -> Bool {
+  0 <= at < current.entries.size
+    and needed_from(group, current, current.entries[at].paper)
+      > spare_after(group, current, current.entries)
+}
+
+spec fn seats_of(group: Set<Address>, entry: Entry) -> Int {
+  over_panel(entry, member => if group.has(member) { 1 } else { 0 })
+}
+
+proof fn panel_takes_what_is_needed(group: Set<Address>, current: Plan, rival: Plan, at: Int) {
+  require rival.is_same_workshop(current), 0 <= at < rival.entries.size
+  require rival.entries[at].outcome is :assigned(_)
+  claim seats_of(group, rival.entries[at]) >= needed_from(group, current, current.entries[at].paper)
+
+  (keys, entry) = (rival.reviewers.keys(), rival.entries[at])
+  panel_by_reviewer(rival, at, member => if group.has(member) { 0 } else { 1 })
+  prove every key in keys {
+    if entry.is_reviewed_by(key) { could_review(current, key, entry.paper) }
+  } by {
+    members_are_eligible(rival, at, key)
+  }
+
+  sum_le(
+    keys,
+    key => if entry.is_reviewed_by(key) {
+      if group.has(key) { 0 } else { 1 }
+    } else {
+      0
+    },
+    key => if not group.has(key) and could_review(current, key, entry.paper) { 1 } else { 0 },
+  )
+  count_by_sum(keys, key => not group.has(key), key => could_review(current, key, entry.paper))
+}
+
+proof fn count_by_sum(
+  keys: [Address],
+  is_kept: fn(Address) -> Bool,
+  is_counted: fn(Address) -> Bool,
+) {
+  claim keys.filter(is_kept).count(is_counted)
+    == keys.sum(key => if is_kept(key) and is_counted(key) { 1 } else { 0 })
+}
+
+proof fn group_keeps_its_caps(group: Set<Address>, current: Plan, rival: Plan) {
+  require rival.is_same_workshop(current)
+  claim rival.entries.sum(entry => seats_of(group, entry))
+    <= current.reviewers.keys().sum(address => cap_within(group, current, address))
+
+  paid_by_reviewer(rival, member => if group.has(member) { 1 } else { 0 })
+  sum_le(
+    current.reviewers.keys(),
+    key => (if group.has(key) { 1 } else { 0 }) * load(rival, key),
+    key => cap_within(group, current, key),
+  )
+}
+
+proof fn rival_leaves_it_out(group: Set<Address>, current: Plan, rival: Plan, at: Int) {
+  require rival.is_same_workshop(current), covers_all_of(rival, current)
+  require is_shut_out(group, current, at), current.entries[at].outcome is :unassigned(_)
+  claim rival.entries[at].outcome is :unassigned(_)
+
+  if rival.entries[at].outcome is :assigned(_) {
+    prove every i, entry in rival.entries {
+      if entry.outcome is :assigned(_) {
+        seats_of(group, entry) >= needed_from(group, current, current.entries[i].paper)
+      }
+    } by {
+      panel_takes_what_is_needed(group, current, rival, i)
+    }
+
+    prove every i, entry in rival.entries {
+      taken_by(group, current, current.entries[i]) <= seats_of(group, entry)
+    }
+
+    sum_le_by_position(
+      current.entries.without(at),
+      rival.entries.without(at),
+      entry => taken_by(group, current, entry),
+      entry => seats_of(group, entry),
+    )
+    sum_without(current.entries, at, entry => taken_by(group, current, entry))
+    sum_without(rival.entries, at, entry => seats_of(group, entry))
+    group_keeps_its_caps(group, current, rival)
+  }
+}
+
+proof fn bottlenecks_leave_no_room(bottlenecks: [Bottleneck], current: Plan) {
+  require every at, entry in current.entries {
+    entry.outcome is :assigned(_)
+      or any bottleneck in bottlenecks { is_shut_out(bottleneck.reviewers, current, at) }
+  }
+
+  claim has_no_room_for_more(current)
+
+  prove every rival: Plan {
+    every at, entry in current.entries {
+      every bottleneck in bottlenecks {
+        if rival.is_same_workshop(current)
+            and covers_all_of(rival, current)
+            and is_shut_out(bottleneck.reviewers, current, at)
+            and entry.outcome is :unassigned(_) {
+          rival.entries[at].outcome is :unassigned(_)
+        }
+      }
+    }
+  } by {
+    rival_leaves_it_out(bottleneck.reviewers, current, rival, at)
+  }
+}
