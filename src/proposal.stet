@@ -2,7 +2,7 @@
 import ./audit
 import ./bids { BidsByReviewer }
 import ./conflicts { Paper, Reviewer }
-import ./plan { Outcome, Plan }
+import ./plan { Entry, Outcome, Plan, Reason }
 import ./solver { Candidate, Problem }
 
 // `plan` is for the workshop as it was when the run began. See `solver.Solution` for `is_best`.
@@ -16,6 +16,10 @@ pub fn propose(current: Plan, placed: BidsByReviewer) -> Proposal {
   claim if succeeds { result.plan.is_same_workshop(current) }
   claim if succeeds { audit.has_highest_total(result.plan, placed) }
   claim if succeeds { audit.has_no_room_for_more(result.plan) }
+  claim if succeeds {
+    every entry in result.plan.entries { has_right_reason(current, entry) }
+  }
+
   claim if succeeds { result.total_bid == audit.total_of(result.plan, placed) }
 
   reviewers = current.reviewers.values().filter(reviewer => reviewer.load_cap > 0)
@@ -55,7 +59,16 @@ pub fn propose(current: Plan, placed: BidsByReviewer) -> Proposal {
   Proposal { plan: proposed, total_bid, is_best: solution.is_best }
 }
 
+spec fn has_right_reason(current: Plan, entry: Entry) -> Bool {
+  eligible = current.reviewers.values().count(reviewer => audit.is_eligible(reviewer, entry.paper))
+  if entry.outcome is :unassigned(reason) {
+    reason == if eligible < 3 { Reason.too_few_reviewers } else { Reason.reviewers_full }
+  }
+}
+
 fn candidates_for(paper: Paper, reviewers: [Reviewer], placed: BidsByReviewer) -> List<Candidate> {
+  claim result.size == reviewers.count(reviewer => conflicts.is_impartial(reviewer, paper))
+
   var candidates = List<Candidate>()
   for at, reviewer in reviewers {
     if conflicts.find(reviewer, paper) is not none { continue }
