@@ -160,3 +160,71 @@ test "a small workshop gets the best of all assignments, and a search only says 
 
   expect improved > 0  // or these problems wouldn't try the search
 }
+
+// ## Large workshops whose best is known
+
+// One workshop made of tracks that share no reviewers, so its best is the sum of theirs.
+fn joined(tracks: [Problem]) -> Problem {
+  var whole = Problem { load_caps: [], candidates: [] }
+  for track in tracks {
+    first = whole.load_caps.size
+    whole.load_caps += track.load_caps
+    for candidates in track.candidates {
+      whole.candidates.push(candidates.map(one => Candidate {
+        ..one,
+        reviewer: first + one.reviewer,
+      }))
+    }
+  }
+
+  whole
+}
+
+// Returns tracks of five papers, each of which needs the search.
+fn short_tracks(edit rng: random.Rng, count: Size) -> List<Problem> {
+  var tracks = List<Problem>()
+  while tracks.size < count {
+    track = random_problem(edit rng, 5, 7, 3)
+    if not solve(track, budget: 0).is_best { tracks.push(track) }
+  }
+
+  tracks
+}
+
+fn best_of(tracks: [Problem]) -> (Int, Int) {
+  bests = tracks.map(model_best)
+  (bests.sum(best => best.0), bests.sum(best => best.1))
+}
+
+test "with 15 papers and too few reviewers, the search finds the best papers to leave out" {
+  var rng = random.new(4), improved = 0
+  for _ in 0..20 {
+    tracks = short_tracks(edit rng, 3)
+    problem = joined(tracks)
+    solution = solve(problem)
+    expect solution.is_best
+    expect (covered_papers(problem, solution).size, total_points(solution)) == best_of(tracks)
+    if score(solve(problem, budget: 0).panels) < score(solution.panels) { improved += 1 }
+  }
+
+  expect improved > 0  // or the first guess would do
+}
+
+test "with 300, a search that runs out says so, and each track has the best for its covered papers" {
+  var rng = random.new(5)
+  tracks = short_tracks(edit rng, 60)
+  problem = joined(tracks)
+  solution = solve(problem, budget: 200_000)
+  covered = covered_papers(problem, solution)
+  expect (covered.size, total_points(solution)) <= best_of(tracks) and not solution.is_best
+  expect score(solution.panels) >= score(solve(problem, budget: 0).panels)
+
+  for at, track in tracks {
+    papers: List<Size> = covered.filter(paper => paper / 5 == at).map(paper => paper % 5)
+    points = solution.panels[at * 5..at * 5 + 5].sum(panel => points_of(panel))
+    expect model_points(track, papers) == points
+    for paper in 0..5 {
+      expect papers.has(paper) or model_points(track, papers + [paper]) is none
+    }
+  }
+}

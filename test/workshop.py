@@ -145,6 +145,8 @@ def play():
         if not row["why_unassigned"]
     }
     assert len(panels) == run["assigned"] == min(PAPERS, REVIEWERS * LOAD_CAP // 3)
+    assert run["unassigned"] == PAPERS - len(panels)
+    assert all(row["why_unassigned"].startswith("Covering it would") for row in rows if row["why_unassigned"])
     assert all(len(panel) == 3 and panel <= points[paper].keys() for paper, panel in panels.items())
     assert max(collections.Counter(name for panel in panels.values() for name in panel).values()) <= LOAD_CAP
     assert run["total_bid"] == sum(points[paper][name] for paper, panel in panels.items() for name in panel)
