@@ -1,0 +1,232 @@
+// Holds the server to a plain model of NOTES.md's rules. The proofs stop at the SQL statements, so
+// this is what checks those.
+import json
+import random
+import server/scenarios { TestClient, becomes_true }
+import server/test_db
+import ./scenes {
+  add_reviewer, log_in_chair, post_history, post_paper, put_bid, sign_up, with_server,
+}
+
+const reviewers: List<Text> = ["a@a.edu", "b@b.edu", "c@c.edu", "d@gmail.com", "e@gmail.com"]
+const submitter: Str = "ann@gmail.com"
+const coauthors: List<Text> = ["bo@a.edu", "cy@cmu.edu", "di@ucl.ac.uk", "d@gmail.com"]
+
+// A panel is in order of address. A paper with no panel has a reason.
+data Paper {
+  id: Int,
+  authors: List<Text>,
+  points: Map<Text, Int> = Map(),
+  declared: Set<Text> = Set(),
+  panel: List<Text> = [],
+  reason: Text? = "awaiting_run",
+}
+
+data Model { load_caps: Map<Text, Int>, papers: List<Paper> = [], history: List<List<Text>> = [] }
+
+fn Model.has_conflict(self, reviewer: Str, paper: Paper) -> Bool {
+  domain = reviewer.cut('@').1
+  paper.declared.has(reviewer) or paper.authors.any(author => {
+    author == reviewer
+      or (author.cut('@').1 == domain and domain != "gmail.com")
+      or @history.any(work => work.has(author) and work.has(reviewer))
+  })
+}
+
+fn Model.is_within_caps(self) -> Bool {
+  @load_caps.all((reviewer, cap) => @papers.count(paper => paper.panel.has(reviewer)) <= cap)
+}
+
+fn Model.release_conflicted(edit self) {
+  for at in 0..@papers.size {
+    if @papers[at].panel.any(member => @has_conflict(member, @papers[at])) {
+      @papers[at].panel = []
+      @papers[at].reason = "late_conflict"
+    }
+  }
+}
+
+fn trios() -> List<List<Text>> {
+  var found = List<List<Text>>()
+  for k in 0..reviewers.size {
+    for j in 0..k {
+      for i in 0..j { found.push([reviewers[i], reviewers[j], reviewers[k]]) }
+    }
+  }
+
+  found
+}
+
+// Returns how many papers are covered, and the total bid.
+fn Model.score(self) -> (Int, Int) {
+  covered = @papers.count(paper => not paper.panel.is_empty())
+  (covered, @papers.sum(paper => paper.panel.sum(member => paper.points.get(member) else 0)))
+}
+
+// Tries every panel for each paper from `at` on. It leaves the panels in any state.
+fn Model.best_score(edit self, at: Size = 0) -> (Int, Int) {
+  if at == @papers.size {
+    return if @is_within_caps() { @score() } else { (0, 0) }
+  }
+
+  @papers[at].panel = []
+  var best = @best_score(at + 1)
+  for trio in trios() {
+    if trio.any(member => @has_conflict(member, @papers[at])) { continue }
+    @papers[at].panel = trio
+    score = @best_score(at + 1)
+    if score > best { best = score }
+  }
+
+  best
+}
+
+data Clients { chair: TestClient, author: TestClient, reviewers: List<TestClient> }
+
+// Reads the rows and not the table that's shown, since loading a plan would hide a stored conflict.
+fn stored_outcome(id: Int) -> (List<Text>, Text?) {
+  panel = test_db.rows("select reviewer from assignment where paper_id = {id} order by 1")
+  reason = test_db.rows("select unassigned_reason from paper where id = {id}")[0][0]
+  (panel.filter_map(row => row[0]), reason)
+}
+
+// There may be several best answers, so the model checks the server's and then adopts it.
+fn run(edit model: Model, chair: TestClient) {
+  path = "/runs/{chair.post("/runs", "").int_at("id")}"
+  expect becomes_true(1m, () => chair.get(path).text_at("status") == "done")
+
+  best = model.best_score()
+  for at, paper in copy model.papers {
+    (panel, reason) = stored_outcome(paper.id)
+    eligible =
+      reviewers.filter(one => model.load_caps[one] > 0 and not model.has_conflict(one, paper))
+    if panel.is_empty() {
+      expect reason == if eligible.size < 3 { "too_few_reviewers" } else { "reviewers_full" }
+    } else {
+      expect reason is none and panel.size == 3 and panel.all(member => eligible.has(member))
+    }
+
+    model.papers[at] = Paper { ..paper, panel, reason }
+  }
+
+  ended = chair.get(path)
+  expect model.is_within_caps() and model.score() == best
+  expect (ended.int_at("assigned"), ended.int_at("total_bid")) == best
+  expect ended.int_at("unassigned") == model.papers.size - best.0
+}
+
+fn pick<T: Copy>(edit rng: random.Rng, choices: [T]) -> T { choices[rng.below(choices.size)] }
+
+type Step =
+  | withdraw
+  | bid
+  | declare
+  | retract
+  | import_work
+  | clear_history
+  | set_cap
+  | adjust
+  | run
+
+fn take_step(edit model: Model, clients: Clients, edit rng: random.Rng) {
+  if model.papers.size < 3 {
+    coauthor = pick(edit rng, coauthors)
+    id = post_paper(clients.author, [coauthor]).int_at("id")
+    return model.papers.push(Paper { id, authors: [submitter, coauthor] })
+  }
+
+  (at, who) = (rng.below(model.papers.size), rng.below(reviewers.size))
+  (id, address, reviewer) = (model.papers[at].id, reviewers[who], clients.reviewers[who])
+  match pick(edit rng, Step.all) {
+    :withdraw => {
+      expect clients.author.delete("/papers/{id}").status() == 204
+      model.papers.remove(at)
+    }
+    :bid => for edit paper in model.papers {
+      (bid, points) = pick(edit rng, [("eager", 2), ("willing", 1), ("unwilling", -1)])
+      expect put_bid(reviewer, paper.id, bid).status() == 204
+      paper.points[address] = points
+    }
+    :declare => {
+      expect reviewer.put("/papers/{id}/conflict", "").status() == 204
+      model.papers[at].declared.add(address)
+    }
+    :retract => {
+      status = reviewer.delete("/papers/{id}/conflict").status()
+      expect status == if model.papers[at].declared.has(address) { 204 } else { 404 }
+      model.papers[at].declared.retain(one => one != address)
+    }
+    :import_work => {
+      work: List<Text> = [
+        address,
+        pick(edit rng, coauthors),
+        pick(edit rng, coauthors + [submitter]),
+      ]
+      expect post_history(clients.chair, work).status() == 204
+      model.history.push(work)
+    }
+    :clear_history => {
+      expect clients.chair.delete("/history").status() == 204
+      model.history.clear()
+    }
+    :set_cap => {
+      var wanted = copy model
+      wanted.load_caps[address] = rng.below(4)
+      body = json.object().put("load_cap", wanted.load_caps[address]).finish()
+      status = clients.chair.patch("/reviewers/{who + 1}", body).status()
+      expect status == if wanted.is_within_caps() { 204 } else { 409 }
+      if status == 204 { model = wanted }
+    }
+    :adjust => {
+      (paper, panel) = (model.papers[at], pick(edit rng, trios() + [[]]))
+      reason: Text? = if panel.is_empty() { "cleared_by_chair" } else { none }
+      var wanted = copy model
+      wanted.papers[at] = Paper { ..paper, panel, reason }
+      is_allowed = wanted.is_within_caps() and not panel.any(one => model.has_conflict(one, paper))
+
+      change = json.object().put("paper_id", id).put("reviewers", panel).finish()
+      status = clients.chair.patch("/assignments", `{"papers":[` + change + "]}").status()
+      expect status == if is_allowed { 204 } else { 409 }
+      if is_allowed { model = wanted }
+    }
+    :run => run(edit model, clients.chair)
+  }
+
+  model.release_conflicted()
+}
+
+test "the stored and shown assignments agree with a plain model after every step" with scenarios {
+  set_time_limit(5m)
+  with_server(() => {
+    chair = log_in_chair()
+    clients = Clients {
+      chair,
+      author: sign_up(submitter),
+      reviewers: reviewers.map(email => add_reviewer(chair, email, 2)),
+    }
+
+    var model = Model { load_caps: Map.of(reviewers, email => (email, 2)) }
+    var rng = random.new(6), reasons_seen = Set<Text?>()
+    for _ in 0..400 {
+      take_step(edit model, clients, edit rng)
+
+      var shown = Map<Int, (List<Text>, Text?)>()
+      reply = json.parse(chair.get("/assignments").body)
+      for row in reply.at("assigned").items() {
+        shown[row.at("paper_id").int()] = (row.at("reviewers").decode<List<Text>>(), none)
+      }
+
+      for row in reply.at("unassigned").items() {
+        shown[row.at("paper_id").int()] = ([], Text(row.at("reason").text()))
+      }
+
+      expect shown == Map.of(model.papers, paper => (paper.id, (paper.panel, paper.reason)))
+      for paper in model.papers {
+        expect stored_outcome(paper.id) == (paper.panel, paper.reason)
+        reasons_seen.add(paper.reason)
+      }
+    }
+
+    expect reasons_seen.size == 6  // each of the five, and none
+  })
+}
