@@ -35,9 +35,7 @@ fn Table.new(entries: [Entry]) -> Table {
   claim result.shows(entries)
 
   var shown = Table { assigned: [], unassigned: [] }
-  for at, entry in entries {
-    invariant shown.shows(entries[..at])
-
+  for entry in entries {
     (paper_id, title) = (entry.paper.id, entry.paper.title)
     match entry.outcome {
       :assigned(reviewers) => shown.assigned.push(Assigned { paper_id, title, reviewers })

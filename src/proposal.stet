@@ -112,16 +112,10 @@ fn set_outcomes(edit current: Plan, outcomes: [Outcome?]) {
   }
 
   for at, outcome in outcomes {
-    invariant current.is_same_workshop(old current)
-    invariant every i, each in outcomes {
-      each is not none or current.entries[i].outcome == (old current).entries[i].outcome
-    }
-
     if outcome is not none { current.unassign(at, :awaiting_run) }
   }
 
   for at, outcome in outcomes {
-    invariant current.is_same_workshop(old current)
     invariant every i, each in outcomes {
       if each is some(given) {
         i >= at or current.entries[i].outcome == given

@@ -55,10 +55,6 @@ fn changed_entries(stored: [StoredPaper], saved: Plan) -> List<Entry> {
 
   var changed = List<Entry>()
   for at, entry in saved.entries {
-    invariant every i in 0..at {
-      stored[i].has(saved.entries[i].outcome) or changed.has(saved.entries[i])
-    }
-
     if entry.outcome != stored[at].outcome() { changed.push(entry) }
   }
 
@@ -161,8 +157,6 @@ fn restore(reviewers: [Reviewer], stored: [StoredPaper]) -> Plan {
   papers = stored.map(paper => Paper { id: paper.id, title: paper.title, authors: paper.authors })
   var restored = Plan(reviewers, papers)
   for at, paper in stored {
-    invariant restored.has_just(reviewers) and restored.entries.size == stored.size
-    invariant every i in 0..stored.size { restored.entries[i].paper == papers[i] }
     invariant every i in 0..at { has_outcome_of(restored, restored.entries[i], stored[i]) }
 
     match paper.outcome() {

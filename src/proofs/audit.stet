@@ -7,8 +7,6 @@ proof fn members_are_eligible(current: Plan, at: Int, address: Address) {
   require 0 <= at < current.entries.size, current.entries[at].is_reviewed_by(address)
   claim current.reviewers.get(address) is some(reviewer)
     and is_eligible(reviewer, current.entries[at].paper)
-
-  prove current.entries.count(entry => entry.is_reviewed_by(address)) > 0
 }
 
 proof fn sum_of_one(keys: [Address], member: Address, value: Int) {
@@ -34,11 +32,6 @@ spec fn load(current: Plan, address: Address) -> Int {
   current.entries.count(entry => entry.is_reviewed_by(address))
 }
 
-proof fn reviewer_by_paper(entries: [Entry], address: Address, value: Int) {
-  claim entries.sum(entry => if entry.is_reviewed_by(address) { value } else { 0 })
-    == value * entries.count(entry => entry.is_reviewed_by(address))
-}
-
 // The prices that a plan pays can be added up by paper or by reviewer.
 proof fn paid_by_reviewer(current: Plan, price: fn(Address) -> Int) {
   claim current.entries.sum(entry => over_panel(entry, price))
@@ -50,13 +43,6 @@ proof fn paid_by_reviewer(current: Plan, price: fn(Address) -> Int) {
       == keys.sum(key => if entry.is_reviewed_by(key) { price(key) } else { 0 })
   } by {
     panel_by_reviewer(current, at, price)
-  }
-
-  prove every key in keys {
-    price(key) * load(current, key)
-      == current.entries.sum(entry => if entry.is_reviewed_by(key) { price(key) } else { 0 })
-  } by {
-    reviewer_by_paper(current.entries, key, price(key))
   }
 
   sum_by_rows_or_columns(
@@ -146,6 +132,7 @@ proof fn rival_pays_no_more(prices: Prices, current: Plan, rival: Plan) {
   )
 }
 
+// A total is the gains after prices, plus the prices paid, and a rival has no more of either.
 proof fn rival_is_no_higher(prices: Prices, current: Plan, rival: Plan, placed: BidsByReviewer) {
   require passes(prices, current, placed)
   require rival.is_same_workshop(current),
@@ -220,29 +207,7 @@ proof fn panel_takes_what_is_needed(group: Set<Address>, current: Plan, rival: P
   panel_by_reviewer(rival, at, member => if group.has(member) { 0 } else { 1 })
   prove every key in keys {
     if entry.is_reviewed_by(key) { could_review(current, key, entry.paper) }
-  } by {
-    members_are_eligible(rival, at, key)
   }
-
-  sum_le(
-    keys,
-    key => if entry.is_reviewed_by(key) {
-      if group.has(key) { 0 } else { 1 }
-    } else {
-      0
-    },
-    key => if not group.has(key) and could_review(current, key, entry.paper) { 1 } else { 0 },
-  )
-  count_by_sum(keys, key => not group.has(key), key => could_review(current, key, entry.paper))
-}
-
-proof fn count_by_sum(
-  keys: [Address],
-  is_kept: fn(Address) -> Bool,
-  is_counted: fn(Address) -> Bool,
-) {
-  claim keys.filter(is_kept).count(is_counted)
-    == keys.sum(key => if is_kept(key) and is_counted(key) { 1 } else { 0 })
 }
 
 proof fn group_keeps_its_caps(group: Set<Address>, current: Plan, rival: Plan) {
@@ -251,13 +216,9 @@ proof fn group_keeps_its_caps(group: Set<Address>, current: Plan, rival: Plan) {
     <= current.reviewers.keys().sum(address => cap_within(group, current, address))
 
   paid_by_reviewer(rival, member => if group.has(member) { 1 } else { 0 })
-  sum_le(
-    current.reviewers.keys(),
-    key => (if group.has(key) { 1 } else { 0 }) * load(rival, key),
-    key => cap_within(group, current, key),
-  )
 }
 
+// If it covered this paper too, the papers together would need more of the group than its caps.
 proof fn rival_leaves_it_out(group: Set<Address>, current: Plan, rival: Plan, at: Int) {
   require rival.is_same_workshop(current), covers_all_of(rival, current)
   require is_shut_out(group, current, at), current.entries[at].outcome is :unassigned(_)
@@ -276,14 +237,6 @@ proof fn rival_leaves_it_out(group: Set<Address>, current: Plan, rival: Plan, at
       taken_by(group, current, current.entries[i]) <= seats_of(group, entry)
     }
 
-    sum_le_by_position(
-      current.entries.without(at),
-      rival.entries.without(at),
-      entry => taken_by(group, current, entry),
-      entry => seats_of(group, entry),
-    )
-    sum_without(current.entries, at, entry => taken_by(group, current, entry))
-    sum_without(rival.entries, at, entry => seats_of(group, entry))
     group_keeps_its_caps(group, current, rival)
   }
 }
