@@ -18,7 +18,7 @@
 ## Other rules
 - A paper has three reviewers or none. If one of them turns out to have a conflict, it loses all three, and is listed as `late_conflict` until the chair or a run fills it.
 - A run starts afresh, so it replaces the chair's adjustments. While one is under way, adjustments and other runs get 409.
-- A run uses the papers and bids that there were when it began. If a conflict, a cap or a removal spoils its answer, it starts again, and after eight tries it fails and changes nothing.
+- A run uses the papers and bids that there were when it began. If a conflict, a cap or a removal spoils its answer, it starts again, and after eight tries it fails and changes nothing. So does a run whose answer can't be shown to keep rule 4.
 - An unassigned paper's reason says what happened when it was left out, and isn't updated when caps or conflicts change.
 - A reviewer may have as many papers as their cap. A cap can't go below the papers that they have, and a reviewer who has papers can't be removed.
 - A reviewer's bids and declared conflicts are kept if they're removed and listed again.

@@ -57,12 +57,23 @@ If there are reviewers enough for every paper that has three without a conflict,
 
 ## What's checked
 **Proved:**
-- An address's domain is the lowercase part after its last @.
-- A conflict is found exactly when the reviewer is one of the authors, shares an author's domain that isn't on the webmail list, has one of them as a past coauthor, or has declared one. The list, in src/addresses.stet, is only spot-checked.
+- An address's domain is the lowercase part after the last @ of the text that was read, and two spellings that differ in case are one address.
+- A conflict is found exactly when the reviewer is one of the authors, shares an author's domain that isn't on the webmail list, has one of them as a past coauthor, or has declared one.
 - In any plan, whether a run or the chair made it, every paper has three different reviewers or a reason, nobody has a paper that they have a conflict with, and nobody is over their cap. Three reviewers who keep those rules are always accepted for a paper that has none.
+- Every paper, reviewer, cap, declaration and past coauthor that the queries return reaches the plan, and every bid reaches the run. A stored panel is kept unless one of its members has a conflict.
+- A run saves what it proposed for each paper that's still there. The rows that are handed to the statements that save a plan cover each paper whose outcome changed, and say only what the plan does.
+- The table and the download have one row for each paper in the loaded plan, with its reviewers or its reason.
+- A run says that a paper has too few reviewers exactly when fewer than three have no conflict with it and a cap above 0. The total in its proposal is that of its panels.
 
-Every assignment is saved from a plan and shown from one. Loading its papers, caps, declarations and history from the database, saving it and showing it are only tested.
+**Checked on every run, by a check that's proved:** no other choice of reviewers for the covered papers has a higher total bid, and no paper that's left out could be added, even by moving reviewers. That's for the workshop as it was when the run began. The solver itself isn't proved. An answer that fails the check in src/audit.stet isn't saved, and that the solver's answers pass is only tested.
 
-**Checked by the database at each commit:** three different reviewers or a reason, load caps, and declared conflicts.
+**Where the proofs stop:** at the text of the SQL statements, at the queue that hands a run's answer on to be saved, and at the libraries that write JSON and CSV. They take the webmail list and the points for each bid as given.
 
-**Only tested:** that a run's total is the highest and its reasons are right (against trying every assignment of small workshops, and by an independent check at 300 papers), which texts count as addresses, confirming an address, who may use each route, changes that race, and runs that crash or fail.
+**Checked by the database at each commit:** three different reviewers or a reason, load caps, that reviewers have confirmed their addresses, and every kind of conflict, whether it or the assignment came first. Another program that writes to the database at the same time as the server has to use serializable transactions, or a past coauthor could get through.
+
+**Only tested:**
+- The SQL statements, the chair's adjustments and the numbers that a run records, against a plain model over 400 random steps.
+- Which papers to leave out when reviewers run short, and `is_best`. That's against trying every assignment, at up to 15 papers. At 300, where the search runs out, tests check the panels and how many papers are covered, but not how near the total is to the best.
+- The webmail list. It has to match the database's copy, and have nothing that's named as a university or a government body is. A provider that both lack causes extra conflicts.
+- That an author or a reviewer gets the same replies from every route whatever the assignments are. Timing isn't compared: declaring a conflict takes longer if the reviewer had that paper, which they then lose.
+- Which texts count as addresses, confirming an address, who may use each route, the conflicts that a reviewer is shown, changes that race, and runs that crash or fail.
