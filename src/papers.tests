@@ -21,6 +21,16 @@ test "a paper needs an account, a title and valid addresses" {
   })
 }
 
+// Python's json module, for one, writes each letter that's outside ASCII as an escape.
+test "a Russian paper that's within the quotas is taken, though its letters are escaped" {
+  with_server(() => {
+    (title, abstract) = (`\u0436`.repeat(500), `\u0436`.repeat(10_000))
+    coauthors = List.filled_by(100, at => "\"first.last{at}@uni-place.edu\"").join(",")
+    body = "\{\"title\":\"{title}\",\"abstract\":\"{abstract}\",\"coauthors\":[{coauthors}]}"
+    expect sign_up("ann@mit.edu").post("/papers", body).status() == 201
+  })
+}
+
 test "a paper is listed for its submitter and the chair, and only they can withdraw it" {
   with_server(() => {
     (ann, bo, chair) = (sign_up("ann@mit.edu"), sign_up("bo@cmu.edu"), log_in_chair())
