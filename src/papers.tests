@@ -1,3 +1,4 @@
+import json
 import server/scenarios { anonymous }
 import ./scenes { log_in_chair, post_paper, sign_up, with_server }
 
@@ -28,6 +29,62 @@ test "a Russian paper that's within the quotas is taken, though its letters are 
     coauthors = List.filled_by(100, at => "\"first.last{at}@uni-place.edu\"").join(",")
     body = "\{\"title\":\"{title}\",\"abstract\":\"{abstract}\",\"coauthors\":[{coauthors}]}"
     expect sign_up("ann@mit.edu").post("/papers", body).status() == 201
+  })
+}
+
+// In JSON any character may be written as an escape, or as two if it's beyond U+FFFF.
+fn escaped(text: Str) -> Text {
+  var units = List<Int>()
+  for letter in text.chars {
+    beyond = Int(letter) - 0x10000
+    units += if beyond < 0 {
+      [Int(letter)]
+    } else {
+      [0xd800 + beyond / 1024, 0xdc00 + beyond % 1024]
+    }
+  }
+
+  "\"" + units.map(unit => `\u` + unit.hex(4)).join("") + "\""
+}
+
+// Each coauthor's address has 254 characters, which is the most that one can.
+fn long_paper(letter: Str, title: Size, abstract: Size, coauthors: Size) -> Draft {
+  domain = "{"d".repeat(61)}.".repeat(3) + "edu"
+  Draft {
+    title: letter.repeat(title),
+    abstract: letter.repeat(abstract),
+    coauthors: List.filled_by(coauthors, at => "{at.zero_pad(64)}@{domain}"),
+  }
+}
+
+data Draft is json.Json { title: Text, abstract: Text, coauthors: List<Text> }
+
+fn Draft.body(self, is_escaped: Bool) -> Text {
+  if not is_escaped { return json.encode(self) }
+  coauthors = @coauthors.map(address => escaped(address)).join(",\n    ")
+  "\{\n  \"title\": {escaped(@title)},\n  \"abstract\": {escaped(@abstract)},\n  \"coauthors\": [{coauthors}]\n}"
+}
+
+test "the quotas alone decide how large a paper may be, whatever its script or its JSON" {
+  with_server(() => {
+    ann = sign_up("ann@mit.edu")
+    (letter, is_escaped) = (each("a", "\"", "ж", "漢", "𝛼"), each(false, true))
+    largest = long_paper(letter, 500, 10_000, 100)
+    expect ann.post("/papers", largest.body(is_escaped)).status() == 201
+
+    stored = ann.get("/papers")
+    expect stored.text_at("items.0.title") == largest.title
+    expect stored.text_at("items.0.abstract") == largest.abstract
+    expect stored.json_at("items.0.authors") == json.encode(["ann@mit.edu"] + largest.coauthors)
+
+    for (title, abstract, coauthors) in [
+      (501, 10_000, 100),
+      (500, 10_001, 100),
+      (500, 10_000, 101),
+    ] {
+      too_large = long_paper(letter, title, abstract, coauthors)
+      expect ann.post("/papers", too_large.body(is_escaped)).status() == 400
+    }
   })
 }
 
