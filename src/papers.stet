@@ -11,7 +11,7 @@ import ./access
 import ./addresses { Address }
 
 pub fn add_routes(edit router: http.Router<Text>) {
-  router.change("POST /papers", submit)
+  router.with(http.Options { max_body }, group => group.change("POST /papers", submit))
   router.read("GET /papers", list)
   router.change("DELETE /papers/:id", withdraw)
 }
@@ -25,6 +25,9 @@ type Title = Text
 
 type Abstract = Text where it.char_count() <= 10_000
 type Coauthors = List<Address> where it.size <= 100
+
+// A paper at all three limits takes 280 KB of JSON, if every character is written as an escape.
+const max_body = 300_000
 
 data NewPaper is Json { title: Title, abstract: Abstract = "", coauthors: Coauthors = [] }
 data Submitted is Json, Row { id: Int }
