@@ -1,6 +1,7 @@
 #!/bin/sh
-# Sends the built server's routes a workshop that takes the most memory that authors can make it:
-# 2,000 papers of 101 authors each, with every text and address as long as it may be.
+# Takes the built server through a workshop that needs the most memory that authors can make it:
+# 2,000 papers of 101 authors each, with every text and address as long as it may be. Every route
+# that reads papers has to work. slow/largest.sh has the most reviewers and bids.
 # The rows are put straight into the database, to save time.
 set -e
 
@@ -34,7 +35,50 @@ insert into paper (submitter_id, title, abstract, authors)
   select member_id, repeat(U&'\+01D6FC', 500), repeat(U&'\+01D6FC', 10000),
     array(select longest(p * 101 + a) from generate_series(0, 100) a)
   from person, generate_series(1, 2000) p;
+insert into st_member (id, name, login_name, stamp)
+  select 'm' || i, longest(-i), longest(-i), '' from generate_series(1, 9) i;
+insert into person select id, name from st_member where role = 0;
+insert into reviewer (address, load_cap) select address, 600 from person;
 SQL
+
+call 200 GET /papers
+call 200 GET /bids
+
+call 202 POST /runs
+for _ in $(seq 300); do
+  call 200 GET /runs/1 > /dev/null
+  grep -q '"running"' reply || break
+  sleep 1
+done
+grep -q '"status":"done".*"assigned":2000,"unassigned":0' reply
+
+# Every paper is set again by hand, to the reviewers that it has.
+sql > all.json <<'SQL'
+select json_build_object('papers', json_agg(json_build_object(
+  'paper_id', id, 'reviewers', array(select reviewer from assignment where paper_id = paper.id))))
+from paper
+SQL
+call 204 PATCH /assignments --json @all.json
+
+is_released() { [ "$(sql -c "select unassigned_reason from paper where id = $1")" = late_conflict ]; }
+
+paper=$(sql -c "select min(paper_id) from assignment where reviewer = 'chair@workshop.org'")
+call 204 PUT "/papers/$paper/conflict"
+is_released "$paper"
+
+# This is 4 MB of history, in which one paper's authors have all written with its reviewers.
+paper=$(sql -c "select max(paper_id) from assignment")
+sql > history.json <<SQL
+select json_build_object('papers', json_agg(json_build_object('authors', authors || array(
+  select reviewer from assignment where paper_id = paper.id and paper.id = $paper))))
+from paper where id between $paper - 157 and $paper
+SQL
+call 204 POST /history --json @history.json
+is_released "$paper"
+
+call 200 GET /assignments
+[ "$(grep -o '"paper_id"' reply | wc -l)" = 2000 ]
 
 call 200 GET /assignments.csv
 [ "$(wc -l < reply)" = 2001 ]
+grep VmHWM "/proc/$server/status" || true
