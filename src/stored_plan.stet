@@ -9,8 +9,9 @@ import ./conflicts { Paper, Reviewer }
 import ./history
 import ./plan { Entry, Outcome, Plan, Reason }
 
-// For a route that loads the plan, which checks every assignment again.
-pub const route_options: http.Options = http.Options { cpu: 10s }
+// For a route that loads the plan, which checks every assignment again. At the quotas, with the
+// longest addresses, that takes about 400 MB.
+pub const route_options: http.Options = http.Options { cpu: 10s, memory: 768 << 20 }
 
 pub fn load(edit tx: Tx) -> Plan {
   claim if succeeds { was_loaded(result) }
