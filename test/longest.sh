@@ -62,9 +62,19 @@ call 204 PATCH /assignments --json @all.json
 
 is_released() { [ "$(sql -c "select unassigned_reason from paper where id = $1")" = late_conflict ]; }
 
-paper=$(sql -c "select min(paper_id) from assignment where reviewer = 'chair@workshop.org'")
-call 204 PUT "/papers/$paper/conflict"
-is_released "$paper"
+# A reviewer declares a conflict with twelve of their papers at once, which mustn't add to the
+# server's peak memory as twelve plans would.
+papers=$(sql -c "select paper_id from assignment where reviewer = 'chair@workshop.org' limit 12")
+peak_kb() { awk '/VmHWM/ { print $2 }' "/proc/$server/status"; }
+before=$(peak_kb) callers=
+for paper in $papers; do
+  call 204 PUT "/papers/$paper/conflict" &
+  callers="$callers $!"
+done
+for caller in $callers; do wait "$caller"; done
+for paper in $papers; do is_released "$paper"; done
+echo "peak memory: $before KB before the declarations, and $(peak_kb) KB after"
+[ "$(peak_kb)" -lt $((before + 100000)) ]
 
 # This is 4 MB of history, in which one paper's authors have all written with its reviewers.
 paper=$(sql -c "select max(paper_id) from assignment")
@@ -81,4 +91,3 @@ call 200 GET /assignments
 
 call 200 GET /assignments.csv
 [ "$(wc -l < reply)" = 2001 ]
-grep VmHWM "/proc/$server/status" || true
