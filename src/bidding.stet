@@ -14,6 +14,9 @@ import ./stored_plan
 import ./bids { Bid }
 
 pub fn add_routes(edit router: http.Router<Text>) {
+  // Loading the plan is costly, so only the chair and the run may cause that.
+  claim stored_plan.load_papers never called
+
   router.query("GET /bids", list)
   router.change("PUT /papers/:id/bid", place_bid)
   router.with(

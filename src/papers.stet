@@ -9,8 +9,12 @@ import server/row
 import server/verbs { Verbs }
 import ./access
 import ./addresses { Address }
+import ./stored_plan
 
 pub fn add_routes(edit router: http.Router<Text>) {
+  // Loading the plan is costly, so only the chair and the run may cause that.
+  claim stored_plan.load_papers never called
+
   router.with(http.Options { max_body }, group => group.change("POST /papers", submit))
   router.read("GET /papers", list)
   router.change("DELETE /papers/:id", withdraw)
