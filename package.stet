@@ -17,5 +17,6 @@ limits src/main.stet
   // Only the chair's routes and the run see who reviews a paper.
   only src/stored_plan may use src/access.is_assigned
   only src/assignments, src/runs may use src/stored_plan.load, src/stored_plan.update
+  only src/history may use src/stored_plan.release_conflicted_papers
 
   nobody may use db.unchecked

@@ -19,10 +19,7 @@ pub fn add_routes(edit router: http.Router<Text>) {
 
   router.query("GET /bids", list)
   router.change("PUT /papers/:id/bid", place_bid)
-  router.with(
-    stored_plan.route_options,
-    group => group.change("PUT /papers/:id/conflict", declare_conflict),
-  )
+  router.change("PUT /papers/:id/conflict", declare_conflict)
   router.change("DELETE /papers/:id/conflict", retract_conflict)
 }
 

@@ -133,8 +133,15 @@ pub fn release_conflicted_papers(edit tx: Tx) {
 
 // The same, for one reviewer's new conflict with one paper. It doesn't say whether they had it.
 pub fn release_if_assigned(edit tx: Tx, me: OnCommittee, paper_id: Int) {
-  // Most declarations come before any run, and needn't load the whole plan.
-  if access.is_assigned(edit tx, me, paper_id) { release_conflicted_papers(edit tx) }
+  if not access.is_assigned(edit tx, me, paper_id) { return }
+
+  // Taking a paper's reviewers away can't break a rule, so this needn't load the plan.
+  ids: List<Int> = [paper_id]
+  write(edit tx, Changes {
+    ids,
+    seats: [],
+    ids_by_reason: Map.of_pairs([(some(Reason.late_conflict), ids)]),
+  })
 }
 
 data Seat is Row { paper_id: Int, reviewer: Address }
