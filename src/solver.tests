@@ -228,3 +228,40 @@ test "with 300, a search that runs out says so, and each track has the best for 
     }
   }
 }
+
+// ## Large workshops with a perfect answer hidden in them
+
+// Each reviewer has one of these letters for each paper, at random. Then some papers are dealt
+// three eager reviewers each until everyone is at their cap, which no assignment can beat.
+fn planted(
+  edit rng: random.Rng,
+  papers: Size,
+  reviewers: Size,
+  load_cap: u32,
+  letters: Str,
+) -> Problem {
+  var rows = List<List<u8>>(), undealt = List.filled_by(papers, paper => paper)
+  for paper in 0..papers {
+    rows.push([])
+    for _ in 0..reviewers { rows[paper].push(letters.bytes[rng.below(letters.size)]) }
+  }
+
+  var deck = List.filled_by(reviewers, reviewer => reviewer)
+  rng.shuffle(edit undealt)
+  for _ in 0..load_cap {
+    rng.shuffle(edit deck)
+    for trio in deck.chunks(3) {
+      paper = undealt.pop() else panic("reviewers run short")
+      for reviewer in trio { rows[paper][reviewer] = 'e' }
+    }
+  }
+
+  problem_of(List.filled(reviewers, load_cap), rows.map(row => row.utf8_lossy()))
+}
+
+test "with room for 189 of 300 papers, those are covered that can have three eager reviewers" {
+  var rng = random.new(6)
+  problem = planted(edit rng, 300, 81, 7, "eux" + ".".repeat(47))
+  solution = solve(problem)
+  expect (covered_papers(problem, solution).size, total_points(solution)) == (189, 189 * 6)
+}
