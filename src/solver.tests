@@ -265,3 +265,35 @@ test "with room for 189 of 300 papers, those are covered that can have three eag
   solution = solve(problem)
   expect (covered_papers(problem, solution).size, total_points(solution)) == (189, 189 * 6)
 }
+
+// Choosing the papers is NP-hard, so a run can't promise the best. These say how near it has to
+// get.
+fn expect_near_best(problem: Problem, best: (Int, Int)) {
+  edges = problem.candidates.sum(candidates => candidates.size + 1) + problem.load_caps.size
+  solution = solve(problem, budget: min(usual_budget, 100 * edges))  // which saves time
+  found = (Int(covered_papers(problem, solution).size), total_points(solution))
+  expect found <= best and (found == best or not solution.is_best)
+  expect found.0 * 100 >= best.0 * 99
+  expect found.1 * 100 >= best.1 * 97
+}
+
+test "a short-handed workshop comes near its best, whether bids are few or conflicts are many" {
+  set_time_limit(120s)
+  (reviewers, load_cap, letters) = each(
+    (60, 8, "eeux" + ".".repeat(60)),
+    (99, 4, "ewwux" + ".".repeat(60)),
+    (99, 2, "ew." + "x".repeat(97)),
+    (150, 2, "e.u" + "x".repeat(147)),
+  )
+
+  var rng = random.new(u64(each(0..3)))
+  most = reviewers * load_cap / 3
+  expect_near_best(planted(edit rng, 300, reviewers, u32(load_cap), letters), (most, most * 6))
+}
+
+test "so does one whose best has to leave some reviewers with room, or with papers they don't want" {
+  set_time_limit(120s)
+  var rng = random.new(u64(each(0..3)))
+  tracks = short_tracks(edit rng, 60)
+  expect_near_best(joined(tracks), best_of(tracks))
+}
