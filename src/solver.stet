@@ -4,7 +4,7 @@
 // source to each paper, one to each of its reviewers, and at most a reviewer's cap on to the sink.
 // A paper has all three reviewers or none, though, so when they run short the set has to be chosen.
 // That's NP-hard, since it includes set packing, so the search for the best set has a budget.
-part seating, evidence
+part seating, pricing, evidence
 
 import graph
 import ./plan { panel_size }
@@ -41,7 +41,8 @@ pub fn solve(problem: Problem, budget: Size = usual_budget) -> Solution {
     return Solution { panels: relaxed, is_best: true }
   }
 
-  found = network.search(start, network.round(relaxed), budget / network.edges.edge_count)
+  steps = budget / network.edges.edge_count
+  found = network.search(start, network.guess(relaxed, min(steps, most_guesses)), steps)
   if found.is_best { return found }
 
   // A search that was cut short may have found a set that still has room for a paper.
@@ -155,12 +156,16 @@ fn Network.cheapest_flow(self, choices: [Choice], count: Int) -> Panels {
 }
 
 // Turns panels that may be short into whole ones. The papers that are nearest to a whole panel come
-// first, and each is covered if it can be together with those before it.
+// first.
 fn Network.round(self, partial: Panels) -> Panels {
   var papers = List.filled_by(partial.size, paper => paper)
   papers.sort_by(paper => (-partial[paper].size, -points_of(partial[paper])))
+  @cover_in_order(papers)
+}
 
-  var seating = Seating(@problem), choices = List.filled(partial.size, Choice.left_out)
+// Takes every paper once, and covers it if it can be together with those before it.
+fn Network.cover_in_order(self, papers: [Int]) -> Panels {
+  var seating = Seating(@problem), choices = List.filled(papers.size, Choice.left_out)
   for paper in papers {
     seating.cover(paper) catch _ { continue }
     choices[paper] = :covered

@@ -161,6 +161,20 @@ test "a small workshop gets the best of all assignments, and a search only says 
   expect improved > 0  // or these problems wouldn't try the search
 }
 
+// A good guess leaves the search little to find, which could hide a slip in it.
+test "the search finds the best with no guess to start from" {
+  var rng = random.new(7)
+  for _ in 0..500 {
+    (papers, reviewers) = (1 + rng.below(6), 3 + rng.below(5))
+    problem = random_problem(edit rng, papers, reviewers, 3)
+    (all_open, no_panels) =
+      (List.filled(papers, Choice.open), List.filled(papers, List<Candidate>()))
+    solution = Network(problem).search(all_open, no_panels, 1_000)
+    expect solution.is_best
+    expect (covered_papers(problem, solution).size, total_points(solution)) == model_best(problem)
+  }
+}
+
 // ## Large workshops whose best is known
 
 // One workshop made of tracks that share no reviewers, so its best is the sum of theirs.
