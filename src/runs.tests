@@ -136,3 +136,28 @@ test "a run whose answer has gone stale solves the workshop again" {
     expect workshop.outcomes() == ["b c d"]
   })
 }
+
+test "whatever fails during a run, it ends, and the table has all of its answer or none" {
+  set_time_limit(5m)
+  with_server(() => {
+    workshop = Workshop(papers: 2, load_caps: [2, 2, 1, 1])
+    expect put_bid(workshop.reviewers[2], 2, "eager").status() == 204
+    simulate(() => {
+      _ = workshop.chair.post("/runs", "")
+      scenarios.wait(2s)
+    })
+
+    expect becomes_true(10m, () => not run_statuses().has("running"))
+    expected: List<Text> = if run_statuses().has("done") {
+      ["a b d", "a b c"]
+    } else {
+      ["awaiting_run", "awaiting_run"]
+    }
+
+    expect workshop.outcomes() == expected
+  })
+}
+
+fn run_statuses() -> List<Text> {
+  test_db.rows("select status from run").filter_map(row => row[0])
+}
