@@ -1,6 +1,7 @@
 // An HTTP service that assigns reviewers to a workshop's papers. NOTES.md lists its rules, and
 // README.md its routes and settings.
 
+import backoff
 import cores
 import settings
 import system
@@ -49,7 +50,11 @@ fn main() {
   // handler has checked is still true when it commits.
   var opened = db.open_from_settings(db.all_serializable())
   opened.migrate<database.Migrations>()
-  with Db = opened { accounts.add_chair_from_settings() }
+
+  // This is safe to repeat. As a migration does, it outlasts a lost connection.
+  with Db = opened {
+    backoff.retry(accounts.add_chair_from_settings, e => e.status == 503, max_attempts: 10)
+  }
 
   cores.each(config.core_count(port), _ => {
     sender = Mailer.from_settings()
