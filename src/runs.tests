@@ -137,7 +137,7 @@ test "a run whose answer has gone stale solves the workshop again" {
   })
 }
 
-test "whatever fails during a run, it ends, and the table has all of its answer or none" {
+test "whatever fails for a moment, a run that was started is done, and its whole answer is saved" {
   set_time_limit(5m)
   with_server(() => {
     workshop = Workshop(papers: 2, load_caps: [2, 2, 1, 1])
@@ -147,7 +147,7 @@ test "whatever fails during a run, it ends, and the table has all of its answer 
       scenarios.wait(2s)
     })
 
-    expect becomes_true(10m, () => not run_statuses().has("running"))
+    expect becomes_true(10m, () => run_statuses().all(status => status == "done"))
     expected: List<Text> = if run_statuses().has("done") {
       ["a b d", "a b c"]
     } else {
