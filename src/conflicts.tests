@@ -16,6 +16,11 @@ test "a shared webmail domain is no conflict, but being the author is" {
     == :own_paper
 }
 
+test "the large providers' domains for other countries are no conflict either" {
+  domain = each("hotmail.ca", "live.com.au", "outlook.in", "yahoo.com.tw", "gmx.fr", "sina.cn")
+  expect find(reviewer_at("rae@{domain}"), paper_by(["ann@{domain}"])) is none
+}
+
 test "having written with any of the authors is a conflict" {
   rae = Reviewer { ..reviewer_at("rae@eth.ch"), past_coauthors: Set.of([address("bo@gmail.com")]) }
   expect find(rae, paper_by(["ann@mit.edu", "bo@gmail.com"])) == :past_coauthor
