@@ -83,6 +83,14 @@ const webmail_domains: Set<Text> = Set.of(
     mail.ru bk.ru inbox.ru list.ru yandex.com yandex.ru ya.ru ukr.net
     qq.com foxmail.com 126.com 163.com yeah.net sina.com sohu.com aliyun.com
     naver.com daum.net hanmail.net rediffmail.com
+    hotmail.be hotmail.ca hotmail.ch hotmail.co.jp hotmail.com.ar hotmail.com.au hotmail.com.br
+    hotmail.nl hotmail.se
+    live.be live.com.ar live.com.au live.com.mx live.dk live.ie live.in live.jp live.no live.se
+    outlook.be outlook.com.au outlook.com.br outlook.in outlook.it outlook.pt
+    yahoo.co.id yahoo.com.ar yahoo.com.hk yahoo.com.mx yahoo.com.sg yahoo.com.tw
+    yahoo.gr yahoo.ie yahoo.in yahoo.se
+    gmx.co.uk gmx.fr gmx.us tutamail.com tutanota.de yandex.by yandex.kz yandex.ua
+    139.com sina.cn vip.qq.com nate.com rambler.ru
     """.words()
     .map(word => Text(word))
 )

@@ -214,5 +214,20 @@ pub Migrations is db.Schema {
       "validate_assign_only_confirmed",
       "alter table assignment validate constraint reviewer_is_confirmed",
     ),
+    db.step(
+      "add_regional_webmail_domains",
+      """
+        insert into webmail_domain select found[1] from regexp_matches('
+          hotmail.be hotmail.ca hotmail.ch hotmail.co.jp hotmail.com.ar hotmail.com.au hotmail.com.br
+          hotmail.nl hotmail.se
+          live.be live.com.ar live.com.au live.com.mx live.dk live.ie live.in live.jp live.no live.se
+          outlook.be outlook.com.au outlook.com.br outlook.in outlook.it outlook.pt
+          yahoo.co.id yahoo.com.ar yahoo.com.hk yahoo.com.mx yahoo.com.sg yahoo.com.tw
+          yahoo.gr yahoo.ie yahoo.in yahoo.se
+          gmx.co.uk gmx.fr gmx.us tutamail.com tutanota.de yandex.by yandex.kz yandex.ua
+          139.com sina.cn vip.qq.com nate.com rambler.ru
+        ', '[a-z0-9.-]+', 'g') found
+        """,
+    ),
   ]
 }
