@@ -3,8 +3,15 @@
 ## Open questions
 - **Is cs.mit.edu the same institution as mit.edu?** The spec defines a domain as all that follows the last @, so they differ here. A reviewer has to declare such a conflict.
 - **May an unwilling reviewer be assigned?** Only conflicts exclude anyone in the spec, so yes. An eager bid counts 2, willing 1, no bid 0 and unwilling -1.
-- **Which papers go without when reviewers run short?** As many papers as possible are covered, and the total bid decides among the ways to do that.
-- **Who may review?** Only those whom the chair lists. Otherwise an author could sign up again under a webmail address and review their own paper.
+- **Which papers go without when reviewers run short?** A run aims to cover as many papers as possible, and the total bid decides among the ways to do that. That choice is NP-hard, so it can fall a little short, and `is_best` is then false. The alternative is a search with no time limit.
+- **Who may review?** Only those whom the chair lists. Otherwise an author could sign up again under a webmail address and review their own paper. A listed reviewer can still do that by submitting under a second address, even rae+x@gmail.com for rae@gmail.com.
+- **Should a declared conflict outlast a paper's being submitted again?** It doesn't. To change a paper, its author withdraws it and submits it again, which loses its bids and declared conflicts, so the next run may give it to a reviewer who had declared one. The alternatives are to let authors edit a paper, or to declare conflicts with people, along with a deadline for submitting.
+- **Do coauthors have to confirm their addresses?** Only the submitter does. So an author can shut out whole institutions by listing made-up coauthors there, and steer the paper toward a friend.
+- **Is sharing a submission to this workshop a conflict?** The spec names only the imported history, so a reviewer who wrote one submission with Ann may be given Ann's other one.
+- **Does a new `CHAIR_EMAIL` replace the chair?** It adds a second, and the first keeps full access. Nothing removes a chair.
+- **Who may submit?** Anyone who confirms an address. Forty accounts can fill the 2,000 places, and the chair can delete their papers but can't bar them.
+- **Are josé@uni.es and "a@b"@x.org valid addresses?** They're refused, even as a coauthor or in the history, since an address here is ASCII with no quoted part. Write an international domain in its xn-- form.
+- **May a reviewer learn that they had a paper by declaring a conflict with it?** The reply is the same, but takes about a millisecond longer. They lose the paper, and learn nothing of its other reviewers.
 
 ## Rules that must always hold
 1. Nobody is assigned a paper that they have a conflict with, whether it was found or declared, and whether that was before or after the assignment.
@@ -26,8 +33,7 @@
 - A bid on a paper that the reviewer has a conflict with is saved, and has no effect.
 - Reviewers see every paper's authors, so that they can tell what to declare. They aren't shown their assignments: the chair passes on the final table.
 - The chair may also submit and review, and still sees everything. The chair's address comes from the settings, and isn't confirmed by mail.
-- Only a paper's submitter has to confirm their address. A paper is a title and an abstract, with no file. To change one, withdraw it and submit it again, which loses its bids and declared conflicts.
+- A paper is a title and an abstract, with no file.
 - A person is one address, ignoring case, so ann+x@gmail.com isn't ann@gmail.com. The history should use the addresses that people use here.
-- An address is ASCII, with no quoted part. Write an international domain in its xn-- form.
 - There are no deadlines for submitting or bidding.
 - The quotas are 2,000 papers, 50 for each submitter, 100 coauthors for each paper, 1,000 reviewers, and 4 MB for each import. A title has up to 500 characters, and an abstract 10,000.

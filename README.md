@@ -8,10 +8,12 @@ Build it with `stet build`. It needs Postgres 14 or later, and these settings:
 | Setting | |
 |-|-|
 | `DATABASE_URL` | The Postgres database. The server makes its tables |
-| `CHAIR_EMAIL`, `CHAIR_PASSWORD` | The chair's account, which is made at the first start |
+| `CHAIR_EMAIL`, `CHAIR_PASSWORD` | The chair's account, which is made at the first start with that address, unless someone has signed up with it. A later change of password here does nothing |
 | `SMTP`, `MAIL_FROM` | The mail relay's HOST:PORT, or `log` to print each mail, and the sender's address |
 | `SMTP_LOGIN` | user:password@HOST, if the relay needs it |
 | `HOST`, `PORT`, `HOSTS` | Where it listens, 127.0.0.1:8080 by default, and the names that it answers to |
+
+At the quotas, with the longest addresses, the run or one of the chair's requests takes about 400 MB of memory.
 
 To try it on a development database:
 
@@ -53,7 +55,7 @@ Bodies are JSON. Signing up or logging in returns a `token`, to send as a bearer
 | | `GET /assignments`, `GET /assignments.csv` | | Each paper's reviewers, or why it has none |
 | | `PATCH /assignments` | `papers`: `[{"paper_id": 1, "reviewers": [three addresses, or none]}, …]` | Makes all of the changes or none, so reviewers can swap |
 
-If there are reviewers enough for every paper that has three without a conflict, a run finds the highest total bid. If not, it also has to choose which papers to leave out, and that search has a budget. A run's `is_best` is false if the budget ran out, and another choice of papers might then cover more or have a higher total. Raise some caps and run it again.
+If there are reviewers enough for every paper that has three without a conflict, a run finds the highest total bid. If not, it also has to choose which papers to leave out. It makes a close guess, and then searches within a budget. A run's `is_best` is false if the budget ran out, and another choice of papers might then cover more or have a higher total. Raise some caps and run it again.
 
 ## What's checked
 **Proved:**
@@ -62,18 +64,19 @@ If there are reviewers enough for every paper that has three without a conflict,
 - In any plan, whether a run or the chair made it, every paper has three different reviewers or a reason, nobody has a paper that they have a conflict with, and nobody is over their cap. Three reviewers who keep those rules are always accepted for a paper that has none.
 - Every paper, reviewer, cap, declaration and past coauthor that the queries return reaches the plan, and every bid reaches the run. A stored panel is kept unless one of its members has a conflict.
 - A run saves what it proposed for each paper that's still there. The rows that are handed to the statements that save a plan cover each paper whose outcome changed, and say only what the plan does.
-- The table and the download have one row for each paper in the loaded plan, with its reviewers or its reason.
+- The table has one row for each paper in the loaded plan, with its reviewers or its reason. The CSV writer is given the same rows and one more. That this is the header, and that the sheet is what's sent, is only tested.
+- The routes for submitting and bidding never load the whole plan, which is costly.
 - A run says that a paper has too few reviewers exactly when fewer than three have no conflict with it and a cap above 0. The total in its proposal is that of its panels.
 
 **Checked on every run, by a check that's proved:** no other choice of reviewers for the covered papers has a higher total bid, and no paper that's left out could be added, even by moving reviewers. That's for the workshop as it was when the run began. The solver itself isn't proved. An answer that fails the check in src/audit.stet isn't saved, and that the solver's answers pass is only tested.
 
-**Where the proofs stop:** at the text of the SQL statements, at the queue that hands a run's answer on to be saved, and at the libraries that write JSON and CSV. They take the webmail list and the points for each bid as given.
+**Where the proofs stop:** at the text of the SQL statements, at the queue that hands a run's answer on to be saved, and at the libraries that write JSON and CSV. They take as given the webmail list, the points for each bid, and the two functions that look up a domain and a reviewer's bid. They're about plans, so the release of one paper when its reviewer declares a conflict is left to the database's checks and the tests.
 
-**Checked by the database at each commit:** three different reviewers or a reason, load caps, that reviewers have confirmed their addresses, and every kind of conflict, whether it or the assignment came first. Another program that writes to the database at the same time as the server has to use serializable transactions, or a past coauthor could get through.
+**Checked by the database at each commit:** three different reviewers or a reason, load caps, that reviewers have confirmed their addresses, and every kind of conflict, whether it or the assignment came first. Another program that writes to the database at the same time as the server has to use serializable transactions, or a past coauthor could get through. The table would still show that paper as `late_conflict`.
 
 **Only tested:**
 - The SQL statements, the chair's adjustments and the numbers that a run records, against a plain model over 400 random steps.
-- Which papers to leave out when reviewers run short, and `is_best`. That's against trying every assignment, at up to 15 papers. At 300, where the search runs out, tests check the panels and how many papers are covered, but not how near the total is to the best.
+- Which papers to leave out when reviewers run short, and `is_best`. That's against trying every assignment, at up to 15 papers. At 300, where the search runs out, it's against workshops whose best is known, and a run has to cover 99% as many papers and get 97% of the total. Another workshop may fall further short, most likely if nearly every reviewer has a conflict with each paper.
 - The webmail list. It has to match the database's copy, and have nothing that's named as a university or a government body is. A provider that both lack causes extra conflicts.
-- That an author or a reviewer gets the same replies from every route whatever the assignments are. Timing isn't compared: declaring a conflict takes longer if the reviewer had that paper, which they then lose.
-- Which texts count as addresses, confirming an address, who may use each route, the conflicts that a reviewer is shown, changes that race, and runs that crash or fail.
+- That an author or a reviewer gets the same replies from every route whatever the assignments are. Timing isn't compared: declaring a conflict takes about a millisecond longer if the reviewer had that paper, which they then lose.
+- Which texts count as addresses, confirming an address, who may use each route, the conflicts that a reviewer is shown, changes that race, runs that crash or fail, and that the largest papers fit the server's limits. A very dense history may not fit them, as when 1,000 reviewers have each written with 3,000 of the authors.
