@@ -1,17 +1,7 @@
 # Notes
 
 ## Open questions
-- **Is cs.mit.edu the same institution as mit.edu?** The spec defines a domain as all that follows the last @, so they differ here. A reviewer has to declare such a conflict.
-- **May an unwilling reviewer be assigned?** Only conflicts exclude anyone in the spec, so yes. An eager bid counts 2, willing 1, no bid 0 and unwilling -1.
-- **Which papers go without when reviewers run short?** A run aims to cover as many papers as possible, and the total bid decides among the ways to do that. That choice is NP-hard, so it can fall a little short, and `is_best` is then false. The alternative is a search with no time limit.
-- **Who may review?** Only those whom the chair lists. Otherwise an author could sign up again under a webmail address and review their own paper. A listed reviewer can still do that by submitting under a second address, even rae+x@gmail.com for rae@gmail.com.
-- **Should a declared conflict outlast a paper's being submitted again?** It doesn't. To change a paper, its author withdraws it and submits it again, which loses its bids and declared conflicts, so the next run may give it to a reviewer who had declared one. The alternatives are to let authors edit a paper, or to declare conflicts with people, along with a deadline for submitting.
-- **Do coauthors have to confirm their addresses?** Only the submitter does. So an author can shut out whole institutions by listing made-up coauthors there, and steer the paper toward a friend.
-- **Is sharing a submission to this workshop a conflict?** The spec names only the imported history, so a reviewer who wrote one submission with Ann may be given Ann's other one.
-- **Does a new `CHAIR_EMAIL` replace the chair?** It adds a second, and the first keeps full access. Nothing removes a chair.
-- **Who may submit?** Anyone who confirms an address. Forty accounts can fill the 2,000 places, and the chair can delete their papers but can't bar them.
-- **Are josé@uni.es and "a@b"@x.org valid addresses?** They're refused, even as a coauthor or in the history, since an address here is ASCII with no quoted part. Write an international domain in its xn-- form.
-- **May a reviewer learn that they had a paper by declaring a conflict with it?** The reply is the same, but takes about a millisecond longer. They lose the paper, and learn nothing of its other reviewers.
+None.
 
 ## Rules that must always hold
 1. Nobody is assigned a paper that they have a conflict with, whether it was found or declared, and whether that was before or after the assignment.
@@ -21,8 +11,23 @@
 5. An address's domain is the lowercase part after its last @, so a change of case hides no conflict.
 6. Nobody submits, bids or is assigned under an address that they haven't confirmed.
 7. Only the chair sees who reviews a paper, or changes that.
+8. Nobody reviews a paper with an author at their own institution, whether a run, the chair or an older version of the program assigned it.
+9. Withdrawing a paper and then submitting it again from the same account never sheds a declared conflict.
+10. Whatever was a conflict before institutions were compared is still one, so sharing a whole domain that isn't on the webmail list always is.
 
 ## Other rules
+- An address's institution is the last two labels of its domain. It's the last three, if it has three, when the last label has two letters and the one before is ac, co, com, edu, go, gov, ne, net, or, org, re or res.
+- A reviewer has a `same_domain` conflict with a paper if they and one of its authors have the same institution, and neither one's whole domain is on the webmail list. A panel that an older version stored with such a conflict becomes `late_conflict`.
+- When a paper is deleted, by its submitter or the chair, each conflict that stands declared with it passes to every paper that the same account submits afterwards. There it's an ordinary `declared` conflict, and retracting it affects that paper alone. Bids don't pass on, and the author's replies show nothing of this.
+- Sharing a submission to this workshop isn't a conflict until the chair adds the submissions to the history, since anyone could otherwise empty the table by listing made-up coauthors. That adds the papers that there are at that moment, as an import of their authors would. A later withdrawal takes nothing out, and clearing the history clears these too.
+- An unwilling reviewer may be assigned. An eager bid counts 2, willing 1, no bid 0 and unwilling -1.
+- When reviewers run short, a run aims to cover as many papers as possible, and the total bid decides among the ways to do that. It can fall a little short, and `is_best` is then false.
+- Only those whom the chair lists may review. A listed reviewer who submits under a second address, even rae+x@gmail.com for rae@gmail.com, may be given their own paper.
+- Anyone who confirms an address may submit. Forty accounts can fill the 2,000 places, and the chair can delete their papers but can't bar them.
+- Only a paper's submitter confirms their address. So an author can shut out whole institutions by listing made-up coauthors there.
+- A new `CHAIR_EMAIL` adds a second chair, and the first keeps full access. Nothing removes a chair.
+- An address is ASCII with no quoted part, even a coauthor's or one in the history, so josé@uni.es and "a@b"@x.org are refused. Write an international domain in its xn-- form.
+- A reviewer who declares a conflict gets the same reply whether or not they had the paper, though it takes about a millisecond longer if they did.
 - A paper has three reviewers or none. If one of them turns out to have a conflict, it loses all three, and is listed as `late_conflict` until the chair or a run fills it.
 - A run starts afresh, so it replaces the chair's adjustments. While one is under way, adjustments and other runs get 409.
 - A run uses the papers and bids that there were when it began. If a conflict, a cap or a removal spoils its answer, it starts again, and after eight tries it fails and changes nothing. So does a run whose answer can't be shown to keep rule 4.
