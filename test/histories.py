@@ -1,14 +1,16 @@
 #!/usr/bin/env python3
 """Takes the built server through histories in which very many people have written together.
 
-The reviewers and the papers are put straight into the database, to save time.
+There are always 1,000 reviewers, and by default 200 papers. Pass PAPERS for another number. The
+reviewers and the papers are put straight into the database, to save time.
 """
-import json, os, subprocess, time
+import collections, json, os, random, subprocess, sys, time
 import urllib.error, urllib.request
 
+PAPERS = int(sys.argv[1]) if sys.argv[1:] else 200
 CHAIR, PASSWORD = "chair@workshop.org", "a long password"
 REVIEWERS = [CHAIR] + [f"r{i}@r{i}.edu" for i in range(1, 1000)]
-token = ""
+rng, token = random.Random(1), ""
 
 
 def call(status, method, path, body=None):
@@ -72,7 +74,16 @@ def empty_workshop():
 
 
 def import_history(works):
-    call(204, "POST", "/history", {"papers": [{"authors": authors} for authors in works]})
+    """Sends as few imports as the limit of 4 MB allows."""
+    batch, size = [], 0
+    for authors in works:
+        more = 20 + sum(len(author) + 3 for author in authors)
+        if size + more > 4_000_000:
+            call(204, "POST", "/history", {"papers": batch})
+            batch, size = [], 0
+        batch.append({"authors": authors})
+        size += more
+    call(204, "POST", "/history", {"papers": batch})
 
 
 def run():
@@ -95,6 +106,56 @@ def one_large_collaboration():
         assert [paper["reason"] for paper in run()["unassigned"]] == ["too_few_reviewers"] * 30
 
 
+def free_reviewers(papers, works):
+    """Returns, for each paper, the reviewers who haven't written with any of its authors."""
+    listed, works_by = set(REVIEWERS), collections.defaultdict(list)
+    reviewers_of = [listed.intersection(authors) for authors in works]
+    for at, authors in enumerate(works):
+        for author in authors:
+            works_by[author].append(at)
+    shared = [{at for author in authors for at in works_by[author]} for authors in papers]
+    return [listed.difference(*(reviewers_of[at] for at in theirs)) for theirs in shared]
+
+
+def panels_in(table):
+    return {paper["paper_id"]: set(paper["reviewers"]) for paper in table["assigned"]}
+
+
+def check_conflicts(papers, works, add_history):
+    """Whatever the history, it's taken, and it shuts out those reviewers that it should and no others."""
+    free = free_reviewers(papers, works)
+    empty_workshop()
+    add_papers(papers)
+    before = panels_in(run())
+    add_history()
+    kept = {paper: panel for paper, panel in before.items() if panel <= free[paper]}
+    assert panels_in(call(200, "GET", "/assignments")) == kept
+    assert sql("select count(*) from assignment") == f"{3 * len(kept)}\n"
+
+    panels = panels_in(run())
+    print(f"  {len(kept)} panels were kept, and a run fills {len(panels)}", flush=True)
+    assert panels.keys() == {paper for paper in range(len(papers)) if len(free[paper]) >= 3}
+    assert all(panel <= free[paper] for paper, panel in panels.items())
+
+    shown, page = [], {"next": ""}
+    while page.get("next") is not None:
+        page = call(200, "GET", "/bids?after=" + page["next"])
+        shown += [paper["conflict"] is None for paper in page["items"]]
+    assert shown == [CHAIR in reviewers for reviewers in free]
+
+
+def drawn_history(people, work_count, reviewers_each, authors_each):
+    """Nearly all reviewers write with nearly everyone, so a paper's fate hangs on the other few."""
+    print(f"{work_count} past papers by {reviewers_each} reviewers and {authors_each} of {people} authors")
+    authors = [f"{i}@cern.ch" for i in range(people)]
+    few = REVIEWERS[:3] + rng.sample(REVIEWERS[3:], 3)
+    many = [reviewer for reviewer in REVIEWERS if reviewer not in few]
+    papers = [rng.sample(authors, 101) for _ in range(PAPERS)]
+    works = [rng.sample(many, reviewers_each) + rng.sample(authors, authors_each) for _ in range(work_count)]
+    works += [[reviewer, author] for reviewer in few for author in rng.sample(authors, people // 150)]
+    check_conflicts(papers, works, lambda: import_history(works))
+
+
 settings = {"CHAIR_EMAIL": CHAIR, "CHAIR_PASSWORD": PASSWORD, "SMTP": "log", "MAIL_FROM": CHAIR}
 with open("server.log", "w") as log:
     server = subprocess.Popen([os.environ["PROGRAM"]], env=os.environ | settings, stdout=log, stderr=log)
@@ -103,6 +164,12 @@ try:
     token = call(200, "POST", "/login", {"email": CHAIR, "password": PASSWORD})["token"]
     add_reviewers()
     one_large_collaboration()
+
+    # One paper by everyone; several, so that few authors have the same coauthors; and very many by
+    # a few authors who are also on most of the submissions.
+    drawn_history(PAPERS * 101, 1, 994, PAPERS * 101)
+    drawn_history(PAPERS * 101, 40, 400, PAPERS * 10)
+    drawn_history(200, PAPERS, 100, 100)
 finally:
     server.terminate()
     server.wait()
