@@ -70,7 +70,7 @@ If there are reviewers enough for every paper that has three without a conflict,
 
 **Checked on every run, by a check that's proved:** no other choice of reviewers for the covered papers has a higher total bid, and no paper that's left out could be added, even by moving reviewers. That's for the workshop as it was when the run began. The solver itself isn't proved. An answer that fails the check in src/audit.stet isn't saved, and that the solver's answers pass is only tested.
 
-**Where the proofs stop:** at the text of the SQL statements, at the queue that hands a run's answer on to be saved, and at the libraries that write JSON and CSV. They take as given the webmail list, the points for each bid, and the two functions that look up a domain and a reviewer's bid. They're about plans, so the release of one paper when its reviewer declares a conflict is left to the database's checks and the tests.
+**Where the proofs stop:** at the text of the SQL statements, at the queue that hands a run's answer on to be saved, and at the libraries that write JSON and CSV. They take as given the webmail list, the points for each bid, the two functions that look up a domain and a reviewer's bid, and the one that reads a past coauthor's bit. They're about plans, so the release of one paper when its reviewer declares a conflict is left to the database's checks and the tests.
 
 **Checked by the database at each commit:** three different reviewers or a reason, load caps, that reviewers have confirmed their addresses, and every kind of conflict, whether it or the assignment came first. Another program that writes to the database at the same time as the server has to use serializable transactions, or a past coauthor could get through. The table would still show that paper as `late_conflict`.
 
@@ -79,4 +79,4 @@ If there are reviewers enough for every paper that has three without a conflict,
 - Which papers to leave out when reviewers run short, and `is_best`. That's against trying every assignment, at up to 15 papers. At 300, where the search runs out, it's against workshops whose best is known, and a run has to cover 99% as many papers and get 97% of the total. Another workshop may fall further short, most likely if nearly every reviewer has a conflict with each paper.
 - The webmail list. It has to match the database's copy, and have nothing that's named as a university or a government body is. A provider that both lack causes extra conflicts.
 - That an author or a reviewer gets the same replies from every route whatever the assignments are. Timing isn't compared: declaring a conflict takes about a millisecond longer if the reviewer had that paper, which they then lose.
-- Which texts count as addresses, confirming an address, who may use each route, the conflicts that a reviewer is shown, changes that race, runs that crash or fail, and that the largest papers fit the server's limits. A very dense history may not fit them, as when 1,000 reviewers have each written with 3,000 of the authors.
+- Which texts count as addresses, confirming an address, who may use each route, the conflicts that a reviewer is shown, changes that race, runs that crash or fail, and that the largest papers fit the server's limits. So do histories in which nearly every reviewer has written with nearly every author.

@@ -43,10 +43,12 @@ fn list(me: OnCommittee, edit tx: Tx, paging: owned.Wanted<100>) -> Page<Listed>
     from {access.papers_for_reviewer(me)} left join {access.own_bids(me)} on bid.paper_id = paper.id
     """
   page = tx.page<PaperAndBid>(rows, "id", paging.page())
+  ids = page.items.map(paper => paper.id)
+  shown = access.papers_for_reviewer(me).where("id = any({ids})")
   reviewer = Reviewer {
     address: me.address,
     load_cap: me.load_cap,
-    past_coauthors: history.past_coauthors(edit tx, [me.address])[me.address],
+    past_coauthors: history.past_coauthors(edit tx, [me.address], shown)[0],
     declared_papers: Set.of(tx.all<Int>("select paper_id from {access.own_declarations(me)}")),
   }
 

@@ -1,6 +1,7 @@
 // Whether a reviewer has a conflict of interest with a paper.
 import json { Json }
 import ./addresses { Address }
+import ./coauthors { Coauthors }
 
 // The authors include whoever submitted it.
 pub data Paper { id: Int, title: Text, authors: List<Address> }
@@ -8,8 +9,8 @@ pub data Paper { id: Int, title: Text, authors: List<Address> }
 pub data Reviewer {
   address: Address,
   load_cap: u32,
-  past_coauthors: Set<Address> = Set(),  // from the imported history
-  declared_papers: Set<Int> = Set(),     // the ids of those that they've declared a conflict with
+  past_coauthors: Coauthors = Coauthors.nobody(),
+  declared_papers: Set<Int> = Set(),  // the ids of those that they've declared a conflict with
 }
 
 pub type Conflict = own_paper | same_domain | past_coauthor | declared

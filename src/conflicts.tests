@@ -1,4 +1,5 @@
 import ./addresses { address }
+import ./coauthors { Bits }
 
 fn paper_by(authors: [Text]) -> Paper {
   Paper { id: 7, title: "On Flows", authors: authors.map(author => address(author)) }
@@ -22,7 +23,12 @@ test "the large providers' domains for other countries are no conflict either" {
 }
 
 test "having written with any of the authors is a conflict" {
-  rae = Reviewer { ..reviewer_at("rae@eth.ch"), past_coauthors: Set.of([address("bo@gmail.com")]) }
+  var bits_by_author = Map<Text, Bits>()
+  bits_by_author["bo@gmail.com"] = [1]
+  bits_by_author["ann@mit.edu"] = [~1]
+  past_coauthors = Coauthors { bits_by_author: Frozen.of(bits_by_author), place: 63 }
+
+  rae = Reviewer { ..reviewer_at("rae@eth.ch"), past_coauthors }
   expect find(rae, paper_by(["ann@mit.edu", "bo@gmail.com"])) == :past_coauthor
   expect find(rae, paper_by(["ann@mit.edu"])) is none
 }

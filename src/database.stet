@@ -229,5 +229,43 @@ pub Migrations is db.Schema {
         ', '[a-z0-9.-]+', 'g') found
         """,
     ),
+
+    // The same check, with a bit for each reviewer in place of a row for each pair of coauthors.
+    // Its plan may date from when the history was small, so it mustn't have a nested loop.
+    db.step(
+      "check_past_coauthors_by_bits",
+      """
+        create or replace function check_no_past_coauthor() returns trigger language plpgsql
+          set enable_nestloop = off as $$
+        begin
+          perform set_config('workshop.check_is_due', 'no', true);
+          if exists (
+            with member as materialized (
+              select reviewer, rpad('1', (count(*) over ())::int, '0')::varbit
+                >> (row_number() over () - 1)::int as bits
+              from assignment group by reviewer
+            ), written as (
+              select work, bit_or(bits) as bits
+              from past_author join member on reviewer = address group by work
+            ), coauthor as (
+              select address, bit_or(bits) as bits
+              from past_author join written using (work) group by address
+            ), panel as (
+              select paper_id, bit_or(bits) as bits
+              from assignment join member using (reviewer) group by paper_id
+            )
+            select from coauthor join (
+              select unnest(authors) as address, bits from panel join paper on paper.id = paper_id
+            ) author using (address)
+            where bit_count(coauthor.bits & author.bits) > 0
+          ) then
+            raise using errcode = '23R01', constraint = 'no_past_coauthor',
+              message = 'the transaction would break the rule no_past_coauthor';
+          end if;
+          return null;
+        end
+        $$
+        """,
+    ),
   ]
 }

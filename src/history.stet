@@ -6,8 +6,9 @@ import sql { Row }
 import server/db { Tx }
 import server/http { Staff }
 import server/verbs { Verbs }
-import ./access
+import ./access { Papers }
 import ./addresses { Address }
+import ./coauthors { Bits, Coauthors }
 import ./stored_plan
 
 pub fn add_routes(edit router: http.Router<Text>) {
@@ -47,43 +48,63 @@ fn clear(chair: Staff<Text>, edit tx: Tx) {
   tx.execute("delete from {access.history_for_chair(chair)}")
 }
 
-data Coauthor is Row { of_whom: Address, address: Address }
+// `bits` says which of the people who were asked about have written with this author.
+data Coauthor is Row { address: Text, bits: Bits }
 
-// Returns, for each of `people`, the authors of submitted papers whom they've written with.
-pub fn past_coauthors(edit tx: Tx, people: [Address]) -> Map<Address, Set<Address>> {
+// Returns, for each of `people` in order, the authors of `papers` whom they've written with.
+pub fn past_coauthors(edit tx: Tx, people: [Address], papers: sql.Rows<Papers>) -> List<Coauthors> {
   claim if succeeds {
-    any Tx.all<Coauthor>(_, _) returned pairs { has_just(result, pairs) }
+    result.size == people.size
+      and any Tx.all<Coauthor>(_, _) returned rows { has_just(result, rows) }
   }
 
-  by_person(people, tx.all<Coauthor>("""
-    select distinct mine.address as of_whom, theirs.address
-    from {access.history()} mine join {access.history()} theirs on theirs.work = mine.work
-    where mine.address = any({people}::text[])
-      and theirs.address in (select unnest(paper.authors) from {access.all_papers()})
-    """))
+  // Postgres may still be planning for the history as it was before a large import, and a nested
+  // loop would then take minutes.
+  _ = tx.one<Text>("select set_config('enable_nestloop', 'off', true)")
+
+  // The bits are gathered for each past paper and then for each author, so that no step has a row
+  // for each pair.
+  rows = tx.all<Coauthor>("""
+    with written as (
+      select mine.work,
+        bit_or((select rpad('1', {people.size}::int, '0')::varbit) >> (asked.place - 1)::int) as bits
+      from unnest({people}::text[]) with ordinality asked (address, place)
+        join {access.history()} mine on mine.address = asked.address
+      group by mine.work
+    ), coauthor as (
+      select theirs.address, bit_or(written.bits) as bits
+      from written join {access.history()} theirs on theirs.work = written.work
+      where theirs.address in (select unnest(paper.authors) from {papers})
+      group by theirs.address
+    )
+    select address, array(
+      select substring(coauthor.bits from generate_series(1, {people.size}::int, 64) for 64)::bit(64)::int8
+    ) as bits
+    from coauthor
+    """)
+
+  _ = tx.one<Text>("select set_config('enable_nestloop', null, true)")
+  by_person(people.size, rows)
 }
 
-fn by_person(people: [Address], pairs: [Coauthor]) -> Map<Address, Set<Address>> {
-  claim has_just(result, pairs)
+fn by_person(count: Size, rows: [Coauthor]) -> List<Coauthors> {
+  claim result.size == count and has_just(result, rows)
 
-  var coauthors = Map.of(people, person => (person, Set<Address>()))
-  for at, found in pairs {
-    invariant has_just(coauthors, pairs[..at])
-
-    coauthors.get_or_insert(found.of_whom, Set()).add(found.address)
-  }
-
-  coauthors
+  bits_by_author = Frozen.of(Map.of(rows, row => (row.address, row.bits)))
+  List.filled_by(count, place => Coauthors { bits_by_author, place })
 }
 
-// No pair is lost, and none is added.
-spec fn has_just(coauthors: Map<Address, Set<Address>>, pairs: [Coauthor]) -> Bool {
-  (every pair in pairs {
-    coauthors.get(pair.of_whom) is some(theirs) and theirs.has(pair.address)
-  })
-    and every person, theirs in coauthors {
-      every other in theirs {
-        any pair in pairs { pair.of_whom == person and pair.address == other }
+// No pair is lost, and none is added, given that the statement has one row for each author.
+spec fn has_just(people: [Coauthors], rows: [Coauthor]) -> Bool {
+  if every i in 0..rows.size {
+    every j in 0..i { rows[i].address != rows[j].address }
+  } {
+    every place, theirs in people {
+      every author: Address {
+        theirs.has(author) == any row in rows {
+          row.address == author.lowercase and coauthors.is_set(row.bits, place)
+        }
       }
     }
+  }
 }

@@ -223,15 +223,19 @@ fn load_reviewers(edit tx: Tx) -> List<Reviewer> {
   // Each row becomes a reviewer with its cap and its declarations, and with that person's history.
   claim if succeeds {
     any Tx.all<StoredReviewer>(_, _) returned rows {
-      any history.past_coauthors(_, _) returned coauthors {
+      any history.past_coauthors(_, _, _) returned theirs {
         result.size == rows.size and every at in 0..rows.size {
           result[at].address == rows[at].address
             and result[at].load_cap == rows[at].load_cap
             and result[at].declared_papers == rows[at].declared_papers
-            and coauthors.get(rows[at].address) == some(result[at].past_coauthors)
+            and identical(result[at].past_coauthors, theirs[at])
         }
       }
     }
+  }
+
+  claim before history.past_coauthors(_, asked, _) {
+    any Tx.all<StoredReviewer>(_, _) returned rows { asked == rows.map(row => row.address) }
   }
 
   stored = tx.all<StoredReviewer>("""
@@ -240,10 +244,11 @@ fn load_reviewers(edit tx: Tx) -> List<Reviewer> {
       where declaration.reviewer = reviewer.address) as declared_papers
     from {access.confirmed_reviewers()} order by id
     """)
-  coauthors = history.past_coauthors(edit tx, stored.map(reviewer => reviewer.address))
+  people = stored.map(reviewer => reviewer.address)
+  coauthors = history.past_coauthors(edit tx, people, access.all_papers())
 
-  stored.map(reviewer => {
-    StoredReviewer { address, load_cap, declared_papers } = reviewer
-    Reviewer { address, load_cap, declared_papers, past_coauthors: coauthors[address] }
+  List.filled_by(stored.size, at => {
+    StoredReviewer { address, load_cap, declared_papers } = stored[at]
+    Reviewer { address, load_cap, declared_papers, past_coauthors: coauthors[at] }
   })
 }

@@ -31,9 +31,16 @@ def call(status, method, path, body=None):
     return json.loads(text) if "json" in reply.headers.get("content-type", "") else text
 
 
+class Refused(Exception):
+    pass
+
+
 def sql(script):
-    command = ["psql", os.environ["DATABASE_URL"], "-qAt1", "-v", "ON_ERROR_STOP=1", "-f-"]
-    return subprocess.run(command, input=script, text=True, check=True, stdout=subprocess.PIPE).stdout
+    command = ["psql", os.environ["DATABASE_URL"], "-qAt", "-v", "ON_ERROR_STOP=1", "-f-"]
+    done = subprocess.run(command, input=script, text=True, capture_output=True)
+    if done.returncode:
+        raise Refused(done.stderr)
+    return done.stdout
 
 
 def wait_for(look, seconds=600):
@@ -121,12 +128,33 @@ def panels_in(table):
     return {paper["paper_id"]: set(paper["reviewers"]) for paper in table["assigned"]}
 
 
+def database_refuses_work(reviewer, author):
+    try:
+        sql(f"insert into past_author values ('new', '{reviewer}'), ('new', '{author}')")
+    except Refused as refusal:
+        return "no_past_coauthor" in str(refusal)
+    return False
+
+
+def settle_on_small_history():
+    """Has Postgres keep plans that suit a tiny history, as it would when one is about to grow."""
+    import_history([["ann@mit.edu", "bo@cmu.edu"]])
+    sql("vacuum analyze past_author")
+    for _ in range(12):
+        import_history([["ann@mit.edu", f"{rng.random()}@cmu.edu"]])
+        call(200, "GET", "/bids")
+
+
 def check_conflicts(papers, works, add_history):
     """Whatever the history, it's taken, and it shuts out those reviewers that it should and no others."""
     free = free_reviewers(papers, works)
     empty_workshop()
     add_papers(papers)
     before = panels_in(run())
+    paper = rng.randrange(len(papers))
+    assert database_refuses_work(min(before[paper]), rng.choice(papers[paper]))
+
+    settle_on_small_history()
     add_history()
     kept = {paper: panel for paper, panel in before.items() if panel <= free[paper]}
     assert panels_in(call(200, "GET", "/assignments")) == kept
