@@ -64,7 +64,12 @@ spec fn lowered(byte: u8) -> Int {
 }
 
 // Whether anyone can get an address at this domain, so that sharing it shows nothing.
-pub fn is_webmail(domain: Str) -> Bool { webmail_domains.has(domain) }
+pub fn is_webmail(domain: Str) -> Bool {
+  // The claims about conflicts call this too, so they would accept whatever else it let off.
+  claim result == any listed in webmail_domains { listed == domain }
+
+  webmail_domains.has(domain)
+}
 
 // The database has a copy, so a change here needs a migration too.
 const webmail_domains: Set<Text> = Set.of(

@@ -38,6 +38,15 @@ test "the webmail list is the one that the database checks assignments by" with 
   })
 }
 
+test "a domain that only looks like webmail isn't" {
+  for listed in webmail_domains {
+    name = listed.cut('.').0
+    for domain in ["{name}.utoronto.ca", "{listed}.utoronto.ca", "{name}.edu", "mail.{listed}"] {
+      expect not is_webmail(domain)
+    }
+  }
+}
+
 // These hold even if the same slip is made in both lists.
 test "nothing on the webmail list is named as a university or a government body is" {
   for domain in webmail_domains {
