@@ -57,10 +57,13 @@ Bodies are JSON. Signing up or logging in returns a `token`, to send as a bearer
 
 If there are reviewers enough for every paper that has three without a conflict, a run finds the highest total bid. If not, it also has to choose which papers to leave out. It makes a close guess, and then searches within a budget. A run's `is_best` is false if the budget ran out, and another choice of papers might then cover more or have a higher total. Raise some caps and run it again.
 
+## What conflicts are missed
+An institution is told by the end of a domain, so cs.mit.edu is mit.edu, and eng.ox.ac.uk is ox.ac.uk. That rule can join separate institutes under one domain, and it misses an institution with two unrelated domains.
+
 ## What's checked
 **Proved:**
 - An address's domain is the lowercase part after the last @ of the text that was read, and two spellings that differ in case are one address.
-- A conflict is found exactly when the reviewer is one of the authors, shares an author's domain that isn't on the webmail list, has one of them as a past coauthor, or has declared one.
+- A conflict is found exactly when the reviewer is one of the authors, shares an author's institution while neither one's domain is on the webmail list, has one of them as a past coauthor, or has declared one.
 - In any plan, whether a run or the chair made it, every paper has three different reviewers or a reason, nobody has a paper that they have a conflict with, and nobody is over their cap. Three reviewers who keep those rules are always accepted for a paper that has none.
 - Every paper, reviewer, cap, declaration and past coauthor that the queries return reaches the plan, and every bid reaches the run. A stored panel is kept unless one of its members has a conflict.
 - A run saves what it proposed for each paper that's still there. The rows that are handed to the statements that save a plan cover each paper whose outcome changed, and say only what the plan does.

@@ -1,4 +1,4 @@
-// Email addresses and their domains.
+// Email addresses, their domains and their institutions.
 import server/account
 
 // An address in lower case, so that two spellings of one address are equal.
@@ -61,6 +61,52 @@ pub proof fn case_is_ignored(one: Str, other: Str) {
 
 spec fn lowered(byte: u8) -> Int {
   if 'A' <= byte <= 'Z' { Int(byte) + 32 } else { Int(byte) }
+}
+
+// Returns the domain's last two labels, as in mit.edu, or else its last three, as in ox.ac.uk.
+pub fn Address.institution(self) -> [u8] {
+  claim @domain.bytes.ends_with(result)
+  claim starts_institution(@domain.bytes, @domain.size - result.size)
+
+  domain = @domain.bytes
+  last_dot = domain.find_last('.') else return domain
+  second_dot = domain[..last_dot].find_last('.') else return domain
+  if not is_shared_suffix(domain[second_dot + 1..last_dot], domain[last_dot + 1..]) {
+    return domain[second_dot + 1..]
+  }
+
+  third_dot = domain[..second_dot].find_last('.') else return domain
+  domain[third_dot + 1..]
+}
+
+// Whether a country's institutions are registered under these two labels, as they are under ac.uk.
+// The database's rule no_same_institution has a copy, so a change here needs a migration too.
+fn is_shared_suffix(sector: [u8], country: [u8]) -> Bool {
+  country.size == 2
+    and country.all(byte => byte.is_letter())
+    and sector is "ac" | "co" | "com" | "edu" | "go" | "gov" | "ne" | "net" | "or" | "org" | "re"
+      | "res"
+}
+
+spec fn starts_institution(domain: [u8], start: Int) -> Bool {
+  every last in 0..=domain.size {
+    every second in 0..last {
+      if is_label(domain, last, domain.size) and is_label(domain, second, last - 1) {
+        if second > 0 and is_shared_suffix(domain[second..last - 1], domain[last..]) {
+          is_label(domain, start, second - 1)
+        } else {
+          start == second
+        }
+      }
+    }
+  }
+}
+
+spec fn is_label(domain: [u8], start: Int, end: Int) -> Bool {
+  0 <= start <= end <= domain.size
+    and (start == 0 or domain[start - 1] == '.')
+    and (end == domain.size or domain[end] == '.')
+    and every i in start..end { domain[i] != '.' }
 }
 
 // Whether anyone can get an address at this domain, so that sharing it shows nothing.

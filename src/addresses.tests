@@ -27,6 +27,21 @@ test "what isn't an address, or could spell a domain in a second way, is refused
   expect Address.read(text) is none
 }
 
+fn institution_at(domain: Str) -> Text { address("ann@{domain}").institution().utf8_lossy() }
+
+test "any department is at its institution, which a country's shared suffix isn't" {
+  department = each("", "CS.", "mail.cs.", "ac.", "ac.uk.")
+  for sector in "ac co com edu go gov ne net or org re res".words() {
+    expect institution_at("{department}ox.{sector}.uk") == "ox.{sector}.uk"
+  }
+
+  for institution in ["mit.edu", "tum.de", "ac.com", "co.12", "co.u1", "co.u", "acc.uk", "c.uk"] {
+    expect institution_at("{department}{institution}") == institution
+  }
+
+  expect institution_at("ac.uk") == "ac.uk"
+}
+
 expect is_webmail(address("ann@GMail.com").domain) and is_webmail("163.com")
 expect not is_webmail("mit.edu") and not is_webmail("gmail.com.example.org") and not is_webmail("")
 

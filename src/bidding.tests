@@ -1,6 +1,7 @@
 import server/scenarios
 import ./scenes {
-  add_reviewer, log_in_chair, post_paper, post_reviewer, put_bid, sign_up, with_server,
+  add_reviewer, conflicts_shown, log_in_chair, post_paper, post_reviewer, put_bid, sign_up,
+  with_server,
 }
 
 with scenarios
@@ -68,5 +69,44 @@ test "a declared conflict outlasts being removed and listed again" {
     expect chair.delete("/reviewers/1").status() == 204
     expect post_reviewer(chair, "rae@eth.ch", 1).status() == 201
     expect rae.get("/bids").text_at("items.0.conflict") == "declared"
+  })
+}
+
+test "a reviewer in any department of an author's institution has a conflict, however eager" {
+  with_server(() => {
+    chair = log_in_chair()
+    coauthors: List<Text> = ["bo@eng.ox.ac.uk", "cy@mails.tsinghua.edu.cn"]
+    expect post_paper(sign_up("ann@CS.MIT.edu"), coauthors).status() == 201
+    for domain in ["mit.edu", "ee.mit.edu", "ox.ac.uk", "cs.ox.ac.uk", "tsinghua.edu.cn"] {
+      colleague = add_reviewer(chair, "rae@{domain}")
+      expect conflicts_shown(colleague) == ["same_domain"]
+      expect put_bid(colleague, 1, "eager").status() == 204
+    }
+
+    for stranger in ["c@cam.ac.uk", "p@pku.edu.cn", "s@summit.edu"] {
+      expect conflicts_shown(add_reviewer(chair, stranger)) == ["none"]
+    }
+
+    _ = scenes.run_until_done(chair)
+    expect scenes.outcomes_shown(chair) == ["c p s"]
+    expect chair.patch(
+      "/assignments",
+      `{"papers":[{"paper_id":1,"reviewers":["rae@ee.mit.edu","p@pku.edu.cn","s@summit.edu"]}]}`,
+    ).status() == 409
+  })
+}
+
+test "a webmail provider is no institution, but a university's mail server is part of one" {
+  with_server(() => {
+    chair = log_in_chair()
+    expect post_paper(sign_up("ann@qq.com"), ["bo@in.tum.de", "cy@mail.utoronto.ca"]).status()
+      == 201
+    for domain in ["qq.com", "vip.qq.com", "lab.qq.com", "lmu.de"] {
+      expect conflicts_shown(add_reviewer(chair, "rae@{domain}")) == ["none"]
+    }
+
+    for domain in ["tum.de", "mail.utoronto.ca", "cs.utoronto.ca"] {
+      expect conflicts_shown(add_reviewer(chair, "rae@{domain}")) == ["same_domain"]
+    }
   })
 }

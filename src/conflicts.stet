@@ -20,22 +20,44 @@ pub Conflict is Json
 pub fn find(reviewer: Reviewer, paper: Paper) -> Conflict? {
   claim (result is none) == is_impartial(reviewer, paper)
 
-  if paper.authors.has(reviewer.address) { return :own_paper }
-
-  domain = reviewer.address.domain
-  if paper.authors.any(author => author.domain == domain) and not addresses.is_webmail(domain) {
-    return :same_domain
+  // However institutions are told apart, a whole domain that isn't webmail is never split.
+  claim every author in paper.authors {
+    if author.domain == reviewer.address.domain and not addresses.is_webmail(author.domain) {
+      result is some(:own_paper | :same_domain)
+    }
   }
 
+  if paper.authors.has(reviewer.address) { return :own_paper }
+  if has_colleague_among(reviewer.address, paper.authors) { return :same_domain }
   if paper.authors.any(author => reviewer.past_coauthors.has(author)) { return :past_coauthor }
   if reviewer.declared_papers.has(paper.id) { return :declared }
   none
 }
 
+fn has_colleague_among(reviewer: Address, authors: [Address]) -> Bool {
+  claim result == any author in authors { are_colleagues(author, reviewer) }
+
+  if addresses.is_webmail(reviewer.domain) { return false }
+
+  // A run asks this of every reviewer and author, and the first test rules most out quickly.
+  institution = reviewer.institution()
+  authors.any(author => {
+    author.domain.bytes.ends_with(institution)
+      and author.institution() == institution
+      and not addresses.is_webmail(author.domain)
+  })
+}
+
+spec fn are_colleagues(one: Address, other: Address) -> Bool {
+  one.institution() == other.institution()
+    and not addresses.is_webmail(one.domain)
+    and not addresses.is_webmail(other.domain)
+}
+
 pub spec fn is_impartial(reviewer: Reviewer, paper: Paper) -> Bool {
   not reviewer.declared_papers.has(paper.id) and every author in paper.authors {
     author != reviewer.address
-      and (author.domain != reviewer.address.domain or addresses.is_webmail(author.domain))
+      and not are_colleagues(author, reviewer.address)
       and not reviewer.past_coauthors.has(author)
   }
 }

@@ -9,7 +9,15 @@ fn reviewer_at(email: Str) -> Reviewer { Reviewer { address: address(email), loa
 
 expect find(reviewer_at("rae@eth.ch"), paper_by(["ann@mit.edu"])) is none
 expect find(reviewer_at("rae@eth.ch"), paper_by(["ann@mit.edu", "bo@ETH.ch"])) == :same_domain
-expect find(reviewer_at("rae@cs.mit.edu"), paper_by(["ann@mit.edu"])) is none
+expect find(reviewer_at("rae@cs.mit.edu"), paper_by(["ann@mit.edu"])) == :same_domain
+
+test "a webmail address has no institution, whichever side it's on" {
+  (webmail, other) = each(("qq.com", "lab.qq.com"), ("vip.qq.com", "a.vip.qq.com"))
+  expect find(reviewer_at("rae@{webmail}"), paper_by(["ann@{other}"])) is none
+  expect find(reviewer_at("rae@{other}"), paper_by(["ann@{webmail}"])) is none
+  expect find(reviewer_at("rae@{other}"), paper_by(["ann@{webmail}", "bo@x.qq.com"]))
+    == :same_domain
+}
 
 test "a shared webmail domain is no conflict, but being the author is" {
   expect find(reviewer_at("rae@gmail.com"), paper_by(["ann@gmail.com"])) is none

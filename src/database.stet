@@ -267,5 +267,44 @@ pub Migrations is db.Schema {
         $$
         """,
     ),
+
+    // Departments are one institution. The panels that were stored before that rule go first.
+    db.step(
+      "release_same_institution",
+      """
+        with released as (
+          update paper set unassigned_reason = 'late_conflict'
+          where exists (
+            select 1 from assignment, unnest(paper.authors) author (address),
+              split_part(assignment.reviewer, '@', -1) mine (domain),
+              split_part(author.address, '@', -1) theirs (domain)
+            where assignment.paper_id = paper.id
+              and split_part(mine.domain, '.', -2) = split_part(theirs.domain, '.', -2)
+              and split_part(mine.domain, '.', -1) = split_part(theirs.domain, '.', -1)
+              and (split_part(mine.domain, '.', -3) = split_part(theirs.domain, '.', -3)
+                or mine.domain !~ '(^|[.])(ac|co|com|edu|go|gov|ne|net|or|org|re|res)[.][a-z][a-z]$')
+              and not exists (
+                select 1 from webmail_domain where webmail_domain.domain in (mine.domain, theirs.domain)))
+          returning id)
+        delete from assignment where paper_id in (select id from released)
+        """,
+    ),
+    db_rules.always(
+      "no_same_institution",
+      "assignment",
+      """
+        not exists (
+          select 1 from paper, unnest(paper.authors) author (address),
+            split_part(assignment.reviewer, '@', -1) mine (domain),
+            split_part(author.address, '@', -1) theirs (domain)
+          where paper.id = assignment.paper_id
+            and split_part(mine.domain, '.', -2) = split_part(theirs.domain, '.', -2)
+            and split_part(mine.domain, '.', -1) = split_part(theirs.domain, '.', -1)
+            and (split_part(mine.domain, '.', -3) = split_part(theirs.domain, '.', -3)
+              or mine.domain !~ '(^|[.])(ac|co|com|edu|go|gov|ne|net|or|org|re|res)[.][a-z][a-z]$')
+            and not exists (
+              select 1 from webmail_domain where webmail_domain.domain in (mine.domain, theirs.domain)))
+        """,
+    ),
   ]
 }

@@ -2,15 +2,18 @@
 // this is what checks those.
 import json
 import random
-import server/scenarios { TestClient, becomes_true }
+import server/scenarios { TestClient }
 import server/test_db
 import ./scenes {
   add_reviewer, log_in_chair, post_history, post_paper, put_bid, sign_up, with_server,
 }
 
-const reviewers: List<Text> = ["a@a.edu", "b@b.edu", "c@c.edu", "d@gmail.com", "e@gmail.com"]
+const reviewers: List<Text> = ["a@a.edu", "b@cs.b.ac.uk", "c@c.edu", "d@gmail.com", "e@gmail.com"]
 const submitter: Str = "ann@gmail.com"
-const coauthors: List<Text> = ["bo@a.edu", "cy@cmu.edu", "di@ucl.ac.uk", "d@gmail.com"]
+
+const coauthors: List<Text> = [
+  "bo@a.edu", "cy@cmu.edu", "di@ucl.ac.uk", "d@gmail.com", "ed@ee.b.ac.uk", "flo@lab.gmail.com",
+]
 
 // A panel is in order of address. A paper with no panel has a reason.
 data Paper {
@@ -24,11 +27,20 @@ data Paper {
 
 data Model { load_caps: Map<Text, Int>, papers: List<Paper> = [], history: List<List<Text>> = [] }
 
+// A webmail address has none.
+fn institution(email: Str) -> Text? {
+  domain = try email.cut('@').1
+  if domain == "gmail.com" { return none }
+  labels = domain.split('.').list()
+  is_three = labels[labels.size - 1].size == 2
+    and "ac co com edu go gov ne net or org re res".words().has(labels[labels.size - 2])
+  labels.last_items(if is_three { 3 } else { 2 }).join(".")
+}
+
 fn Model.has_conflict(self, reviewer: Str, paper: Paper) -> Bool {
-  domain = reviewer.cut('@').1
   paper.declared.has(reviewer) or paper.authors.any(author => {
     author == reviewer
-      or (author.cut('@').1 == domain and domain != "gmail.com")
+      or (institution(author) is not none and institution(author) == institution(reviewer))
       or @history.any(work => work.has(author) and work.has(reviewer))
   })
 }
@@ -92,9 +104,7 @@ fn stored_outcome(id: Int) -> (List<Text>, Text?) {
 
 // There may be several best answers, so the model checks the server's and then adopts it.
 fn run(edit model: Model, chair: TestClient) {
-  path = "/runs/{chair.post("/runs", "").int_at("id")}"
-  expect becomes_true(1m, () => chair.get(path).text_at("status") == "done")
-
+  ended = scenes.run_until_done(chair)
   best = model.best_score()
   for at, paper in copy model.papers {
     (panel, reason) = stored_outcome(paper.id)
@@ -109,7 +119,6 @@ fn run(edit model: Model, chair: TestClient) {
     model.papers[at] = Paper { ..paper, panel, reason }
   }
 
-  ended = chair.get(path)
   expect model.is_within_caps() and model.score() == best
   expect (ended.int_at("assigned"), ended.int_at("total_bid")) == best
   expect ended.int_at("unassigned") == model.papers.size - best.0

@@ -1,6 +1,7 @@
 // What the scenes share. A scene runs the real server beside an empty database, on a simulated
 // network and clock.
 import json
+import sql
 import server/db { Schema }
 import server/scenarios {
   Reply, TestClient, anonymous, as_user, becomes_true, checkpoint, last_as_reply,
@@ -12,16 +13,20 @@ import ./main
 
 pub const password: Str = "a long password"
 
-pub fn with_server(scene: fn()) {
+pub fn with_server(scene: fn()) { with_upgrade(database.Migrations.steps.size, [], scene) }
+
+// The server starts on a database that has only the first `old_steps` migrations, and these rows.
+pub fn with_upgrade(old_steps: Size, inserts: [Sql], scene: fn()) {
   test_db.run(
     main.main,
-    database.Migrations.steps,
+    database.Migrations.steps[..old_steps],
     settings: [
       "CHAIR_EMAIL=chair@workshop.org",
       "CHAIR_PASSWORD={password}",
       "SMTP={mail_relay_address("smtp")}",
       "MAIL_FROM=papers@workshop.org",
     ],
+    inserts: inserts,
     scene,
   )
 }
@@ -73,6 +78,19 @@ pub fn put_bid(reviewer: TestClient, paper: Int, bid: Str) -> Reply {
   reviewer.put("/papers/{paper}/bid", json.object().put("bid", bid).finish())
 }
 
+// Returns, for each paper in order, the conflict that a reviewer is shown, or "none".
+pub fn conflicts_shown(reviewer: TestClient) -> List<Text> {
+  shown = json.parse(reviewer.get("/bids").body)
+  shown.at("items").items().map(paper => Text(paper.at("conflict").opt_text() else "none"))
+}
+
+// Returns a run that has ended as done.
+pub fn run_until_done(chair: TestClient) -> Reply {
+  path = "/runs/{chair.post("/runs", "").int_at("id")}"
+  expect becomes_true(1m, () => chair.get(path).text_at("status") == "done")
+  chair.get(path)
+}
+
 // Imports one past paper.
 pub fn post_history(chair: TestClient, authors: [Text]) -> Reply {
   chair.post("/history", `{"papers":[` + json.object().put("authors", authors).finish() + "]}")
@@ -107,8 +125,10 @@ pub fn Workshop.adjust(self, changes: [(Int, Str)]) -> Reply {
 }
 
 // Returns, for each paper in order, its reviewers' letters or the reason that it has none.
-pub fn Workshop.outcomes(self) -> List<Text> {
-  shown = json.parse(@chair.get("/assignments").body)
+pub fn Workshop.outcomes(self) -> List<Text> { outcomes_shown(@chair) }
+
+pub fn outcomes_shown(chair: TestClient) -> List<Text> {
+  shown = json.parse(chair.get("/assignments").body)
   var found = List<(Int, Text)>()
   for paper in shown.at("assigned").items() {
     letters = paper.at("reviewers").decode<List<Text>>().map(email => email[..1]).join(" ")

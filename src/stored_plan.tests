@@ -4,6 +4,8 @@ import tasks
 import server/db
 import server/scenarios
 import server/test_db
+import ./addresses { address }
+import ./conflicts
 import ./scenes { Workshop, add_reviewer, post_history, post_paper, post_reviewer, with_server }
 
 with scenarios
@@ -103,6 +105,7 @@ test "the database itself refuses each kind of found conflict, whichever side of
     for (rule, author) in [
       ("no_author_or_colleague", "b@b.edu"),
       ("no_author_or_colleague", "al@a.edu"),
+      ("no_same_institution", "al@cs.a.edu"),
       ("no_past_coauthor", "di@ucl.ac.uk"),
     ] {
       expect breaks(rule, ["update paper set authors = authors || {author}::text"])
@@ -124,6 +127,75 @@ test "the database itself refuses each kind of found conflict, whichever side of
       `{"papers":[{"paper_id":1,"reviewers":["a@a.edu","b@b.edu","rae@gmail.com"]}]}`,
     ).status() == 204
     expect workshop.outcomes() == ["a b r"]
+  })
+}
+
+// How many migrations there were while only whole domains were compared.
+const before_institutions = 23
+
+// Stores each paper in the table `given`, with its authors and its panel. A reviewer's cap is at
+// least 5, and a paper's title is the address of its first reviewer.
+const store_given: Sql = """
+  insert into st_member (id, name, login_name, stamp)
+    select distinct address, address, address, '' from given, unnest(authors || panel) address;
+  insert into person select id, name from st_member;
+  insert into reviewer (address, load_cap)
+    select address, greatest(count(*), 5) from given, unnest(panel) address group by 1 order by 1;
+  with seats as (insert into assignment select id, unnest(panel) from given)
+  insert into paper (id, submitter_id, title, abstract, authors, unassigned_reason)
+    select id, authors[1], panel[1], '', authors, null from given;
+  drop table given
+  """
+
+test "an old panel with someone from an author's institution is released, and other panels stay" {
+  given: Sql = """
+    create table given (id, authors, panel) as values
+      (1, array['ann@mit.edu'], array['rae@cs.mit.edu', 'sam@ox.ac.uk', 'tom@inria.fr']),
+      (2, array['bo@cmu.edu'], array['rae@cs.mit.edu', 'sam@ox.ac.uk', 'tom@inria.fr'])
+    """
+  scenes.with_upgrade(before_institutions, [given, store_given], () => {
+    chair = scenes.log_in_chair()
+    expect scenes.outcomes_shown(chair) == ["late_conflict", "r s t"]
+    expect chair.patch("/reviewers/1", `{"load_cap":1}`).status() == 204
+  })
+}
+
+test "the upgrade releases, and the database then refuses, just the colleagues that the code finds" {
+  given: Sql = """
+    create table given (id, authors, panel) as
+      with domains (domain) as (
+        select unnest(string_to_array('mit.edu cs.mit.edu a.ee.mit.edu summit.edu mit.com ac.uk '
+          || 'cs.ox.ac.uk tum.de in.tum.de a.ac.com b.ac.com a.co.12 b.co.12 a.mac.uk b.mac.uk '
+          || 'qq.com vip.qq.com lab.qq.com x.qq.com yahoo.co.uk cs.yahoo.co.uk', ' '))
+        union select name || '.' || sector || '.uk' from unnest(array['ox', 'cam']) name,
+          unnest(string_to_array('ac co com edu go gov ne net or org re res', ' ')) sector)
+      select row_number() over (order by one.domain, other.domain),
+        array['bo@gmail.com', 'ann@' || one.domain],
+        array['rae@' || other.domain, 'a@a.org', 'b@b.org']
+      from domains one, domains other where one.domain <> other.domain
+    """
+  scenes.with_upgrade(before_institutions, [given, store_given], () => {
+    var released = 0
+    for row in test_db.rows(
+      "select id, title, authors[2], unassigned_reason from paper order by id"
+    ) {
+      [some(id), some(rae), some(ann), reason] = row else panic("only the reason may be null")
+      reviewer = Reviewer { address: address(rae), load_cap: 1 }
+      if conflicts.find(reviewer, Paper { id: 0, title: "", authors: [address(ann)] }) is none {
+        expect reason is none
+        continue
+      }
+
+      released += 1
+      expect reason == "late_conflict"
+      expect breaks("no_same_institution", [
+        "update paper set unassigned_reason = null where id = {id}::int8",
+        "insert into assignment select {id}::int8, unnest(array[{rae}, 'a@a.org', 'b@b.org'])",
+      ])
+    }
+
+    // Six are at mit.edu, and two each at ox.ac.uk, tum.de, ac.com, co.12, mac.uk and qq.com.
+    expect released == 18
   })
 }
 
