@@ -60,6 +60,8 @@ If there are reviewers enough for every paper that has three without a conflict,
 ## What conflicts are missed
 An institution is told by the end of a domain, so cs.mit.edu is mit.edu, and eng.ox.ac.uk is ox.ac.uk. That rule can join separate institutes under one domain, and it misses an institution with two unrelated domains.
 
+A conflict that was declared with a deleted paper passes to the papers that the same account submits afterwards. It doesn't reach those that were submitted before the deletion, or another account's. So it's missed if an author submits the new version before withdrawing the old, or has a coauthor submit it.
+
 ## What's checked
 **Proved:**
 - An address's domain is the lowercase part after the last @ of the text that was read, and two spellings that differ in case are one address.

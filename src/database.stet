@@ -306,5 +306,37 @@ pub Migrations is db.Schema {
               select 1 from webmail_domain where webmail_domain.domain in (mine.domain, theirs.domain)))
         """,
     ),
+
+    // A declared conflict outlasts its paper, and passes to those that the account submits later.
+    // These are triggers so that they cover every way of deleting or adding a paper, and so that no
+    // author's route has to reach the declarations.
+    db.step(
+      "pass_on_declarations",
+      """
+        create table lasting_declaration (
+          submitter_id text not null references person,
+          reviewer text not null references person (address),
+          primary key (submitter_id, reviewer));
+        create function keep_declarations() returns trigger language plpgsql as $$
+        begin
+          insert into lasting_declaration (submitter_id, reviewer)
+            select old.submitter_id, reviewer from declaration where paper_id = old.id
+            on conflict do nothing;
+          return old;
+        end
+        $$;
+        create trigger keep_declarations before delete on paper
+          for each row execute function keep_declarations();
+        create function pass_on_declarations() returns trigger language plpgsql as $$
+        begin
+          insert into declaration (reviewer, paper_id)
+            select reviewer, new.id from lasting_declaration where submitter_id = new.submitter_id;
+          return null;
+        end
+        $$;
+        create trigger pass_on_declarations after insert on paper
+          for each row execute function pass_on_declarations()
+        """,
+    ),
   ]
 }

@@ -9,13 +9,16 @@ import ./scenes {
 }
 
 const reviewers: List<Text> = ["a@a.edu", "b@cs.b.ac.uk", "c@c.edu", "d@gmail.com", "e@gmail.com"]
-const submitter: Str = "ann@gmail.com"
+
+// Declared conflicts pile up on an account, so there are enough for some to stay clear of them.
+const submitters: List<Text> = List.filled_by(8, at => "ann{at}@gmail.com")
 
 const coauthors: List<Text> = [
   "bo@a.edu", "cy@cmu.edu", "di@ucl.ac.uk", "d@gmail.com", "ed@ee.b.ac.uk", "flo@lab.gmail.com",
 ]
 
-// A panel is in order of address. A paper with no panel has a reason.
+// The submitter is the first author. A panel is in order of address. A paper with no panel has a
+// reason.
 data Paper {
   id: Int,
   authors: List<Text>,
@@ -25,7 +28,12 @@ data Paper {
   reason: Text? = "awaiting_run",
 }
 
-data Model { load_caps: Map<Text, Int>, papers: List<Paper> = [], history: List<List<Text>> = [] }
+data Model {
+  load_caps: Map<Text, Int>,
+  papers: List<Paper> = [],
+  deleted: List<Paper> = [],
+  history: List<List<Text>> = [],
+}
 
 // A webmail address has none.
 fn institution(email: Str) -> Text? {
@@ -93,7 +101,7 @@ fn Model.best_score(edit self, at: Size = 0) -> (Int, Int) {
   best
 }
 
-data Clients { chair: TestClient, author: TestClient, reviewers: List<TestClient> }
+data Clients { chair: TestClient, submitters: Map<Text, TestClient>, reviewers: List<TestClient> }
 
 // Reads the rows and not the table that's shown, since loading a plan would hide a stored conflict.
 fn stored_outcome(id: Int) -> (List<Text>, Text?) {
@@ -139,17 +147,23 @@ type Step =
 
 fn take_step(edit model: Model, clients: Clients, edit rng: random.Rng) {
   if model.papers.size < 3 {
-    coauthor = pick(edit rng, coauthors)
-    id = post_paper(clients.author, [coauthor]).int_at("id")
-    return model.papers.push(Paper { id, authors: [submitter, coauthor] })
+    (submitter, coauthor) = (pick(edit rng, submitters), pick(edit rng, coauthors))
+    id = post_paper(clients.submitters[submitter], [coauthor]).int_at("id")
+    var declared = Set<Text>()
+    for earlier in model.deleted {
+      if earlier.authors[0] == submitter { declared.add_all(earlier.declared) }
+    }
+
+    return model.papers.push(Paper { id, authors: [submitter, coauthor], declared })
   }
 
   (at, who) = (rng.below(model.papers.size), rng.below(reviewers.size))
   (id, address, reviewer) = (model.papers[at].id, reviewers[who], clients.reviewers[who])
   match pick(edit rng, Step.all) {
     :withdraw => {
-      expect clients.author.delete("/papers/{id}").status() == 204
-      model.papers.remove(at)
+      caller = pick(edit rng, [clients.chair, clients.submitters[model.papers[at].authors[0]]])
+      expect caller.delete("/papers/{id}").status() == 204
+      model.deleted.push(model.papers.remove(at))
     }
     :bid => for edit paper in model.papers {
       (bid, points) = pick(edit rng, [("eager", 2), ("willing", 1), ("unwilling", -1)])
@@ -169,7 +183,7 @@ fn take_step(edit model: Model, clients: Clients, edit rng: random.Rng) {
       work: List<Text> = [
         address,
         pick(edit rng, coauthors),
-        pick(edit rng, coauthors + [submitter]),
+        pick(edit rng, coauthors + submitters),
       ]
       expect post_history(clients.chair, work).status() == 204
       model.history.push(work)
@@ -210,7 +224,7 @@ test "the stored and shown assignments agree with a plain model after every step
     chair = log_in_chair()
     clients = Clients {
       chair,
-      author: sign_up(submitter),
+      submitters: Map.of(submitters, email => (email, sign_up(email))),
       reviewers: reviewers.map(email => add_reviewer(chair, email, 2)),
     }
 

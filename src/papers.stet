@@ -61,6 +61,7 @@ fn list(user: MaybeStaff<Text>, paging: owned.Wanted<100>) -> Page<Submission> {
   db.page<Submission>(access.visible_papers(user), "id", paging.page())
 }
 
+// The database keeps its declared conflicts, for the papers that its submitter adds later.
 fn withdraw(user: MaybeStaff<Text>, edit tx: Tx, id: Int) {
   if user.staff is some(chair) {
     tx.must_change("delete from {access.papers_for_chair(chair)} where id = {id}")

@@ -1,6 +1,10 @@
 import json
+import tasks
 import server/scenarios { anonymous }
-import ./scenes { log_in_chair, post_paper, sign_up, with_server }
+import ./scenes {
+  Workshop, add_reviewer, conflicts_shown, log_in_chair, outcomes_shown, post_paper, put_bid,
+  run_until_done, sign_up, with_server,
+}
 
 with scenarios
 
@@ -117,5 +121,91 @@ test "a retry doesn't submit twice, even if a reply is lost" {
     _ = simulate(only: [:lost_reply], () => post_paper(ann))
     expect post_paper(ann).status() == 201
     expect ann.get("/papers").int_at("items.size") == 1
+  })
+}
+
+test "a declared conflict passes from a deleted paper to those that its submitter adds later" {
+  with_server(() => {
+    (chair, ann, bo) = (log_in_chair(), sign_up("ann@mit.edu"), sign_up("bo@cmu.edu"))
+    (rae, sam) = (add_reviewer(chair, "rae@eth.ch"), add_reviewer(chair, "sam@ox.ac.uk"))
+    tom = add_reviewer(chair, "tom@inria.fr")
+    a = post_paper(ann).int_at("id")
+    _ = post_paper(ann)
+    expect rae.put("/papers/{a}/conflict", "").status() == 204
+    expect put_bid(sam, a, "eager").status() == 204
+    expect ann.delete("/papers/{a}").status() == 204
+    scenarios.start([])
+
+    c = post_paper(ann).int_at("id")
+    _ = post_paper(bo, ["ann@mit.edu"])
+    expect conflicts_shown(rae) == ["none", "declared", "none"]
+    expect sam.get("/bids").json_at("items.1.bid") == "null"
+    _ = run_until_done(chair)
+    expect outcomes_shown(chair) == ["r s t", "too_few_reviewers", "r s t"]
+
+    // Retracting one affects that paper alone, and one that was retracted doesn't pass on.
+    expect rae.delete("/papers/{c}/conflict").status() == 204
+    e = post_paper(ann).int_at("id")
+    expect conflicts_shown(rae) == ["none", "none", "none", "declared"]
+    expect tom.put("/papers/{e}/conflict", "").status() == 204
+    expect tom.delete("/papers/{e}/conflict").status() == 204
+    expect chair.delete("/papers/{e}").status() == 204
+
+    _ = post_paper(ann)
+    expect conflicts_shown(rae) == ["none", "none", "none", "declared"]
+    expect conflicts_shown(tom) == ["none", "none", "none", "none"]
+    _ = run_until_done(chair)
+    expect outcomes_shown(chair) == ["r s t", "r s t", "r s t", "too_few_reviewers"]
+  })
+}
+
+test "an author's replies are the same whether or not a conflict passes on" {
+  with_server(() => {
+    workshop = Workshop(papers: 1, load_caps: [1])
+    if each(false, true) {
+      expect workshop.reviewers[0].put("/papers/1/conflict", "").status() == 204
+    }
+
+    withdrawn = workshop.author.delete("/papers/1")
+    submitted = post_paper(workshop.author)
+    expect withdrawn.status() == 204 and submitted.status() == 201 and submitted.body == `{"id":2}`
+    expect workshop.author.get("/papers").json_at("items")
+      == `[{"id":2,"title":"On Flows","abstract":"","authors":["ann@mit.edu"]}]`
+  })
+}
+
+test "a conflict that's declared as its paper is withdrawn passes on, unless it's refused" {
+  with_server(() => {
+    workshop = Workshop(papers: 1, load_caps: [1, 1, 1, 1])
+
+    // A slow database spreads the calls out, so that each overlaps the withdrawal differently.
+    scenarios.set_peer("sql", :slow(20ms))
+    withdrawal_delay = 15ms * each(0..8)
+    statuses = tasks.map_index(5, i => {
+      scenarios.wait(if i == 4 { withdrawal_delay } else { 20ms * i })
+      if i == 4 { return workshop.author.delete("/papers/1").status() }
+      workshop.reviewers[i].put("/papers/1/conflict", "").status()
+    })
+
+    expect statuses[4] == 204 and post_paper(workshop.author).status() == 201
+    for i, reviewer in workshop.reviewers {
+      expect (statuses[i], conflicts_shown(reviewer)[0]) is (204, "declared") | (404, "none")
+    }
+  })
+}
+
+test "a conflict passes on while its reviewer is off the list, but not from a refused withdrawal" {
+  with_server(() => {
+    workshop = Workshop(papers: 1, load_caps: [1])
+    reviewer = workshop.reviewers[0]
+    expect reviewer.put("/papers/1/conflict", "").status() == 204
+    expect reviewer.delete("/papers/1").status() == 404
+    expect post_paper(workshop.author).status() == 201
+
+    expect workshop.chair.delete("/reviewers/1").status() == 204
+    expect workshop.author.delete("/papers/1").status() == 204
+    expect post_paper(workshop.author).status() == 201
+    expect scenes.post_reviewer(workshop.chair, "a@a.edu", 1).status() == 201
+    expect conflicts_shown(reviewer) == ["none", "declared"]
   })
 }
