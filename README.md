@@ -49,7 +49,8 @@ Bodies are JSON. Signing up or logging in returns a `token`, to send as a bearer
 | | `GET /reviewers`, `DELETE /reviewers/:id` | | |
 | | `PATCH /reviewers/:id` | `load_cap` | |
 | | `POST /history` | `papers`: `[{"authors": [address, …]}, …]` | Adds to the coauthorship history |
-| | `DELETE /history` | | Clears it |
+| | `POST /history/submissions` | | Adds each paper that's submitted now, as an import of its authors would |
+| | `DELETE /history` | | Clears it, including those |
 | | `POST /runs` | | Starts an assignment in the background |
 | | `GET /runs`, `GET /runs/:id` | | `status` is `running`, `done` or `failed` |
 | | `GET /assignments`, `GET /assignments.csv` | | Each paper's reviewers, or why it has none |

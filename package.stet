@@ -8,7 +8,7 @@ limits src/main.stet
   // One file says which rows a statement can reach.
   only src/access may use server/tables
   only src/history may use src/access.history
-  only src/history, src/stored_plan may use src/access.all_papers
+  only src/stored_plan may use src/access.all_papers
   only src/stored_plan may use src/access.confirmed_reviewers, src/access.all_declarations
   only src/committee, src/stored_plan may use src/access.assignments
   only src/stored_plan may use src/access.assignments_to_save, src/access.papers_to_save

@@ -81,4 +81,12 @@ call 204 PUT "/papers/$paper/conflict"
 # The database checks an import against every assignment, so import it again now that there are some.
 call 204 DELETE /history
 call 204 POST /history --json @history.json
+call 204 POST /history/submissions
+
+# Every reviewer declares a conflict with one of the chair's papers, which is then submitted again.
+sql -c "update paper set submitter_id = member_id from person where id = $paper and address = 'chair@workshop.org'"
+sql -c "insert into declaration select address, $paper from reviewer on conflict do nothing"
+call 204 DELETE "/papers/$paper"
+call 201 POST /papers --json '{"title":"Once more"}'
+[ "$(sql -c "select count(*) from declaration")" = 1000 ]
 grep VmHWM "/proc/$server/status" || true

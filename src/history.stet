@@ -1,4 +1,4 @@
-// The imported history of who has written a paper with whom.
+// The history of who has written a paper with whom, which the chair fills.
 import codec
 import json { Json }
 import sha256
@@ -20,22 +20,36 @@ pub fn add_routes(edit router: http.Router<Text>) {
   }
 
   router.with(options, group => group.change("POST /history", add))
+
+  // At the quotas this is as much as thirteen imports, and takes about 10 s.
+  slow = http.Options { ..stored_plan.route_options, cpu: 30s, time_limit: 2m }
+  router.with(slow, group => group.change("POST /history/submissions", add_submissions))
+
   router.change("DELETE /history", clear)
 }
 
-data PastPaper { authors: List<Address> }
+data PastPaper is Row { authors: List<Address> }
 data History is Json { papers: List<PastPaper> }
 data PastAuthor is Row { work: Text, address: Address }
 
 fn add(chair: Staff<Text>, edit tx: Tx, history: History) {
+  record(edit tx, chair, history.papers)
+  stored_plan.release_conflicted_papers(edit tx)
+}
+
+fn add_submissions(chair: Staff<Text>, edit tx: Tx) {
+  record(edit tx, chair, tx.all<PastPaper>("select authors from {access.papers_for_chair(chair)}"))
+  stored_plan.release_conflicted_papers(edit tx)
+}
+
+fn record(edit tx: Tx, chair: Staff<Text>, papers: [PastPaper]) {
   var rows = List<PastAuthor>()
-  for paper in history.papers {
+  for paper in papers {
     work = work_id(paper)
     for address in Set.of(paper.authors) { rows.push(PastAuthor { work, address }) }
   }
 
   _ = tx.insert_all_new_and_count(access.history_for_chair(chair), "work, address", rows)
-  stored_plan.release_conflicted_papers(edit tx)
 }
 
 // A past paper is known by its authors, so importing it again adds nothing.

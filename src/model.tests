@@ -140,6 +140,7 @@ type Step =
   | declare
   | retract
   | import_work
+  | add_submissions
   | clear_history
   | set_cap
   | adjust
@@ -187,6 +188,10 @@ fn take_step(edit model: Model, clients: Clients, edit rng: random.Rng) {
       ]
       expect post_history(clients.chair, work).status() == 204
       model.history.push(work)
+    }
+    :add_submissions => {
+      expect clients.chair.post("/history/submissions", "").status() == 204
+      model.history += model.papers.map(paper => paper.authors)
     }
     :clear_history => {
       expect clients.chair.delete("/history").status() == 204

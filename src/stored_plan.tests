@@ -41,6 +41,20 @@ test "conflicts that arrive as the chair assigns papers leave no such assignment
   })
 }
 
+test "submissions that join the history as the chair assigns papers leave no conflict stored" {
+  with_server(() => {
+    workshop = Workshop(papers: 1, load_caps: [1, 1, 1])
+    expect post_paper(workshop.author, ["a@a.edu"]).status() == 201
+    statuses = tasks.map_index(3, i => {
+      if i == 1 { return workshop.adjust([(1, "a b c")]).status() }
+      workshop.chair.post("/history/submissions", "").status()
+    })
+
+    expect statuses is [204, 204 | 409, 204]
+    expect test_db.rows("select * from assignment").is_empty()
+  })
+}
+
 test "the database itself refuses a short panel, an overload and a declared conflict" {
   with_server(() => {
     workshop = Workshop(papers: 1, load_caps: [1, 1, 1, 0, 1])

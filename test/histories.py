@@ -184,6 +184,19 @@ def drawn_history(people, work_count, reviewers_each, authors_each):
     check_conflicts(papers, works, lambda: import_history(works))
 
 
+def submissions_as_history():
+    """Every address is as long as it may be. Half of the papers are by a hundred reviewers."""
+    print("the submissions themselves")
+    longest = lambda i: f"{i:064}@{('d' * 61 + '.') * 3}edu"
+    papers = [[longest(paper * 101 + i) for i in range(101)] for paper in range(PAPERS)]
+    for paper in range(0, PAPERS - 1, 2):
+        papers[paper][1:] = rng.sample(REVIEWERS, 100)
+    # The others have authors from so many of those that few reviewers are left.
+    for paper in range(1, PAPERS, 2):
+        papers[paper][1:51] = [authors[0] for authors in rng.sample(papers[::2], 50)]
+    check_conflicts(papers, papers, lambda: call(204, "POST", "/history/submissions"))
+
+
 settings = {"CHAIR_EMAIL": CHAIR, "CHAIR_PASSWORD": PASSWORD, "SMTP": "log", "MAIL_FROM": CHAIR}
 with open("server.log", "w") as log:
     server = subprocess.Popen([os.environ["PROGRAM"]], env=os.environ | settings, stdout=log, stderr=log)
@@ -198,6 +211,7 @@ try:
     drawn_history(PAPERS * 101, 1, 994, PAPERS * 101)
     drawn_history(PAPERS * 101, 40, 400, PAPERS * 10)
     drawn_history(200, PAPERS, 100, 100)
+    submissions_as_history()
 finally:
     server.terminate()
     server.wait()

@@ -91,3 +91,18 @@ call 200 GET /assignments
 
 call 200 GET /assignments.csv
 [ "$(wc -l < reply)" = 2001 ]
+
+# The submissions make 50 MB of history. With a reviewer on each, the plan has to hold it all too.
+sql <<'SQL'
+begin;
+delete from assignment;
+update paper set unassigned_reason = 'cleared_by_chair', authors[1] = 'chair@workshop.org';
+commit;
+SQL
+call 204 DELETE /history
+for _ in 1 2; do
+  call 204 POST /history/submissions
+  [ "$(sql -c "select count(*) from past_author")" = 202000 ]
+done
+call 200 GET /bids
+echo "peak memory: $(peak_kb) KB"
