@@ -13,7 +13,9 @@ Build it with `stet build`. It needs Postgres 14 or later, and these settings:
 | `SMTP_LOGIN` | user:password@HOST, if the relay needs it |
 | `HOST`, `PORT`, `HOSTS` | Where it listens, 127.0.0.1:8080 by default, and the names that it answers to |
 
-At the quotas, with the longest addresses, the run or one of the chair's requests takes about 400 MB of memory.
+At the quotas, with the longest addresses, the run or one of the chair's requests takes about 500 MB of memory, and the server can reach 1 GB. The history has no quota, and the time to load the table grows with it: about 3 s at a million authorships.
+
+To upgrade, stop the old server first, so that it stores no panel that the new rules refuse.
 
 To try it on a development database:
 
@@ -66,7 +68,8 @@ A conflict that was declared with a deleted paper passes to the papers that the 
 ## What's checked
 **Proved:**
 - An address's domain is the lowercase part after the last @ of the text that was read, and two spellings that differ in case are one address.
-- A conflict is found exactly when the reviewer is one of the authors, shares an author's institution while neither one's domain is on the webmail list, has one of them as a past coauthor, or has declared one.
+- An address's institution is the last two labels of its domain, or the last three under a country's shared suffix such as ac.uk. A domain counts as webmail exactly when it's on the list.
+- A conflict is found exactly when the reviewer is one of the authors, shares an author's institution while neither one's domain is on the webmail list, has one of them as a past coauthor, or has declared one. Sharing a whole domain that isn't on that list is always a conflict.
 - In any plan, whether a run or the chair made it, every paper has three different reviewers or a reason, nobody has a paper that they have a conflict with, and nobody is over their cap. Three reviewers who keep those rules are always accepted for a paper that has none.
 - Every paper, reviewer, cap, declaration and past coauthor that the queries return reaches the plan, and every bid reaches the run. A stored panel is kept unless one of its members has a conflict.
 - A run saves what it proposed for each paper that's still there. The rows that are handed to the statements that save a plan cover each paper whose outcome changed, and say only what the plan does.
@@ -76,13 +79,16 @@ A conflict that was declared with a deleted paper passes to the papers that the 
 
 **Checked on every run, by a check that's proved:** no other choice of reviewers for the covered papers has a higher total bid, and no paper that's left out could be added, even by moving reviewers. That's for the workshop as it was when the run began. The solver itself isn't proved. An answer that fails the check in src/audit.stet isn't saved, and that the solver's answers pass is only tested.
 
-**Where the proofs stop:** at the text of the SQL statements, at the queue that hands a run's answer on to be saved, and at the libraries that write JSON and CSV. They take as given the webmail list, the points for each bid, the two functions that look up a domain and a reviewer's bid, and the one that reads a past coauthor's bit. They're about plans, so the release of one paper when its reviewer declares a conflict is left to the database's checks and the tests.
+**Where the proofs stop:** at the text of the SQL statements, at the queue that hands a run's answer on to be saved, and at the libraries that write JSON and CSV. They take as given the webmail list, which suffixes are shared, the points for each bid, the functions that look up a reviewer's bid and a past coauthor's bit, and that the query for past coauthors returns each author once. They're about plans, so the release of one paper when its reviewer declares a conflict is left to the database's checks and the tests.
 
 **Checked by the database at each commit:** three different reviewers or a reason, load caps, that reviewers have confirmed their addresses, and every kind of conflict, whether it or the assignment came first. Another program that writes to the database at the same time as the server has to use serializable transactions, or a past coauthor could get through. The table would still show that paper as `late_conflict`.
 
 **Only tested:**
 - The SQL statements, the chair's adjustments and the numbers that a run records, against a plain model over 400 random steps.
 - Which papers to leave out when reviewers run short, and `is_best`. That's against trying every assignment, at up to 15 papers. At 300, where the search runs out, it's against workshops whose best is known, and a run has to cover 99% as many papers and get 97% of the total. Another workshop may fall further short, most likely if nearly every reviewer has a conflict with each paper.
+- That a declared conflict passes on from a deleted paper, which the database's triggers do, and that an author's replies show nothing of it. Timing isn't compared: submitting takes up to 0.1 s longer if 1,000 conflicts pass on.
+- Adding the submissions to the history.
+- Which suffixes are shared, that the database tells institutions apart as the code does, and that an upgrade releases just the old panels that have a colleague on them.
 - The webmail list. It has to match the database's copy, and have nothing that's named as a university or a government body is. A provider that both lack causes extra conflicts.
 - That an author or a reviewer gets the same replies from every route whatever the assignments are. Timing isn't compared: declaring a conflict takes about a millisecond longer if the reviewer had that paper, which they then lose.
 - Which texts count as addresses, confirming an address, who may use each route, the conflicts that a reviewer is shown, changes that race, runs that crash or fail, and that the largest papers fit the server's limits. So do histories in which nearly every reviewer has written with nearly every author.

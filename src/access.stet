@@ -109,7 +109,7 @@ pub fn all_bids() -> sql.Rows<Bids> { Bids.rows().read_only() }
 
 pub fn all_declarations() -> sql.Rows<Declarations> { Declarations.rows().read_only() }
 
-// ## The imported history
+// ## The history
 // It has a row for each author of each past paper.
 
 pub type PastAuthors {}

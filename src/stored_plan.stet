@@ -10,7 +10,7 @@ import ./history
 import ./plan { Entry, Outcome, Plan, Reason }
 
 // For a route that loads the plan, which checks every assignment again. At the quotas, with the
-// longest addresses, that takes about 400 MB.
+// longest addresses, that takes about 500 MB.
 pub const route_options: http.Options = http.Options { cpu: 10s, memory: 768 << 20 }
 
 pub fn load(edit tx: Tx) -> Plan {
