@@ -7,13 +7,16 @@ None.
 1. Nobody is assigned a paper that they have a conflict with, whether it was found or declared, and whether that was before or after the assignment.
 2. Every paper has three different reviewers, or is listed as unassigned with the reason.
 3. No reviewer has more papers than their load cap, even after the chair's changes.
-4. A run leaves out no paper that it could add, and no other choice of reviewers for its papers has a higher total bid.
+4. A fresh run leaves out no paper that it could add, and no other choice of reviewers for its papers has a higher total bid.
 5. An address's domain is the lowercase part after its last @, so a change of case hides no conflict.
 6. Nobody submits, bids or is assigned under an address that they haven't confirmed.
 7. Only the chair sees who reviews a paper, or changes that.
 8. Nobody reviews a paper with an author at their own institution, whether a run, the chair or an older version of the program assigned it.
 9. Withdrawing a paper and then submitting it again from the same account never sheds a declared conflict.
 10. Whatever was a conflict before institutions were compared is still one, so sharing a whole domain that isn't on the webmail list always is.
+11. A repair never changes a panel that stands, whether a run or the chair made it.
+12. A repair leaves out no paper that it could add. No other reviewers for the papers that it fills would bring back more members of their old panels, or as many with a higher total bid.
+13. Only the chair sees an old panel or a repair's changes.
 
 ## Other rules
 - An address's institution is the last two labels of its domain. It's the last three, if it has three, when the last label has two letters and the one before is ac, co, com, edu, go, gov, ne, net, or, org, re or res.
@@ -21,7 +24,7 @@ None.
 - When a paper is deleted, by its submitter or the chair, each conflict that stands declared with it passes to every paper that the same account submits afterwards. There it's an ordinary `declared` conflict, and retracting it affects that paper alone. Bids don't pass on, and the author's replies show nothing of this.
 - Sharing a submission to this workshop isn't a conflict until the chair adds the submissions to the history, since anyone could otherwise empty the table by listing made-up coauthors. That adds the papers that there are at that moment, as an import of their authors would. A later withdrawal takes nothing out, and clearing the history clears these too.
 - An unwilling reviewer may be assigned. An eager bid counts 2, willing 1, no bid 0 and unwilling -1.
-- When reviewers run short, a run aims to cover as many papers as possible, and the total bid decides among the ways to do that. It can fall a little short, and `is_best` is then false.
+- When reviewers run short, a fresh run aims to cover as many papers as possible, and the total bid decides among the ways to do that. It can fall a little short, and `is_best` is then false.
 - Only those whom the chair lists may review. A listed reviewer who submits under a second address, even rae+x@gmail.com for rae@gmail.com, may be given their own paper.
 - Anyone who confirms an address may submit. Forty accounts can fill the 2,000 places, and the chair can delete their papers but can't bar them.
 - Only a paper's submitter confirms their address. So an author can shut out whole institutions by listing made-up coauthors there.
@@ -29,8 +32,15 @@ None.
 - An address is ASCII with no quoted part, even a coauthor's or one in the history, so josé@uni.es and "a@b"@x.org are refused. Write an international domain in its xn-- form.
 - A reviewer who declares a conflict gets the same reply whether or not they had the paper, though it takes about a millisecond longer if they did.
 - A paper has three reviewers or none. If one of them turns out to have a conflict, it loses all three, and is listed as `late_conflict` until the chair or a run fills it.
-- A run starts afresh, so it replaces the chair's adjustments. While one is under way, adjustments and other runs get 409.
-- A run uses the papers and bids that there were when it began. If a conflict, a cap or a removal spoils its answer, it starts again, and after eight tries it fails and changes nothing. So does a run whose answer can't be shown to keep rule 4.
+- A dropout sets the reviewer's cap to 0, and each of their papers loses all three reviewers and is listed as `reviewer_left`. They stay listed. An unknown id gets 404, even during a run.
+- The three whom a late conflict or a dropout takes from a paper are its old panel, which adds nothing to their loads. It's forgotten when the paper gets reviewers, when the chair adjusts it, even to none, or when a fresh run includes it. Nothing else alters it, not even a member's removal. A paper that an older version unassigned has none.
+- A run is `fresh` or a `repair`. A fresh run replaces the chair's adjustments. While either is under way, adjustments, dropouts and other runs get 409.
+- A repair tries every unassigned paper, within the room that's left under the caps. It aims to cover the most papers, then to bring back the most old members who may review the paper now, and then for the highest total bid. It can fall short in choosing which to leave out, and `is_best`, which compares it only with other repairs, is then false.
+- A paper that a repair leaves out keeps its old panel. It's `too_few_reviewers` if fewer than three have no conflict and a cap above 0, however full they are, and otherwise `reviewers_full`.
+- A repair's `assigned`, `unassigned` and `total_bid` count the whole table, with the papers that there were when it began.
+- A repair's changes list each paper that it filled, even one whose old panel came back whole, but not one that was withdrawn while it ran. Nothing alters them later.
+- Old panels and a repair's changes have their addresses in ASCII order.
+- A run uses the papers and bids that there were when it began. If a conflict, a cap or a removal spoils its answer, it starts again, and after eight tries it fails and changes nothing. So does a run whose answer can't be shown to keep rule 4, or 12 for a repair. A repair also starts again if a late conflict takes away a panel that stood when it began.
 - An unassigned paper's reason says what happened when it was left out, and isn't updated when caps or conflicts change.
 - A reviewer may have as many papers as their cap. A cap can't go below the papers that they have, and a reviewer who has papers can't be removed.
 - A reviewer's bids and declared conflicts are kept if they're removed and listed again.
