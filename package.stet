@@ -14,8 +14,8 @@ limits src/main.stet
   only src/stored_plan may use src/access.assignments_to_save, src/access.papers_to_save
   only src/runs may use src/access.all_bids, src/access.runs_for_job
 
-  // Only the chair's routes and the run see who reviews a paper.
-  only src/stored_plan may use src/access.is_assigned
+  // Only the chair's routes and the run see who reviews a paper, or who did.
+  only src/stored_plan may use src/access.is_assigned, src/access.old_seats
   only src/assignments, src/runs may use src/stored_plan.load, src/stored_plan.update
   only src/history may use src/stored_plan.release_conflicted_papers
 

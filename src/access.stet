@@ -139,6 +139,11 @@ pub fn assignments_to_save() -> sql.Writable<Assignments, sql.Everyone> { Assign
 
 pub fn papers_to_save() -> sql.Writable<Papers, sql.Everyone> { Papers.whole().shared() }
 
+pub type OldSeats {}
+OldSeats is tables.Shared { name = "old_seat" }
+
+pub fn old_seats() -> sql.Writable<OldSeats, sql.Everyone> { OldSeats.rows() }
+
 // ## Runs
 
 pub type Runs {}

@@ -30,6 +30,13 @@ pub Address is FromText {
   }
 }
 
+// In ASCII order, which the database's own order needn't be.
+pub fn sorted(people: [Address]) -> List<Address> {
+  claim is_permutation(result, people)
+
+  people.sorted_by(person => person.lowercase[..])
+}
+
 // Returns the lowercase part after the last @, or none if there's no @.
 fn domain_of(address: Str) -> Text? {
   claim (result is none) == not address.bytes.has('@')

@@ -88,3 +88,9 @@ test "the companies that run webmail are institutions, at their staff's own doma
     expect is_webmail(webmail) and not is_webmail(staff)
   }
 }
+
+test "addresses are sorted by their bytes, with no regard to a language's rules" {
+  given = ["ab@x.edu", "A.c@x.edu", "a_a@x.edu", "a@x.edu"].map(text => address(text))
+  expect sorted(given).map(one => one.lowercase)
+    == ["a.c@x.edu", "a@x.edu", "a_a@x.edu", "ab@x.edu"]
+}

@@ -20,7 +20,15 @@ pub fn add_routes(edit router: http.Router<Text>) {
 }
 
 data Assigned { paper_id: Int, title: Text, reviewers: List<Address> }
-data Unassigned { paper_id: Int, title: Text, reason: Reason, explanation: Text }
+
+data Unassigned {
+  paper_id: Int,
+  title: Text,
+  reason: Reason,
+  explanation: Text,
+  old_panel: List<Address>,
+}
+
 data Table is Json { assigned: List<Assigned>, unassigned: List<Unassigned> }
 
 fn show(_: Staff<Text>, edit tx: Tx) -> Table {
@@ -39,12 +47,13 @@ fn Table.new(entries: [Entry]) -> Table {
     (paper_id, title) = (entry.paper.id, entry.paper.title)
     match entry.outcome {
       :assigned(reviewers) => shown.assigned.push(Assigned { paper_id, title, reviewers })
-      :unassigned(reason) => {
+      :unassigned(reason, old_panel) => {
         shown.unassigned.push(Unassigned {
           paper_id,
           title,
           reason,
           explanation: reason.explanation,
+          old_panel: addresses.sorted(old_panel),
         })
       }
     }
@@ -53,18 +62,20 @@ fn Table.new(entries: [Entry]) -> Table {
   shown
 }
 
-// Each paper has a row with its reviewers or its reason, and there are no other rows.
+// Each paper has a row with its reviewers, or its reason and old panel, and there are no other
+// rows.
 spec fn Table.shows(self, entries: [Entry]) -> Bool {
   @assigned.size + @unassigned.size == entries.size and every entry in entries {
     match entry.outcome {
       :assigned(panel) => any row in @assigned {
         row.paper_id == entry.paper.id and row.title == entry.paper.title and row.reviewers == panel
       }
-      :unassigned(reason) => any row in @unassigned {
+      :unassigned(reason, old_panel) => any row in @unassigned {
         row.paper_id == entry.paper.id
           and row.title == entry.paper.title
           and row.reason == reason
           and row.explanation == reason.explanation
+          and is_permutation(row.old_panel, old_panel)
       }
     }
   }
@@ -100,7 +111,7 @@ fn row_for(entry: Entry) -> List<Text> {
   start: List<Text> = ["{entry.paper.id}", entry.paper.title]
   match entry.outcome {
     :assigned(reviewers) => start + reviewers.map(reviewer => reviewer.lowercase) + [""]
-    :unassigned(reason) => start + ["", "", "", reason.explanation]
+    :unassigned(reason, _) => start + ["", "", "", reason.explanation]
   }
 }
 
@@ -114,7 +125,8 @@ spec fn is_row_for(cells: [Text], entry: Entry) -> Bool {
           and cells[5] == ""
           and every i in 0..3 { cells[2 + i] == panel[i].lowercase }
       }
-      :unassigned(reason) => cells[5] == reason.explanation and every i in 2..5 { cells[i] == "" }
+      :unassigned(reason, _) => cells[5] == reason.explanation
+        and every i in 2..5 { cells[i] == "" }
     }
 }
 

@@ -338,5 +338,24 @@ pub Migrations is db.Schema {
           for each row execute function pass_on_declarations()
         """,
     ),
+
+    // A row for each member of a paper's old panel. It outlasts the reviewer's being removed.
+    db.step(
+      "create_old_seat",
+      """
+        create table old_seat (
+          paper_id bigint not null references paper on delete cascade,
+          reviewer text not null,
+          primary key (paper_id, reviewer))
+        """,
+    ),
+    db_rules.always(
+      "whole_old_panel_only_if_unassigned",
+      "paper",
+      """
+        (select count(*) from old_seat where paper_id = paper.id)
+          in (0, case when unassigned_reason is null then 0 else 3 end)
+        """,
+    ),
   ]
 }

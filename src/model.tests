@@ -26,6 +26,7 @@ data Paper {
   declared: Set<Text> = Set(),
   panel: List<Text> = [],
   reason: Text? = "awaiting_run",
+  old_panel: List<Text> = [],
 }
 
 data Model {
@@ -57,11 +58,15 @@ fn Model.is_within_caps(self) -> Bool {
   @load_caps.all((reviewer, cap) => @papers.count(paper => paper.panel.has(reviewer)) <= cap)
 }
 
+fn Paper.release(edit self, reason: Str) {
+  @old_panel = replace(edit @panel, [])
+  @reason = Text(reason)
+}
+
 fn Model.release_conflicted(edit self) {
   for at in 0..@papers.size {
     if @papers[at].panel.any(member => @has_conflict(member, @papers[at])) {
-      @papers[at].panel = []
-      @papers[at].reason = "late_conflict"
+      @papers[at].release("late_conflict")
     }
   }
 }
@@ -124,7 +129,7 @@ fn run(edit model: Model, chair: TestClient) {
       expect reason is none and panel.size == 3 and panel.all(member => eligible.has(member))
     }
 
-    model.papers[at] = Paper { ..paper, panel, reason }
+    model.papers[at] = Paper { ..paper, panel, reason, old_panel: [] }
   }
 
   expect model.is_within_caps() and model.score() == best
@@ -209,7 +214,7 @@ fn take_step(edit model: Model, clients: Clients, edit rng: random.Rng) {
       (paper, panel) = (model.papers[at], pick(edit rng, trios() + [[]]))
       reason: Text? = if panel.is_empty() { "cleared_by_chair" } else { none }
       var wanted = copy model
-      wanted.papers[at] = Paper { ..paper, panel, reason }
+      wanted.papers[at] = Paper { ..paper, panel, reason, old_panel: [] }
       is_allowed = wanted.is_within_caps() and not panel.any(one => model.has_conflict(one, paper))
 
       change = json.object().put("paper_id", id).put("reviewers", panel).finish()
@@ -238,17 +243,19 @@ test "the stored and shown assignments agree with a plain model after every step
     for _ in 0..400 {
       take_step(edit model, clients, edit rng)
 
-      var shown = Map<Int, (List<Text>, Text?)>()
+      var shown = Map<Int, (List<Text>, Text?, List<Text>)>()
       reply = json.parse(chair.get("/assignments").body)
       for row in reply.at("assigned").items() {
-        shown[row.at("paper_id").int()] = (row.at("reviewers").decode<List<Text>>(), none)
+        shown[row.at("paper_id").int()] = (row.at("reviewers").decode<List<Text>>(), none, [])
       }
 
       for row in reply.at("unassigned").items() {
-        shown[row.at("paper_id").int()] = ([], Text(row.at("reason").text()))
+        old_panel = row.at("old_panel").decode<List<Text>>()
+        shown[row.at("paper_id").int()] = ([], Text(row.at("reason").text()), old_panel)
       }
 
-      expect shown == Map.of(model.papers, paper => (paper.id, (paper.panel, paper.reason)))
+      expect shown
+        == Map.of(model.papers, paper => (paper.id, (paper.panel, paper.reason, paper.old_panel)))
       for paper in model.papers {
         expect stored_outcome(paper.id) == (paper.panel, paper.reason)
         reasons_seen.add(paper.reason)

@@ -19,7 +19,9 @@ pub table Reason    | explanation: Str {
 pub Reason is Json
 pub Reason is Row
 
-pub type Outcome = assigned(List<Address>) | unassigned(Reason)
+// An old panel is the three who were taken from the paper, or is empty. They aren't assigned to it.
+pub type Outcome = assigned(List<Address>) | unassigned(reason: Reason, old_panel: List<Address>)
+
 pub data Entry { paper: Paper, outcome: Outcome }
 
 pub fn Entry.is_reviewed_by(self, address: Address) -> Bool {
@@ -56,12 +58,12 @@ pub fn Plan.new(reviewers: [Reviewer], papers: [Paper]) -> Plan {
   // No paper is lost, and the rules are judged by the reviewers and papers as they were given.
   claim result.entries.size == papers.size
   claim every at in 0..papers.size { result.entries[at].paper == papers[at] }
-  claim every entry in result.entries { entry.outcome is :unassigned(:awaiting_run) }
+  claim every entry in result.entries { entry.outcome is :unassigned(:awaiting_run, []) }
   claim result.has_just(reviewers)
 
   Plan {
     reviewers: Map.of(reviewers, reviewer => (reviewer.address, reviewer)),
-    entries: papers.map(paper => Entry { paper, outcome: :unassigned(:awaiting_run) }),
+    entries: papers.map(paper => Entry { paper, outcome: :unassigned(:awaiting_run, []) }),
   }
 }
 
@@ -122,12 +124,13 @@ pub fn Plan.assign(edit self, at: Size, panel: [Address]) {
   @entries[at].outcome = :assigned(copy panel)
 }
 
-pub fn Plan.unassign(edit self, at: Size, reason: Reason) {
+// Any old panel that the paper had is replaced.
+pub fn Plan.unassign(edit self, at: Size, reason: Reason, old_panel: [Address] = []) {
   require at < @entries.size
-  claim @entries[at].outcome == :unassigned(reason)
+  claim @entries[at].outcome is :unassigned(given, kept) and given == reason and kept == old_panel
   claim @differs_only_in_outcome(old self, at)
 
-  @entries[at].outcome = :unassigned(reason)
+  @entries[at].outcome = :unassigned(reason, copy old_panel)
 }
 
 pub fn Plan.load_of(self, address: Address) -> Size {
@@ -140,7 +143,7 @@ pub spec fn Plan.has_conflict(self, address: Address, paper: Paper) -> Bool {
 
 spec fn Plan.allows(self, at: Size, panel: [Address]) -> Bool {
   @entries.get(at) is some(entry)
-    and entry.outcome is :unassigned(_)
+    and entry.outcome is :unassigned(_, _)
     and panel.size == 3
     and panel[0] != panel[1]
     and panel[0] != panel[2]

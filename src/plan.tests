@@ -10,7 +10,7 @@ fn two_papers() -> Plan {
   ])
 }
 
-expect two_papers().entries.all(entry => entry.outcome == :unassigned(:awaiting_run))
+expect two_papers().entries.all(entry => entry.outcome == :unassigned(:awaiting_run, []))
 expect two_papers().position_of(20) == 1 and two_papers().position_of(1) is none
 
 test "a panel is three different reviewers without a conflict" {

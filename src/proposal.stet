@@ -35,9 +35,9 @@ pub fn propose(current: Plan, placed: BidsByReviewer) -> Proposal {
       if not panel.is_empty() {
         :assigned(panel.map(chosen => reviewers[chosen.reviewer].address))
       } else if problem.candidates[at].size < plan.panel_size {
-        :unassigned(:too_few_reviewers)
+        :unassigned(:too_few_reviewers, [])
       } else {
-        :unassigned(:reviewers_full)
+        :unassigned(:reviewers_full, [])
       }
     )
   }
@@ -61,7 +61,7 @@ pub fn propose(current: Plan, placed: BidsByReviewer) -> Proposal {
 
 spec fn has_right_reason(current: Plan, entry: Entry) -> Bool {
   eligible = current.reviewers.values().count(reviewer => audit.is_eligible(reviewer, entry.paper))
-  if entry.outcome is :unassigned(reason) {
+  if entry.outcome is :unassigned(reason, _) {
     reason == if eligible < 3 { Reason.too_few_reviewers } else { Reason.reviewers_full }
   }
 }
@@ -126,7 +126,7 @@ fn set_outcomes(edit current: Plan, outcomes: [Outcome?]) {
 
     match outcome {
       some(:assigned(panel)) => current.assign(at, panel)
-      some(:unassigned(reason)) => current.unassign(at, reason)
+      some(:unassigned(reason, old_panel)) => current.unassign(at, reason, old_panel)
       none => {}
     }
   }

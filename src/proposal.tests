@@ -13,7 +13,7 @@ fn paper(id: Int, author: Str = "ann@mit.edu") -> Paper {
 fn outcomes_in(current: Plan) -> List<Text> {
   current.entries.map(entry => match entry.outcome {
     :assigned(panel) => panel.map(member => member.lowercase[..1]).join(" ")
-    :unassigned(reason) => Text(reason.name)
+    :unassigned(reason, _) => Text(reason.name)
   })
 }
 

@@ -131,8 +131,7 @@ pub fn outcomes_shown(chair: TestClient) -> List<Text> {
   shown = json.parse(chair.get("/assignments").body)
   var found = List<(Int, Text)>()
   for paper in shown.at("assigned").items() {
-    letters = paper.at("reviewers").decode<List<Text>>().map(email => email[..1]).join(" ")
-    found.push((paper.at("paper_id").int(), letters))
+    found.push((paper.at("paper_id").int(), letters_in(paper.at("reviewers"))))
   }
 
   for paper in shown.at("unassigned").items() {
@@ -140,4 +139,14 @@ pub fn outcomes_shown(chair: TestClient) -> List<Text> {
   }
 
   found.sorted().map(paper => paper.1)
+}
+
+// Returns, for each unassigned paper in order, the letters of its old panel.
+pub fn old_panels_shown(chair: TestClient) -> List<Text> {
+  shown = json.parse(chair.get("/assignments").body)
+  shown.at("unassigned").items().map(paper => letters_in(paper.at("old_panel")))
+}
+
+fn letters_in(emails: json.Node) -> Text {
+  emails.decode<List<Text>>().map(email => email[..1]).join(" ")
 }

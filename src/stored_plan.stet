@@ -63,14 +63,20 @@ fn changed_entries(stored: [StoredPaper], saved: Plan) -> List<Entry> {
 }
 
 // The papers whose rows are replaced, and their new rows. A reason of none means assigned.
-data Changes { ids: List<Int>, seats: List<Seat>, ids_by_reason: Map<Reason?, List<Int>> }
+data Changes {
+  ids: List<Int>,
+  seats: List<Seat>,
+  old_seats: List<Seat>,
+  ids_by_reason: Map<Reason?, List<Int>>,
+}
 
 fn Changes.new(changed: [Entry]) -> Changes {
   claim result.are_just(changed)
 
-  var ids = List<Int>(), seats = List<Seat>(), ids_by_reason = Map<Reason?, List<Int>>()
+  var ids = List<Int>(), seats = List<Seat>(), old_seats = List<Seat>()
+  var ids_by_reason = Map<Reason?, List<Int>>()
   for at, entry in changed {
-    invariant Changes { ids, seats, ids_by_reason }.are_just(changed[..at])
+    invariant Changes { ids, seats, old_seats, ids_by_reason }.are_just(changed[..at])
 
     paper_id = entry.paper.id
     ids.push(paper_id)
@@ -79,11 +85,14 @@ fn Changes.new(changed: [Entry]) -> Changes {
         seats += panel.map(reviewer => Seat { paper_id, reviewer })
         ids_by_reason.get_or_insert(none, []).push(paper_id)
       }
-      :unassigned(reason) => ids_by_reason.get_or_insert(reason, []).push(paper_id)
+      :unassigned(reason, old_panel) => {
+        old_seats += old_panel.map(reviewer => Seat { paper_id, reviewer })
+        ids_by_reason.get_or_insert(reason, []).push(paper_id)
+      }
     }
   }
 
-  Changes { ids, seats, ids_by_reason }
+  Changes { ids, seats, old_seats, ids_by_reason }
 }
 
 spec fn Changes.are_just(self, changed: [Entry]) -> Bool {
@@ -101,24 +110,41 @@ spec fn Changes.are_just(self, changed: [Entry]) -> Bool {
         every reviewer in panel { @seats.has(Seat { paper_id: entry.paper.id, reviewer }) }
       }
     })
-    and every seat in @seats {
+    and (every seat in @seats {
       any entry in changed {
         entry.paper.id == seat.paper_id and entry.is_reviewed_by(seat.reviewer)
+      }
+    })
+    and (every entry in changed {
+      if entry.outcome is :unassigned(_, old_panel) {
+        every reviewer in old_panel { @old_seats.has(Seat { paper_id: entry.paper.id, reviewer }) }
+      }
+    })
+    and every seat in @old_seats {
+      any entry in changed {
+        entry.paper.id == seat.paper_id
+          and entry.outcome is :unassigned(_, old_panel)
+          and old_panel.has(seat.reviewer)
       }
     }
 }
 
 spec fn reason_in(outcome: Outcome) -> Reason? {
-  if outcome is :unassigned(reason) { reason } else { none }
+  if outcome is :unassigned(reason, _) { reason } else { none }
 }
 
 spec fn StoredPaper.has(self, outcome: Outcome) -> Bool {
-  @unassigned_reason == reason_in(outcome) and if outcome is :assigned(panel) { panel == @panel }
+  @unassigned_reason == reason_in(outcome) and match outcome {
+    :assigned(panel) => panel == @panel
+    :unassigned(_, old_panel) => old_panel == @old_panel
+  }
 }
 
 fn write(edit tx: Tx, changes: Changes) {
   tx.execute("delete from {access.assignments_to_save()} where paper_id = any({changes.ids})")
   _ = tx.insert_all(access.assignments_to_save(), changes.seats)
+  tx.execute("delete from {access.old_seats()} where paper_id = any({changes.ids})")
+  _ = tx.insert_all(access.old_seats(), changes.old_seats)
   for reason, papers in changes.ids_by_reason {
     tx.execute(
       "update {access.papers_to_save()} set unassigned_reason = {reason} where id = any({papers})"
@@ -133,14 +159,20 @@ pub fn release_conflicted_papers(edit tx: Tx) {
 
 // The same, for one reviewer's new conflict with one paper. It doesn't say whether they had it.
 pub fn release_if_assigned(edit tx: Tx, me: OnCommittee, paper_id: Int) {
-  if not access.is_assigned(edit tx, me, paper_id) { return }
+  if access.is_assigned(edit tx, me, paper_id) { release(edit tx, [paper_id], :late_conflict) }
+}
 
-  // Taking a paper's reviewers away can't break a rule, so this needn't load the plan.
-  ids: List<Int> = [paper_id]
+// Makes each of these papers' panels its old one. Taking a paper's reviewers away can't break a
+// rule, so this needn't load the plan.
+fn release(edit tx: Tx, ids: List<Int>, reason: Reason) {
+  old_seats = tx.all<Seat>(
+    "select paper_id, reviewer from {access.assignments()} where paper_id = any({ids})"
+  )
   write(edit tx, Changes {
     ids,
     seats: [],
-    ids_by_reason: Map.of_pairs([(some(Reason.late_conflict), ids)]),
+    old_seats,
+    ids_by_reason: Map.of_pairs([(some(reason), ids)]),
   })
 }
 
@@ -152,13 +184,18 @@ data StoredPaper is Row {
   authors: List<Address>,
   panel: List<Address>,
   unassigned_reason: Reason?,
+  old_panel: List<Address>,
 }
 
 fn StoredPaper.outcome(self) -> Outcome {
-  if @unassigned_reason is some(reason) { :unassigned(reason) } else { :assigned(@panel) }
+  if @unassigned_reason is some(reason) {
+    :unassigned(reason, @old_panel)
+  } else {
+    :assigned(@panel)
+  }
 }
 
-// A paper whose panel now has a conflict comes back unassigned.
+// A paper whose panel now has a conflict comes back unassigned, with that as its old panel.
 fn restore(reviewers: [Reviewer], stored: [StoredPaper]) -> Plan {
   claim is_restored_from(result, reviewers, stored)
 
@@ -168,10 +205,10 @@ fn restore(reviewers: [Reviewer], stored: [StoredPaper]) -> Plan {
     invariant every i in 0..at { has_outcome_of(restored, restored.entries[i], stored[i]) }
 
     match paper.outcome() {
-      :unassigned(reason) => restored.unassign(at, reason)
+      :unassigned(reason, old_panel) => restored.unassign(at, reason, old_panel)
       :assigned(panel) => restored.assign(at, panel) catch refusal {
         if refusal is not :conflict(_, _) { panic("the database keeps the plan's other rules") }
-        restored.unassign(at, :late_conflict)
+        restored.unassign(at, :late_conflict, old_panel: panel)
       }
     }
   }
@@ -198,10 +235,11 @@ spec fn is_plan_for(current: Plan, reviewers: [Reviewer], stored: [StoredPaper])
 spec fn has_outcome_of(restored: Plan, entry: Entry, stored: StoredPaper) -> Bool {
   match entry.outcome {
     :assigned(panel) => stored.unassigned_reason is none and panel == stored.panel
-    :unassigned(reason) => if stored.unassigned_reason is some(given) {
-      reason == given
+    :unassigned(reason, old_panel) => if stored.unassigned_reason is some(given) {
+      reason == given and old_panel == stored.old_panel
     } else {
       reason == :late_conflict
+        and old_panel == stored.panel
         and any member in stored.panel { restored.has_conflict(member, entry.paper) }
     }
   }
@@ -211,7 +249,9 @@ fn load_papers(edit tx: Tx) -> List<StoredPaper> {
   tx.all<StoredPaper>("""
     select id, title, authors, unassigned_reason, array(
       select assignment.reviewer from {access.assignments()}
-      where assignment.paper_id = paper.id order by assignment.reviewer) as panel
+      where assignment.paper_id = paper.id order by assignment.reviewer) as panel, array(
+      select old_seat.reviewer from {access.old_seats()}
+      where old_seat.paper_id = paper.id order by old_seat.reviewer) as old_panel
     from {access.all_papers()} order by id
     """)
 }

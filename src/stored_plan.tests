@@ -6,7 +6,9 @@ import server/scenarios
 import server/test_db
 import ./addresses { address }
 import ./conflicts
-import ./scenes { Workshop, add_reviewer, post_history, post_paper, post_reviewer, with_server }
+import ./scenes {
+  Workshop, add_reviewer, old_panels_shown, post_history, post_paper, post_reviewer, with_server,
+}
 
 with scenarios
 
@@ -23,6 +25,37 @@ test "a conflict that's declared or imported later takes the paper from its revi
     expect post_history(workshop.chair, ["d@d.edu", "ann@mit.edu"]).status() == 204
     expect workshop.chair.delete("/history").status() == 204
     expect workshop.outcomes() == ["late_conflict", "a b c", "late_conflict"]
+  })
+}
+
+test "a late conflict leaves an old panel, which is no load and outlasts its members' removal" {
+  with_server(() => {
+    workshop = Workshop(papers: 3, load_caps: [1, 2, 2, 1])
+    expect workshop.adjust([(1, "c a b"), (2, "d c b")]).status() == 204
+    expect workshop.reviewers[0].put("/papers/1/conflict", "").status() == 204
+    expect post_history(workshop.chair, ["d@d.edu", "ann@mit.edu"]).status() == 204
+    expect old_panels_shown(workshop.chair) == ["a b c", "b c d", ""]
+
+    expect workshop.reviewers[1].put("/papers/1/conflict", "").status() == 204
+    expect workshop.chair.patch("/reviewers/2", `{"load_cap":1}`).status() == 204
+    expect workshop.adjust([(3, "a b c")]).status() == 204
+    expect workshop.chair.delete("/reviewers/4").status() == 204
+    expect old_panels_shown(workshop.chair) == ["a b c", "b c d"]
+  })
+}
+
+test "an old panel is forgotten when the chair adjusts its paper, or a fresh run includes it" {
+  with_server(() => {
+    workshop = Workshop(papers: 2, load_caps: [2, 2, 2])
+    expect workshop.adjust([(1, "a b c"), (2, "a b c")]).status() == 204
+    expect post_history(workshop.chair, ["a@a.edu", "ann@mit.edu"]).status() == 204
+
+    expect workshop.adjust([(1, ""), (2, "a b c")]).status() == 409
+    expect old_panels_shown(workshop.chair) == ["a b c", "a b c"]
+    expect workshop.adjust([(1, "")]).status() == 204
+    expect old_panels_shown(workshop.chair) == ["", "a b c"]
+    expect scenes.run_until_done(workshop.chair).int_at("unassigned") == 2
+    expect old_panels_shown(workshop.chair) == ["", ""]
   })
 }
 
@@ -90,6 +123,18 @@ fn breaks(rule: Str, statements: [sql.Statement]) -> Bool {
   }
 
   false
+}
+
+test "the database itself refuses a short old panel, or one beside a panel that stands" {
+  with_server(() => {
+    workshop = Workshop(papers: 2, load_caps: [1, 1, 1])
+    expect workshop.adjust([(1, "a b c")]).status() == 204
+
+    rule = "whole_old_panel_only_if_unassigned"
+    expect breaks(rule, ["insert into old_seat select 1, reviewer from assignment"])
+    expect breaks(rule, ["insert into old_seat values (2, 'a@a.edu')"])
+    expect not breaks(rule, ["insert into old_seat select 2, reviewer from assignment"])
+  })
 }
 
 test "the database itself refuses each kind of found conflict, whichever side of it comes last" {

@@ -221,8 +221,8 @@ proof fn group_keeps_its_caps(group: Set<Address>, current: Plan, rival: Plan) {
 // If it covered this paper too, the papers together would need more of the group than its caps.
 proof fn rival_leaves_it_out(group: Set<Address>, current: Plan, rival: Plan, at: Int) {
   require rival.is_same_workshop(current), covers_all_of(rival, current)
-  require is_shut_out(group, current, at), current.entries[at].outcome is :unassigned(_)
-  claim rival.entries[at].outcome is :unassigned(_)
+  require is_shut_out(group, current, at), current.entries[at].outcome is :unassigned(_, _)
+  claim rival.entries[at].outcome is :unassigned(_, _)
 
   if rival.entries[at].outcome is :assigned(_) {
     prove every i, entry in rival.entries {
@@ -255,8 +255,8 @@ proof fn bottlenecks_leave_no_room(bottlenecks: [Bottleneck], current: Plan) {
         if rival.is_same_workshop(current)
             and covers_all_of(rival, current)
             and is_shut_out(bottleneck.reviewers, current, at)
-            and entry.outcome is :unassigned(_) {
-          rival.entries[at].outcome is :unassigned(_)
+            and entry.outcome is :unassigned(_, _) {
+          rival.entries[at].outcome is :unassigned(_, _)
         }
       }
     }
