@@ -18,5 +18,6 @@ limits src/main.stet
   only src/stored_plan may use src/access.is_assigned, src/access.old_seats
   only src/assignments, src/runs may use src/stored_plan.load, src/stored_plan.update
   only src/history may use src/stored_plan.release_conflicted_papers
+  only src/committee may use src/stored_plan.release_papers_of
 
   nobody may use db.unchecked

@@ -9,11 +9,14 @@ import server/row
 import server/verbs { Verbs }
 import ./access
 import ./addresses { Address }
+import ./runs
+import ./stored_plan
 
 pub fn add_routes(edit router: http.Router<Text>) {
   router.change("POST /reviewers", add)
   router.read("GET /reviewers", list)
   router.change("PATCH /reviewers/:id", set_load_cap)
+  router.change("POST /reviewers/:id/dropout", drop_out)
   router.change("DELETE /reviewers/:id", remove)
 }
 
@@ -57,13 +60,25 @@ fn set_load_cap(chair: Staff<Text>, edit tx: Tx, id: Int, new: NewCap) {
   )
 }
 
+fn address_of(edit tx: Tx, chair: Staff<Text>, id: Int) -> Address {
+  error.found(
+    tx.one<Address>("select address from {access.reviewers_for_chair(chair)} where id = {id}")
+  )
+}
+
+fn drop_out(chair: Staff<Text>, edit tx: Tx, id: Int) {
+  address = address_of(edit tx, chair, id)
+  runs.check_none_is_running(edit tx, chair)
+  stored_plan.release_papers_of(edit tx, address)
+  set_load_cap(chair, edit tx, id, NewCap { load_cap: 0 })
+}
+
 fn remove(chair: Staff<Text>, edit tx: Tx, id: Int) {
-  reviewers = access.reviewers_for_chair(chair)
-  address = error.found(tx.one<Address>("select address from {reviewers} where id = {id}"))
+  address = address_of(edit tx, chair, id)
   if tx.one<Int>("select paper_id from {access.assignments()} where reviewer = {address} limit 1")
       is not none {
     fail error.conflict("The reviewer has papers. Reassign them first.", code: "has_papers")
   }
 
-  tx.must_change("delete from {reviewers} where id = {id}")
+  tx.must_change("delete from {access.reviewers_for_chair(chair)} where id = {id}")
 }

@@ -1,5 +1,7 @@
+import tasks
 import server/scenarios
-import ./scenes { log_in_chair, post_reviewer, sign_up, with_server }
+import server/test_db
+import ./scenes { Workshop, log_in_chair, old_panels_shown, post_reviewer, sign_up, with_server }
 
 with scenarios
 
@@ -30,5 +32,56 @@ test "only the chair lists reviewers, changes their caps and removes them" {
     expect rae.delete(path).status() == 403
     expect chair.delete(path).status() == 204
     expect chair.delete(path).status() == 404
+  })
+}
+
+test "a dropout empties the reviewer's papers and no others, and leaves them listed with a cap of 0" {
+  with_server(() => {
+    workshop = Workshop(papers: 4, load_caps: [3, 3, 3, 3])
+    chair = workshop.chair
+    expect workshop.adjust([(1, "a b c"), (2, "a c d"), (3, "a b d")]).status() == 204
+    expect workshop.reviewers[3].put("/papers/3/conflict", "").status() == 204
+    expect workshop.adjust([(4, "b c d")]).status() == 204
+
+    for _ in 0..2 {
+      expect chair.post("/reviewers/1/dropout", "").status() == 204
+      expect workshop.outcomes() == ["reviewer_left", "reviewer_left", "late_conflict", "b c d"]
+      expect old_panels_shown(chair) == ["a b c", "a c d", "a b d"]
+      expect chair.get("/reviewers").int_at("items.0.load_cap") == 0
+      expect chair.get("/reviewers").int_at("items.1.load_cap") == 3
+    }
+
+    expect chair.patch("/reviewers/1", `{"load_cap":1}`).status() == 204
+    expect workshop.adjust([(1, "a b c")]).status() == 204
+  })
+}
+
+test "only the chair records a dropout, and only of someone who is listed" {
+  with_server(() => {
+    workshop = Workshop(papers: 0, load_caps: [1])
+    for other in [workshop.author, workshop.reviewers[0]] {
+      expect other.post("/reviewers/1/dropout", "").status() == 403
+    }
+
+    expect workshop.chair.post("/reviewers/2/dropout", "").status() == 404
+    expect post_reviewer(workshop.chair, "b@b.edu", 1).status() == 201  // who never signs up
+    expect workshop.chair.post("/reviewers/2/dropout", "").status() == 204
+  })
+}
+
+test "dropouts, a conflict and an adjustment at once leave one whole old panel, and no assignment" {
+  with_server(() => {
+    workshop = Workshop(papers: 2, load_caps: [2, 2, 2])
+    expect workshop.adjust([(1, "a b c")]).status() == 204
+    statuses = tasks.map_index(4, i => match i {
+      0 => workshop.adjust([(2, "a b c")]).status()
+      1 => workshop.reviewers[2].put("/papers/1/conflict", "").status()
+      else => workshop.chair.post("/reviewers/{i - 1}/dropout", "").status()
+    })
+
+    expect statuses is [204 | 409, 204, 204, 204]
+    expect old_panels_shown(workshop.chair)
+      == ["a b c", if statuses[0] == 204 { "a b c" } else { "" }]
+    expect test_db.rows("select * from assignment").is_empty()
   })
 }

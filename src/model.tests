@@ -148,6 +148,7 @@ type Step =
   | add_submissions
   | clear_history
   | set_cap
+  | drop_out
   | adjust
   | run
 
@@ -210,6 +211,19 @@ fn take_step(edit model: Model, clients: Clients, edit rng: random.Rng) {
       expect status == if wanted.is_within_caps() { 204 } else { 409 }
       if status == 204 { model = wanted }
     }
+    :drop_out => {
+      expect clients.chair.post("/reviewers/{who + 1}/dropout", "").status() == 204
+      for edit paper in model.papers {
+        if paper.panel.has(address) { paper.release("reviewer_left") }
+      }
+
+      // Most come back, or there would soon be too few for any panel.
+      listed = clients.chair.get("/reviewers")
+      expect listed.int_at("items.{who}.load_cap") == 0
+      model.load_caps[address] = rng.below(4)
+      body = json.object().put("load_cap", model.load_caps[address]).finish()
+      expect clients.chair.patch("/reviewers/{who + 1}", body).status() == 204
+    }
     :adjust => {
       (paper, panel) = (model.papers[at], pick(edit rng, trios() + [[]]))
       reason: Text? = if panel.is_empty() { "cleared_by_chair" } else { none }
@@ -262,6 +276,6 @@ test "the stored and shown assignments agree with a plain model after every step
       }
     }
 
-    expect reasons_seen.size == 6  // each of the five, and none
+    expect reasons_seen.size == 7  // each of the six, and none
   })
 }

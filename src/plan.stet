@@ -14,6 +14,7 @@ pub table Reason    | explanation: Str {
   reviewers_full    | "Covering it would have put a reviewer over their cap, or left another paper out."
   late_conflict     | "One of its reviewers turned out to have a conflict with it."
   cleared_by_chair  | "The chair removed its reviewers."
+  reviewer_left     | "One of its reviewers dropped out."
 }
 
 pub Reason is Json

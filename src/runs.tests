@@ -84,6 +84,7 @@ test "a run that keeps failing blocks other changes, until it's recorded as fail
     id = start_run(workshop)
     expect workshop.chair.post("/runs", "").status() == 409
     expect workshop.adjust([(1, "a b c")]).status() == 409
+    expect workshop.chair.post("/reviewers/1/dropout", "").status() == 409
 
     expect ended_run(workshop, id).text_at("status") == "failed"
     expect workshop.outcomes() == ["awaiting_run"]

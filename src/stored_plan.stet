@@ -162,6 +162,12 @@ pub fn release_if_assigned(edit tx: Tx, me: OnCommittee, paper_id: Int) {
   if access.is_assigned(edit tx, me, paper_id) { release(edit tx, [paper_id], :late_conflict) }
 }
 
+// For a reviewer who has dropped out.
+pub fn release_papers_of(edit tx: Tx, reviewer: Address) {
+  ids = tx.all<Int>("select paper_id from {access.assignments()} where reviewer = {reviewer}")
+  release(edit tx, ids, :reviewer_left)
+}
+
 // Makes each of these papers' panels its old one. Taking a paper's reviewers away can't break a
 // rule, so this needn't load the plan.
 fn release(edit tx: Tx, ids: List<Int>, reason: Reason) {
