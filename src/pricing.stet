@@ -17,10 +17,13 @@ const share_kept_per_round = 0.98
 fn Network.guess(self, relaxed: Panels, guesses: Int) -> Panels {
   var best = @round(relaxed), market = Market(@problem)
   count = relaxed.sum(panel => panel.size) / panel_size
+
+  // In a repair, prices have to get as high as an old member's bonus.
+  first_step = first_price_step * (F64(@most_cost) / F64(most_points - least_points))
   for at in 0..guesses {
     if score(best) == score(relaxed) { break }
 
-    step = first_price_step * (last_price_step / first_price_step).pow(F64(at) / F64(guesses))
+    step = first_step * (last_price_step / first_step).pow(F64(at) / F64(guesses))
     for _ in 0..rounds_per_guess { market.trade(count, step) }
 
     panels = @cover_in_order(market.papers_by_share())

@@ -9,15 +9,15 @@ part seating, pricing, evidence
 import graph
 import ./plan { panel_size }
 
+// What a bid may add.
 const least_points = -1
 const most_points = 2
-const most_cost = most_points - least_points
 
 pub type Points = Int where least_points <= it <= most_points
 
 // A reviewer who may take a paper, by their position in `load_caps`, and what that adds to the
-// total.
-pub data Candidate { reviewer: Size, points: Points }
+// total. That's their bid, and in a repair a large bonus if they were on the paper's old panel.
+pub data Candidate { reviewer: Size, points: Int } where points >= least_points
 
 // `candidates` has a list for each paper, which names no reviewer twice.
 pub data Problem { load_caps: List<u32>, candidates: List<List<Candidate>> }
@@ -30,7 +30,13 @@ pub data Solution { panels: List<List<Candidate>>, is_best: Bool }
 // Each step of the search costs as much as the network has edges. This is a few seconds' worth.
 const usual_budget = 20_000_000
 
-pub fn solve(problem: Problem, budget: Size = usual_budget) -> Solution {
+pub fn solve(given: Problem, budget: Size = usual_budget) -> Solution {
+  // In a repair most reviewers may have no room, and the budget isn't to be spent on them.
+  problem = Problem {
+    load_caps: given.load_caps,
+    candidates: given.candidates.map(all => all.filter(one => given.load_caps[one.reviewer] > 0)),
+  }
+
   network = Network(problem)
   start: List<Choice> = problem.candidates.map(candidates => {
     if candidates.size < panel_size { :left_out } else { :open }
@@ -54,7 +60,7 @@ type Choice = covered | open | left_out
 
 type Panels = List<List<Candidate>>
 
-fn points_of(panel: [Candidate]) -> Int { panel.sum(candidate => Int(candidate.points)) }
+fn points_of(panel: [Candidate]) -> Int { panel.sum(candidate => candidate.points) }
 
 fn is_short(panel: [Candidate]) -> Bool { 0 < panel.size < panel_size }
 
@@ -71,12 +77,17 @@ type Network {
   sink: Size,
   capacities: List<u32>,
   costs: List<u32>,
+  most_cost: Int,
 }
 
 fn Network.new(problem: Problem) -> Network {
   papers = problem.candidates.size
   source = papers + problem.load_caps.size
   sink = source + 1
+  var top = most_points
+  for candidates in problem.candidates {
+    for candidate in candidates { top = max(top, candidate.points) }
+  }
 
   var ends = List<(Int, Int)>(), capacities = List<u32>(), costs = List<u32>()
   for paper in 0..papers {
@@ -89,7 +100,7 @@ fn Network.new(problem: Problem) -> Network {
     for candidate in candidates {
       ends.push((paper, papers + candidate.reviewer))
       capacities.push(1)
-      costs.push(u32(most_points - candidate.points))
+      costs.push(u32(top - candidate.points))
     }
   }
 
@@ -100,7 +111,7 @@ fn Network.new(problem: Problem) -> Network {
   }
 
   edges = graph.Network.from_edges(sink + 1, ends) else panic("each candidate is a reviewer")
-  Network { problem, edges, source, sink, capacities, costs }
+  Network { problem, edges, source, sink, capacities, costs, most_cost: top - least_points }
 }
 
 // Nobody can review more papers than are covered, which is at most `count`.
@@ -130,11 +141,11 @@ fn Network.reach(self, choices: [Choice]) -> Int {
 // Returns the panels with the most points that add up to the reviews of `count` papers. Some may
 // be short, but a covered paper's only is if the covered papers can't all be whole.
 fn Network.cheapest_flow(self, choices: [Choice], count: Int) -> Panels {
-  // A review for an open paper costs more than all the bids together could make up for.
+  // A review for an open paper costs more than all the points together could make up for.
   var costs = copy @costs
   for paper, choice in choices {
     if choice == :open {
-      costs[paper] = u32(choices.size * panel_size * most_cost + 1)
+      costs[paper] = u32(choices.size * panel_size * @most_cost + 1)
     }
   }
 

@@ -311,3 +311,61 @@ test "so does one whose best has to leave some reviewers with room, or with pape
   tracks = short_tracks(edit rng, 60)
   expect_near_best(joined(tracks), best_of(tracks))
 }
+
+// ## Repairs
+
+// As in a repair of 2,000 papers.
+const bonus = 18_001
+
+// Draws an old panel, some of whom may no longer be candidates.
+fn add_old_panel(edit rng: random.Rng, reviewers: Size, edit candidates: List<Candidate>) {
+  old_panel = List.filled_by(3, _ => rng.below(reviewers))
+  for edit one in candidates {
+    if old_panel.has(one.reviewer) { one.points += bonus }
+  }
+}
+
+fn with_old_panels(edit rng: random.Rng, take problem: Problem) -> Problem {
+  for edit candidates in problem.candidates {
+    if rng.below(3) > 0 {
+      add_old_panel(edit rng, problem.load_caps.size, edit candidates)
+    }
+  }
+
+  problem
+}
+
+test "with old panels too, a small workshop gets the best of all assignments" {
+  var rng = random.new(8)
+  for _ in 0..1_000 {
+    (papers, reviewers) = (1 + rng.below(6), 3 + rng.below(5))
+    plain = random_problem(edit rng, papers, reviewers, 3)
+    problem = with_old_panels(edit rng, plain)
+    solution = solve(problem)
+    expect solution.is_best
+    expect (covered_papers(problem, solution).size, total_points(solution)) == model_best(problem)
+  }
+}
+
+test "with old panels, a short-handed workshop of 300 papers comes near its best" {
+  set_time_limit(120s)
+  var rng = random.new(u64(each(0..3)))
+  tracks = short_tracks(edit rng, 60).map(track => with_old_panels(edit rng, track))
+  expect_near_best(joined(tracks), best_of(tracks))
+}
+
+test "so does one whose old panels can fill every seat, among others that would get in their way" {
+  set_time_limit(120s)
+  (reviewers, load_cap) = each((60, 8), (99, 2))
+  var rng = random.new(u64(each(0..3)))
+  var problem = planted(edit rng, 300, reviewers, u32(load_cap), "wux....")
+  for edit candidates in problem.candidates {
+    if candidates.all(one => one.points < 2) { add_old_panel(edit rng, reviewers, edit candidates) }
+    for edit one in candidates {
+      if one.points == 2 { one.points += bonus }
+    }
+  }
+
+  most = reviewers * load_cap / 3
+  expect_near_best(problem, (most, most * 3 * (bonus + 2)))
+}
