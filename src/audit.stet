@@ -1,11 +1,15 @@
 // Checks a run's plan against evidence from the solver. A plan that passes is proved to be as good
 // as any other, so neither the solver nor its evidence has to be trusted.
+//
+// `start` is the outcome that each paper starts from. Its panels stand, and its other papers are
+// the holes to fill. A fresh run starts from a table that's all holes, with no old panels.
 part proofs/audit
 
+import arrays
 import ./addresses { Address }
 import ./bids { BidsByReviewer }
 import ./conflicts { Paper, Reviewer }
-import ./plan { Entry, Plan }
+import ./plan { Entry, Outcome, Plan }
 
 // Whether the reviewer could be on the paper's panel, if they had no other papers.
 pub fn is_eligible(reviewer: Reviewer, paper: Paper) -> Bool {
@@ -59,14 +63,88 @@ pub spec fn covers_all_of(one: Plan, other: Plan) -> Bool {
   }
 }
 
+// ## The best panels for the holes
+
+// Whether each panel that stands in `start` is as it was.
+pub spec fn keeps_panels_of(current: Plan, start: [Outcome]) -> Bool {
+  current.entries.size == start.size and every at, was in start {
+    if was is :assigned(_) { current.entries[at].outcome == was }
+  }
+}
+
+// How many members of the old panels in `start` are back on their papers.
+pub spec fn returned_of(current: Plan, start: [Outcome]) -> Int {
+  range_list(0, start.size).sum(at => returned_at(current, start, at))
+}
+
+spec fn returned_at(current: Plan, start: [Outcome], at: Int) -> Int {
+  if current.entries.get(at) is some(entry) and start.get(at) is some(was) {
+    returned_to(entry, was)
+  } else {
+    0
+  }
+}
+
+spec fn returned_to(entry: Entry, was: Outcome) -> Int {
+  over_panel(entry, member => {
+    if was is :unassigned(_, old_panel) and old_panel.has(member) { 1 } else { 0 }
+  })
+}
+
+// No plan that keeps the workshop's rules and the panels that stand, and covers the same papers,
+// brings back more old members, or as many with a higher total.
+pub spec fn has_best_panels(current: Plan, start: [Outcome], placed: BidsByReviewer) -> Bool {
+  every rival: Plan {
+    if is_rival(rival, current, start) and covers_all_of(current, rival) {
+      is_no_better(rival, current, start, placed)
+    }
+  }
+}
+
+spec fn is_rival(rival: Plan, current: Plan, start: [Outcome]) -> Bool {
+  rival.is_same_workshop(current)
+    and keeps_panels_of(rival, start)
+    and covers_all_of(rival, current)
+}
+
+spec fn is_no_better(rival: Plan, current: Plan, start: [Outcome], placed: BidsByReviewer) -> Bool {
+  returned_of(rival, start) < returned_of(current, start)
+    or (returned_of(rival, start) == returned_of(current, start)
+      and total_of(rival, placed) <= total_of(current, placed))
+}
+
+// What an old member adds by being back. Two panels' bids differ by at most 9, so it outweighs all
+// of the bids together.
+pub fn bonus(start: [Outcome]) -> Int { 9 * start.size + 1 }
+
+// What a reviewer adds by being on the panel of the paper at this position.
+pub fn worth(
+  placed: BidsByReviewer,
+  start: [Outcome],
+  at: Size,
+  paper_id: Int,
+  member: Address,
+) -> Int {
+  require at < start.size
+
+  is_old = start[at] is :unassigned(_, old_panel) and old_panel.has(member)
+  bids.points_for(placed, member, paper_id) + if is_old { bonus(start) } else { 0 }
+}
+
 // What each reviewer's time costs, in points. Anyone who isn't listed is free.
 pub type Prices = Map<Address, u32>
 
-// Say that only reviewers who are at their caps have a price, and that each paper has the three
-// whose bids are highest after their prices. Then another plan can only gain points by paying more
-// in prices, and it can't pay more, since the reviewers who cost anything have no room.
-pub fn shows_highest_total(prices: Prices, current: Plan, placed: BidsByReviewer) -> Bool {
-  claim if result { has_highest_total(current, placed) }
+// Say that only reviewers who are at their caps have a price, and that each hole has the three who
+// are worth the most after their prices. Then another plan can only gain points by paying more in
+// prices, and it can't pay more, since the reviewers who cost anything have no room.
+pub fn shows_best_panels(
+  prices: Prices,
+  current: Plan,
+  start: [Outcome],
+  placed: BidsByReviewer,
+) -> Bool {
+  proved require keeps_panels_of(current, start)
+  claim if result { has_best_panels(current, start, placed) }
 
   for address, reviewer in current.reviewers {
     if price_of(prices, address) > 0 and current.load_of(address) < reviewer.load_cap {
@@ -74,33 +152,45 @@ pub fn shows_highest_total(prices: Prices, current: Plan, placed: BidsByReviewer
     }
   }
 
-  for entry in current.entries {
-    if not has_best_buys(prices, current, entry, placed) { return false }
+  for at, was in start {
+    invariant every i in 0..at { are_best_buys(prices, current, start, placed, i) }
+
+    if was is :unassigned(_, _) and not has_best_buys(prices, current, start, placed, at) {
+      return false
+    }
   }
 
-  prove has_highest_total(current, placed) by { best_buys_are_highest(prices, current, placed) }
+  prove has_best_panels(current, start, placed) by {
+    best_buys_are_best(prices, current, start, placed)
+  }
+
   true
 }
 
-fn has_best_buys(prices: Prices, current: Plan, entry: Entry, placed: BidsByReviewer) -> Bool {
-  claim if result { are_best_buys(prices, current, entry, placed) }
+fn has_best_buys(
+  prices: Prices,
+  current: Plan,
+  start: [Outcome],
+  placed: BidsByReviewer,
+  at: Size,
+) -> Bool {
+  require at < start.size, at < current.entries.size
+  claim if result { are_best_buys(prices, current, start, placed, at) }
 
+  entry = current.entries[at]
   :assigned([a, b, c]) = entry.outcome else return true
   id = entry.paper.id
-  least =
-    min(gain(prices, placed, a, id), min(gain(prices, placed, b, id), gain(prices, placed, c, id)))
+  gains =
+    arrays.map([a, b, c], member => worth(placed, start, at, id, member) - price_of(prices, member))
+  least = min(gains[0], min(gains[1], gains[2]))
   current.reviewers.all((address, reviewer) => {
-    gain(prices, placed, address, id) <= least
+    worth(placed, start, at, id, address) - price_of(prices, address) <= least
       or entry.is_reviewed_by(address)
       or not is_eligible(reviewer, entry.paper)
   })
 }
 
 fn price_of(prices: Prices, address: Address) -> u32 { prices.get(address) else 0 }
-
-fn gain(prices: Prices, placed: BidsByReviewer, address: Address, paper_id: Int) -> Int {
-  bids.points_for(placed, address, paper_id) - Int(price_of(prices, address))
-}
 
 // ## No paper left out for nothing
 
@@ -113,35 +203,51 @@ pub spec fn has_no_room_for_more(current: Plan) -> Bool {
   }
 }
 
+// The same, of the plans that keep the panels that stand.
+pub spec fn has_no_room_beside(current: Plan, start: [Outcome]) -> Bool {
+  every rival: Plan {
+    if is_rival(rival, current, start) { covers_all_of(current, rival) }
+  }
+}
+
 // Reviewers whose caps don't stretch to the covered papers and any one of those in `shuts_out`,
-// even if each paper turns to everyone else first. Papers go by their position in the plan.
+// even if each hole turns to everyone else first. Papers go by their position in the plan.
 pub data Bottleneck { reviewers: Set<Address>, shuts_out: List<Size> }
 
-pub fn shows_no_room(bottlenecks: [Bottleneck], current: Plan) -> Bool {
-  claim if result { has_no_room_for_more(current) }
+pub fn shows_no_room(bottlenecks: [Bottleneck], current: Plan, start: [Outcome]) -> Bool {
+  proved require keeps_panels_of(current, start)
+  claim if result { has_no_room_beside(current, start) }
 
-  if not bottlenecks.all(bottleneck => bottleneck.holds_in(current)) { return false }
+  if not bottlenecks.all(bottleneck => bottleneck.holds_in(current, start)) { return false }
   for at, entry in current.entries {
     if entry.outcome is :assigned(_) { continue }
     if not bottlenecks.any(bottleneck => bottleneck.shuts_out.has(at)) { return false }
   }
 
-  prove has_no_room_for_more(current) by { bottlenecks_leave_no_room(bottlenecks, current) }
+  prove has_no_room_beside(current, start) by {
+    bottlenecks_leave_no_room(bottlenecks, current, start)
+  }
+
   true
 }
 
-fn Bottleneck.holds_in(self, current: Plan) -> Bool {
+fn Bottleneck.holds_in(self, current: Plan, start: [Outcome]) -> Bool {
+  require start.size == current.entries.size
   claim if result {
-    every at in @shuts_out { is_shut_out(@reviewers, current, at) }
+    every at in @shuts_out { is_shut_out(@reviewers, current, start, at) }
   }
 
   everyone = current.reviewers.keys()
   others = everyone.filter(address => not @reviewers.has(address))
   var spare = everyone.sum(address => cap_within(@reviewers, current, address))
   for at, entry in current.entries {
-    invariant spare == spare_after(@reviewers, current, current.entries[..at])
+    invariant spare == spare_after(@reviewers, current, start, at)
 
-    if uses_any(@reviewers, entry) { spare -= shortfall(others, current, entry.paper) }
+    if start[at] is :assigned(_) {
+      spare -= seats_in(@reviewers, entry)
+    } else if seats_in(@reviewers, entry) > 0 {
+      spare -= shortfall(others, current, entry.paper)
+    }
   }
 
   @shuts_out.all(at => {
@@ -157,8 +263,11 @@ fn cap_within(group: Set<Address>, current: Plan, address: Address) -> Int {
   }
 }
 
-fn uses_any(group: Set<Address>, entry: Entry) -> Bool {
-  entry.outcome is :assigned(panel) and panel.any(member => group.has(member))
+fn seats_in(group: Set<Address>, entry: Entry) -> Int {
+  claim result == seats_of(group, entry)
+
+  :assigned([a, b, c]) = entry.outcome else return 0
+  [a, b, c].count(member => group.has(member))
 }
 
 // How many of the paper's three reviewers can't come from `others`.

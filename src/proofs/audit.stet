@@ -54,30 +54,39 @@ proof fn paid_by_reviewer(current: Plan, price: fn(Address) -> Int) {
   )
 }
 
-proof fn sum_le_by_position(
-  ones: [Entry],
-  others: [Entry],
-  f: fn(Entry) -> Int,
-  g: fn(Entry) -> Int,
-) {
-  require ones.size == others.size, every at in 0..ones.size { f(ones[at]) <= g(others[at]) }
-  claim ones.sum(f) <= others.sum(g)
+// ## The best panels for the holes
 
-  if ones.size > 0 {
-    sum_le_by_position(ones[..ones.size - 1], others[..ones.size - 1], f, g)
-  }
+spec fn gain(
+  prices: Prices,
+  placed: BidsByReviewer,
+  was: Outcome,
+  bonus_points: Int,
+  paper_id: Int,
+  member: Address,
+) -> Int {
+  bids.points_for(placed, member, paper_id)
+    - price_of(prices, member)
+    + if was is :unassigned(_, old_panel) and old_panel.has(member) { bonus_points } else { 0 }
 }
 
-// ## The highest total bid
-
-spec fn are_best_buys(prices: Prices, current: Plan, entry: Entry, placed: BidsByReviewer) -> Bool {
-  if entry.outcome is :assigned([a, b, c]) {
+spec fn are_best_buys(
+  prices: Prices,
+  current: Plan,
+  start: [Outcome],
+  placed: BidsByReviewer,
+  at: Int,
+) -> Bool {
+  if start.get(at) is some(was)
+      and was is :unassigned(_, _)
+      and current.entries.get(at) is some(entry)
+      and entry.outcome is :assigned([a, b, c]) {
+    (id, extra) = (entry.paper.id, 9 * start.size + 1)
     every address, reviewer in current.reviewers {
       if is_eligible(reviewer, entry.paper) and not entry.is_reviewed_by(address) {
-        other = gain(prices, placed, address, entry.paper.id)
-        other <= gain(prices, placed, a, entry.paper.id)
-          and other <= gain(prices, placed, b, entry.paper.id)
-          and other <= gain(prices, placed, c, entry.paper.id)
+        other = gain(prices, placed, was, extra, id, address)
+        other <= gain(prices, placed, was, extra, id, a)
+          and other <= gain(prices, placed, was, extra, id, b)
+          and other <= gain(prices, placed, was, extra, id, c)
       }
     }
   }
@@ -87,30 +96,73 @@ spec fn paid(prices: Prices, entry: Entry) -> Int {
   over_panel(entry, member => Int(price_of(prices, member)))
 }
 
-spec fn passes(prices: Prices, current: Plan, placed: BidsByReviewer) -> Bool {
-  (every address, reviewer in current.reviewers {
-    price_of(prices, address) == 0 or load(current, address) >= reviewer.load_cap
-  }) and every entry in current.entries { are_best_buys(prices, current, entry, placed) }
+spec fn passes(prices: Prices, current: Plan, start: [Outcome], placed: BidsByReviewer) -> Bool {
+  keeps_panels_of(current, start)
+    and (every address, reviewer in current.reviewers {
+      price_of(prices, address) == 0 or load(current, address) >= reviewer.load_cap
+    })
+    and every at in 0..start.size { are_best_buys(prices, current, start, placed, at) }
+}
+
+// An entry's points with the bonuses, less its prices.
+spec fn gained(
+  prices: Prices,
+  entry: Entry,
+  was: Outcome,
+  extra: Int,
+  placed: BidsByReviewer,
+) -> Int {
+  panel_total(entry, placed) + extra * returned_to(entry, was) - paid(prices, entry)
 }
 
 proof fn rival_gains_no_more(
   prices: Prices,
   current: Plan,
+  start: [Outcome],
   rival: Plan,
   placed: BidsByReviewer,
   at: Int,
 ) {
-  require 0 <= at < current.entries.size, rival.is_same_workshop(current)
-  require are_best_buys(prices, current, current.entries[at], placed)
-  require (rival.entries[at].outcome is :assigned(_))
-    == (current.entries[at].outcome is :assigned(_))
-  claim panel_total(rival.entries[at], placed) - paid(prices, rival.entries[at])
-    <= panel_total(current.entries[at], placed) - paid(prices, current.entries[at])
+  require 0 <= at < start.size, keeps_panels_of(current, start)
+  require is_rival(rival, current, start), covers_all_of(current, rival)
+  require are_best_buys(prices, current, start, placed, at)
+  claim gained(prices, rival.entries[at], start[at], 9 * start.size + 1, placed)
+    <= gained(prices, current.entries[at], start[at], 9 * start.size + 1, placed)
 
   if rival.entries[at].outcome is :assigned([a, b, c]) {
     members_are_eligible(rival, at, a)
     members_are_eligible(rival, at, b)
     members_are_eligible(rival, at, c)
+  }
+}
+
+spec fn returned_before(current: Plan, start: [Outcome], end: Int) -> Int {
+  range_list(0, end).sum(at => returned_at(current, start, at))
+}
+
+// The same, added up over the papers before `end`. Their bids alone differ by at most 9 each.
+proof fn rival_gains_no_more_before(
+  prices: Prices,
+  current: Plan,
+  start: [Outcome],
+  rival: Plan,
+  placed: BidsByReviewer,
+  end: Int,
+) {
+  require 0 <= end <= start.size, passes(prices, current, start, placed)
+  require is_rival(rival, current, start), covers_all_of(current, rival)
+
+  spec more_total = rival.entries[..end].sum(entry => panel_total(entry, placed))
+    - current.entries[..end].sum(entry => panel_total(entry, placed))
+  spec more_paid = rival.entries[..end].sum(entry => paid(prices, entry))
+    - current.entries[..end].sum(entry => paid(prices, entry))
+  spec more_returned = returned_before(rival, start, end) - returned_before(current, start, end)
+  claim more_total + (9 * start.size + 1) * more_returned <= more_paid
+  claim more_total >= -9 * end
+
+  if end > 0 {
+    rival_gains_no_more_before(prices, current, start, rival, placed, end - 1)
+    rival_gains_no_more(prices, current, start, rival, placed, end - 1)
   }
 }
 
@@ -132,42 +184,38 @@ proof fn rival_pays_no_more(prices: Prices, current: Plan, rival: Plan) {
   )
 }
 
-// A total is the gains after prices, plus the prices paid, and a rival has no more of either.
-proof fn rival_is_no_higher(prices: Prices, current: Plan, rival: Plan, placed: BidsByReviewer) {
-  require passes(prices, current, placed)
-  require rival.is_same_workshop(current),
-    covers_all_of(rival, current),
-    covers_all_of(current, rival)
-  claim total_of(rival, placed) <= total_of(current, placed)
+// Points are the gains after prices, plus the prices paid, and a rival has no more of either. So it
+// has no more old members, since no loss of bids could cancel out one more bonus.
+proof fn rival_is_no_better(
+  prices: Prices,
+  current: Plan,
+  start: [Outcome],
+  rival: Plan,
+  placed: BidsByReviewer,
+) {
+  require passes(prices, current, start, placed)
+  require is_rival(rival, current, start), covers_all_of(current, rival)
+  claim is_no_better(rival, current, start, placed)
 
-  prove every at in 0..current.entries.size {
-    panel_total(rival.entries[at], placed) - paid(prices, rival.entries[at])
-      <= panel_total(current.entries[at], placed) - paid(prices, current.entries[at])
-  } by {
-    rival_gains_no_more(prices, current, rival, placed, at)
-  }
-
-  sum_le_by_position(
-    rival.entries,
-    current.entries,
-    entry => panel_total(entry, placed) - paid(prices, entry),
-    entry => panel_total(entry, placed) - paid(prices, entry),
-  )
+  rival_gains_no_more_before(prices, current, start, rival, placed, start.size)
   rival_pays_no_more(prices, current, rival)
 }
 
-proof fn best_buys_are_highest(prices: Prices, current: Plan, placed: BidsByReviewer) {
-  require passes(prices, current, placed)
-  claim has_highest_total(current, placed)
+proof fn best_buys_are_best(
+  prices: Prices,
+  current: Plan,
+  start: [Outcome],
+  placed: BidsByReviewer,
+) {
+  require passes(prices, current, start, placed)
+  claim has_best_panels(current, start, placed)
 
   prove every rival: Plan {
-    if rival.is_same_workshop(current)
-        and covers_all_of(rival, current)
-        and covers_all_of(current, rival) {
-      total_of(rival, placed) <= total_of(current, placed)
+    if is_rival(rival, current, start) and covers_all_of(current, rival) {
+      is_no_better(rival, current, start, placed)
     }
   } by {
-    rival_is_no_higher(prices, current, rival, placed)
+    rival_is_no_better(prices, current, start, rival, placed)
   }
 }
 
@@ -179,19 +227,21 @@ spec fn needed_from(group: Set<Address>, current: Plan, paper: Paper) -> Int {
   max(3 - others.count(address => could_review(current, address, paper)), 0)
 }
 
-spec fn taken_by(group: Set<Address>, current: Plan, entry: Entry) -> Int {
-  if uses_any(group, entry) { needed_from(group, current, entry.paper) } else { 0 }
+spec fn taken_by(group: Set<Address>, current: Plan, start: [Outcome], at: Int) -> Int {
+  entry = current.entries.get(at) else return 0
+  if start.get(at) is some(:assigned(_)) { return seats_of(group, entry) }
+  if seats_of(group, entry) > 0 { needed_from(group, current, entry.paper) } else { 0 }
 }
 
-spec fn spare_after(group: Set<Address>, current: Plan, entries: [Entry]) -> Int {
+spec fn spare_after(group: Set<Address>, current: Plan, start: [Outcome], count: Int) -> Int {
   current.reviewers.keys().sum(address => cap_within(group, current, address))
-    - entries.sum(entry => taken_by(group, current, entry))
+    - range_list(0, count).sum(at => taken_by(group, current, start, at))
 }
 
-spec fn is_shut_out(group: Set<Address>, current: Plan, at: Int) -> Bool {
+spec fn is_shut_out(group: Set<Address>, current: Plan, start: [Outcome], at: Int) -> Bool {
   0 <= at < current.entries.size
     and needed_from(group, current, current.entries[at].paper)
-      > spare_after(group, current, current.entries)
+      > spare_after(group, current, start, current.entries.size)
 }
 
 spec fn seats_of(group: Set<Address>, entry: Entry) -> Int {
@@ -218,49 +268,69 @@ proof fn group_keeps_its_caps(group: Set<Address>, current: Plan, rival: Plan) {
   paid_by_reviewer(rival, member => if group.has(member) { 1 } else { 0 })
 }
 
+// Of the papers before `end`, a rival that covers `extra` gives the group that paper's seats too.
+proof fn rival_takes_more(
+  group: Set<Address>,
+  current: Plan,
+  start: [Outcome],
+  rival: Plan,
+  extra: Int,
+  end: Int,
+) {
+  require keeps_panels_of(current, start), is_rival(rival, current, start)
+  require 0 <= end <= start.size, 0 <= extra < start.size
+  require current.entries[extra].outcome is :unassigned(_, _),
+    rival.entries[extra].outcome is :assigned(_)
+  claim rival.entries[..end].sum(entry => seats_of(group, entry))
+    >= range_list(0, end).sum(at => taken_by(group, current, start, at))
+      + if extra < end { needed_from(group, current, current.entries[extra].paper) } else { 0 }
+
+  if end > 0 {
+    rival_takes_more(group, current, start, rival, extra, end - 1)
+    if rival.entries[end - 1].outcome is :assigned(_) {
+      panel_takes_what_is_needed(group, current, rival, end - 1)
+    }
+  }
+}
+
 // If it covered this paper too, the papers together would need more of the group than its caps.
-proof fn rival_leaves_it_out(group: Set<Address>, current: Plan, rival: Plan, at: Int) {
-  require rival.is_same_workshop(current), covers_all_of(rival, current)
-  require is_shut_out(group, current, at), current.entries[at].outcome is :unassigned(_, _)
+proof fn rival_leaves_it_out(
+  group: Set<Address>,
+  current: Plan,
+  start: [Outcome],
+  rival: Plan,
+  at: Int,
+) {
+  require keeps_panels_of(current, start), is_rival(rival, current, start)
+  require is_shut_out(group, current, start, at), current.entries[at].outcome is :unassigned(_, _)
   claim rival.entries[at].outcome is :unassigned(_, _)
 
   if rival.entries[at].outcome is :assigned(_) {
-    prove every i, entry in rival.entries {
-      if entry.outcome is :assigned(_) {
-        seats_of(group, entry) >= needed_from(group, current, current.entries[i].paper)
-      }
-    } by {
-      panel_takes_what_is_needed(group, current, rival, i)
-    }
-
-    prove every i, entry in rival.entries {
-      taken_by(group, current, current.entries[i]) <= seats_of(group, entry)
-    }
-
+    rival_takes_more(group, current, start, rival, at, start.size)
     group_keeps_its_caps(group, current, rival)
   }
 }
 
-proof fn bottlenecks_leave_no_room(bottlenecks: [Bottleneck], current: Plan) {
+proof fn bottlenecks_leave_no_room(bottlenecks: [Bottleneck], current: Plan, start: [Outcome]) {
+  require keeps_panels_of(current, start)
   require every at, entry in current.entries {
     entry.outcome is :assigned(_)
-      or any bottleneck in bottlenecks { is_shut_out(bottleneck.reviewers, current, at) }
+      or any bottleneck in bottlenecks { is_shut_out(bottleneck.reviewers, current, start, at) }
   }
 
-  claim has_no_room_for_more(current)
+  claim has_no_room_beside(current, start)
 
   prove every rival: Plan {
     every at, entry in current.entries {
       every bottleneck in bottlenecks {
-        if rival.is_same_workshop(current)
-            and covers_all_of(rival, current)
-            and is_shut_out(bottleneck.reviewers, current, at)
+        if is_rival(rival, current, start)
+            and is_shut_out(bottleneck.reviewers, current, start, at)
             and entry.outcome is :unassigned(_, _) {
           rival.entries[at].outcome is :unassigned(_, _)
         }
       }
     }
   } by {
-    rival_leaves_it_out(bottleneck.reviewers, current, rival, at)
+    rival_leaves_it_out(bottleneck.reviewers, current, start, rival, at)
   }
 }
