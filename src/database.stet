@@ -357,5 +357,9 @@ pub Migrations is db.Schema {
           in (0, case when unassigned_reason is null then 0 else 3 end)
         """,
     ),
+    db.step(
+      "add_run_kind",
+      "alter table run add column kind text not null default 'fresh' check (kind in ('fresh', 'repair'))",
+    ),
   ]
 }

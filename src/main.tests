@@ -9,7 +9,8 @@ import ./scenes {
 with scenarios
 
 const chairs_routes: List<Text> = [
-  "/reviewers/*", "/history", "/history/submissions", "/runs/*", "/assignments", "/assignments.csv",
+  "/reviewers/*", "/history", "/history/submissions", "/runs/*", "/repairs", "/assignments",
+  "/assignments.csv",
 ]
 
 // An author, whom the chair and a reviewer serve.

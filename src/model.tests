@@ -82,20 +82,21 @@ fn trios() -> List<List<Text>> {
   found
 }
 
-// Returns how many papers are covered, and the total bid.
-fn Model.score(self) -> (Int, Int) {
+// Returns how many papers are covered, how many old members are back, and the total bid.
+fn Model.score(self) -> (Int, Int, Int) {
   covered = @papers.count(paper => not paper.panel.is_empty())
-  (covered, @papers.sum(paper => paper.panel.sum(member => paper.points.get(member) else 0)))
+  back = @papers.sum(paper => paper.panel.count(member => paper.old_panel.has(member)))
+  (covered, back, @papers.sum(paper => paper.panel.sum(member => paper.points.get(member) else 0)))
 }
 
-// Tries every panel for each paper from `at` on. It leaves the panels in any state.
-fn Model.best_score(edit self, at: Size = 0) -> (Int, Int) {
+// Tries every panel for each paper from `at` on that has none.
+fn Model.best_score(edit self, at: Size = 0) -> (Int, Int, Int) {
   if at == @papers.size {
-    return if @is_within_caps() { @score() } else { (0, 0) }
+    return if @is_within_caps() { @score() } else { (0, 0, 0) }
   }
 
-  @papers[at].panel = []
   var best = @best_score(at + 1)
+  if not @papers[at].panel.is_empty() { return best }
   for trio in trios() {
     if trio.any(member => @has_conflict(member, @papers[at])) { continue }
     @papers[at].panel = trio
@@ -103,6 +104,7 @@ fn Model.best_score(edit self, at: Size = 0) -> (Int, Int) {
     if score > best { best = score }
   }
 
+  @papers[at].panel = []
   best
 }
 
@@ -116,11 +118,12 @@ fn stored_outcome(id: Int) -> (List<Text>, Text?) {
 }
 
 // There may be several best answers, so the model checks the server's and then adopts it.
-fn run(edit model: Model, chair: TestClient) {
-  ended = scenes.run_until_done(chair)
+fn run(edit model: Model, chair: TestClient, route: Str) {
+  ended = scenes.run_until_done(chair, route)
   best = model.best_score()
   for at, paper in copy model.papers {
     (panel, reason) = stored_outcome(paper.id)
+    expect paper.panel.is_empty() or panel == paper.panel
     eligible =
       reviewers.filter(one => model.load_caps[one] > 0 and not model.has_conflict(one, paper))
     if panel.is_empty() {
@@ -129,12 +132,16 @@ fn run(edit model: Model, chair: TestClient) {
       expect reason is none and panel.size == 3 and panel.all(member => eligible.has(member))
     }
 
-    model.papers[at] = Paper { ..paper, panel, reason, old_panel: [] }
+    model.papers[at] = Paper { ..paper, panel, reason }
   }
 
   expect model.is_within_caps() and model.score() == best
-  expect (ended.int_at("assigned"), ended.int_at("total_bid")) == best
+  expect (ended.int_at("assigned"), ended.int_at("total_bid")) == (best.0, best.2)
   expect ended.int_at("unassigned") == model.papers.size - best.0
+  expect ended.json_at("is_best") == "true"
+  for edit paper in model.papers {
+    if paper.reason is none { paper.old_panel = [] }
+  }
 }
 
 fn pick<T: Copy>(edit rng: random.Rng, choices: [T]) -> T { choices[rng.below(choices.size)] }
@@ -151,6 +158,7 @@ type Step =
   | drop_out
   | adjust
   | run
+  | repair
 
 fn take_step(edit model: Model, clients: Clients, edit rng: random.Rng) {
   if model.papers.size < 3 {
@@ -236,7 +244,11 @@ fn take_step(edit model: Model, clients: Clients, edit rng: random.Rng) {
       expect status == if is_allowed { 204 } else { 409 }
       if is_allowed { model = wanted }
     }
-    :run => run(edit model, clients.chair)
+    :run => {
+      model.papers = model.papers.map(paper => Paper { ..paper, panel: [], old_panel: [] })
+      run(edit model, clients.chair, "/runs")
+    }
+    :repair => run(edit model, clients.chair, "/repairs")
   }
 
   model.release_conflicted()
@@ -254,7 +266,7 @@ test "the stored and shown assignments agree with a plain model after every step
 
     var model = Model { load_caps: Map.of(reviewers, email => (email, 2)) }
     var rng = random.new(6), reasons_seen = Set<Text?>()
-    for _ in 0..400 {
+    for _ in 0..500 {
       take_step(edit model, clients, edit rng)
 
       var shown = Map<Int, (List<Text>, Text?, List<Text>)>()

@@ -1,4 +1,5 @@
-// A run assigns all of the papers afresh, in the background. These are its routes and its job.
+// A run assigns all of the papers afresh, or repairs the table, in the background. These are its
+// routes and its job.
 import cores
 import error
 import json { Json }
@@ -14,15 +15,22 @@ import server/verbs { Verbs }
 import ./access
 import ./addresses { Address }
 import ./bids { Bid, BidsByReviewer }
+import ./plan { Plan }
 import ./proposal { Proposal }
+import ./repair { Repair }
 import ./stored_plan
 
 pub fn add_routes(edit router: http.Router<Text>) {
-  router.change("POST /runs", start)
+  router.change("POST /runs", start_fresh)
+  router.change("POST /repairs", start_repair)
   router.read("GET /runs", list)
   router.read("GET /runs/:id", show)
   router.background(work)
 }
+
+type Kind = fresh | repair
+Kind is Json
+Kind is Row
 
 type Status = running | done | failed
 Status is Json
@@ -31,6 +39,7 @@ Status is Row
 // The last four fields are set once it's done. Later changes to the assignments don't alter them.
 data Run is Json, Row {
   id: Int,
+  kind: Kind,
   status: Status,
   started_at: Moment,
   ended_at: Moment?,
@@ -44,11 +53,15 @@ data Run is Json, Row {
 type RunQueue {}
 RunQueue is jobs_sql.Queue<Text> { name = "runs" }
 
-fn start(chair: Staff<Text>, edit tx: Tx) -> Accepted<Run> {
+fn start_fresh(chair: Staff<Text>, edit tx: Tx) -> Accepted<Run> { start(edit tx, chair, :fresh) }
+
+fn start_repair(chair: Staff<Text>, edit tx: Tx) -> Accepted<Run> { start(edit tx, chair, :repair) }
+
+fn start(edit tx: Tx, chair: Staff<Text>, kind: Kind) -> Accepted<Run> {
   check_none_is_running(edit tx, chair)
   run = row.required(
     tx.execute_one<Run>(
-      "insert into {access.runs_for_chair(chair)} (status) values ('running') returning *"
+      "insert into {access.runs_for_chair(chair)} (kind, status) values ({kind}, 'running') returning *"
     )
   )
   RunQueue {}.add(edit tx, "workshop", "{run.id}")
@@ -81,27 +94,65 @@ const job_options: jobs.Options = jobs.Options {
 fn work() {
   RunQueue {}.run(
     :exact,
-    (_: Text, job: jobs.Job<Text>) => jobs_sql.unless_given_up(job, job_options, solve),
+    (_: Text, job: jobs.Job<Text>) => jobs_sql.unless_given_up(
+      job,
+      job_options,
+      () => solve(job.value),
+    ),
     finish,
     jobs.Options { ..job_options, give_up: :not_ever },
   )
 }
 
-fn solve() -> Proposal {
-  // The answer is the one for the stored workshop and the stored bids.
-  claim before proposal.propose(current, placed) {
-    (any stored_plan.load(_) returned loaded { identical(loaded, current) })
+type Answer = fresh(Proposal) | repair(Repair)
+
+fn Answer.new(kind: Kind, current: Plan, placed: BidsByReviewer) -> Answer {
+  claim if succeeds {
+    match result {
+      :fresh(made) => kind == :fresh and any proposal.propose(given, bid) returned proposed {
+        identical((given, bid, proposed), (current, placed, made))
+      }
+      :repair(made) => kind == :repair
+        and any Repair.new(given, bid) returned proposed {
+          identical((given, bid, proposed), (current, placed, made))
+        }
+    }
+  }
+
+  match kind {
+    :fresh => :fresh(proposal.propose(current, placed))
+    :repair => :repair(Repair(current, placed))
+  }
+}
+
+fn Answer.proposed(self) -> read Proposal {
+  match self {
+    :fresh(proposed) => proposed
+    :repair(repaired) => repaired.proposed
+  }
+}
+
+fn solve(run_id: Text) -> Answer {
+  // The answer is the one for the run's kind, the stored workshop and the stored bids.
+  claim before Answer.new(kind, current, placed) {
+    (any load_kind(_, id) returned loaded { id == run_id and loaded == kind })
+      and (any stored_plan.load(_) returned loaded { identical(loaded, current) })
       and any load_bids(_) returned loaded { identical(loaded, placed) }
   }
 
   claim if succeeds {
-    any proposal.propose(_, _) returned proposed { identical(proposed, result) }
+    any Answer.new(_, _, _) returned answer { identical(answer, result) }
   }
 
-  (current, placed) = db.snapshot(tx => (stored_plan.load(edit tx), load_bids(edit tx)))
+  (kind, current, placed) =
+    db.snapshot(tx => (load_kind(edit tx, run_id), stored_plan.load(edit tx), load_bids(edit tx)))
   cores.compute(() => {
-    proposal.propose(current, placed) catch _ { fail error.other("the solver's answer was wrong") }
+    Answer(kind, current, placed) catch _ { fail error.other("the solver's answer was wrong") }
   }) else fail error.unavailable("the run was interrupted")
+}
+
+fn load_kind(edit tx: Tx, run_id: Text) -> Kind {
+  row.required(tx.one<Kind>("select kind from {access.runs_for_job()} where id = {run_id}::int8"))
 }
 
 data SameBids is Row { reviewer: Address, level: Bid, paper_ids: List<Int> }
@@ -155,16 +206,23 @@ spec fn has_just(placed: BidsByReviewer, groups: [SameBids]) -> Bool {
 }
 
 // If this fails, nothing is saved, and the next try solves the workshop as it is then.
-fn finish(_: Text, edit tx: Tx, run_id: Text, outcome: jobs_sql.Outcome<Proposal>) {
+fn finish(_: Text, edit tx: Tx, run_id: Text, outcome: jobs_sql.Outcome<Answer>) {
   // What's saved is what was proposed, and a run that gave up saves no plan.
   claim before stored_plan.save(_, _, saved) {
-    outcome is :answered(proposed) and proposed.is_kept_by(saved)
+    outcome is :answered(answer) and answer.proposed().is_kept_by(saved)
+  }
+
+  // A repair keeps each panel that stands as it's saved, and not just those that it began with.
+  claim before stored_plan.save(_, _, saved) {
+    if outcome is :answered(:repair(_)) {
+      any stored_plan.restore(_, _) returned loaded { repair.keeps_panels(loaded, saved) }
+    }
   }
 
   claim if succeeds and outcome is :answered(_) { stored_plan.save returned _ }
 
   runs = access.runs_for_job()
-  :answered(proposed) = outcome else {
+  :answered(answer) = outcome else {
     tx.must_change(
       "update {runs} set status = 'failed', ended_at = now() where id = {run_id}::int8"
     )
@@ -172,11 +230,17 @@ fn finish(_: Text, edit tx: Tx, run_id: Text, outcome: jobs_sql.Outcome<Proposal
   }
 
   stored_plan.update(edit tx, current => {
-    proposed.apply_to(edit current) catch _ {
+    {
+      match answer {
+        :fresh(proposed) => proposed.apply_to(edit current)
+        :repair(repaired) => repaired.apply_to(edit current)
+      }
+    } catch _ {
       fail error.unavailable("a conflict, a cap or a reviewer changed during the run")
     }
   })
 
+  proposed = answer.proposed()
   assigned = proposed.plan.entries.count(entry => entry.outcome is :assigned(_))
   tx.must_change("""
     update {runs} set status = 'done', ended_at = now(),

@@ -1,12 +1,14 @@
+import tasks
 import server/scenarios { Reply, becomes_true, kill }
 import server/test_db
 import ./scenes { Workshop, post_history, post_paper, post_reviewer, put_bid, with_server }
 
 with scenarios
 
-fn start_run(workshop: Workshop) -> Int {
-  reply = workshop.chair.post("/runs", "")
+fn start_run(workshop: Workshop, route: Str = "/runs") -> Int {
+  reply = workshop.chair.post(route, "")
   expect reply.status() == 202 and reply.text_at("status") == "running"
+  expect reply.text_at("kind") == if route == "/runs" { "fresh" } else { "repair" }
   reply.int_at("id")
 }
 
@@ -81,8 +83,9 @@ test "a run that keeps failing blocks other changes, until it's recorded as fail
       _ = db.execute("alter table bid rename to lost_bid")
     }
 
-    id = start_run(workshop)
+    id = start_run(workshop, each("/runs", "/repairs"))
     expect workshop.chair.post("/runs", "").status() == 409
+    expect workshop.chair.post("/repairs", "").status() == 409
     expect workshop.adjust([(1, "a b c")]).status() == 409
     expect workshop.chair.post("/reviewers/1/dropout", "").status() == 409
 
@@ -95,7 +98,7 @@ test "a run that keeps failing blocks other changes, until it's recorded as fail
 test "a run outlasts a crash" {
   with_server(() => {
     workshop = Workshop(papers: 1, load_caps: [1, 1, 1])
-    id = start_run(workshop)
+    id = start_run(workshop, each("/runs", "/repairs"))
     kill()
     scenarios.start([])
     expect ended_run(workshop, id).text_at("status") == "done"
@@ -118,23 +121,69 @@ test "a conflict that's declared during a run is kept to, whenever it comes" {
   })
 }
 
+fn during_run(workshop: Workshop, route: Str, step: fn()) {
+  // The lock holds the run up while it reads its snapshot, which the step then comes too late for.
+  with db.Pool = db.new_pool(), db.Db = test_db.of_scene() {
+    db.transaction_no_retry(tx => {
+      _ = tx.execute_and_count("lock table past_author")
+      _ = start_run(workshop, route)
+      scenarios.wait(1s)
+      step()
+    })
+  }
+}
+
 test "a run whose answer has gone stale solves the workshop again" {
   with_server(() => {
     workshop = Workshop(papers: 1, load_caps: [1, 1, 1, 1])
     expect put_bid(workshop.reviewers[0], 1, "eager").status() == 204
 
-    // The lock holds the run up after it has read the conflicts, and before it reads the bids.
-    with db.Pool = db.new_pool(), db.Db = test_db.of_scene() {
-      db.transaction_no_retry(tx => {
-        _ = tx.execute_and_count("lock table bid")
-        _ = start_run(workshop)
-        scenarios.wait(1s)
-        expect workshop.reviewers[0].put("/papers/1/conflict", "").status() == 204
-      })
-    }
+    during_run(workshop, each("/runs", "/repairs"), () => {
+      expect workshop.reviewers[0].put("/papers/1/conflict", "").status() == 204
+    })
 
     expect ended_run(workshop, 1).text_at("status") == "done"
     expect workshop.outcomes() == ["b c d"]
+  })
+}
+
+test "a repair starts again if a panel that stood is taken away, even by a conflict that's retracted" {
+  with_server(() => {
+    // While paper 2 has d, paper 1 can't be covered, since a has a conflict with it.
+    workshop = Workshop(papers: 2, load_caps: [1, 2, 2, 1])
+    expect workshop.reviewers[0].put("/papers/1/conflict", "").status() == 204
+    expect workshop.adjust([(2, "b c d")]).status() == 204
+    during_run(workshop, "/repairs", () => {
+      expect workshop.reviewers[3].put("/papers/2/conflict", "").status() == 204
+      if each(true, false) {
+        expect workshop.reviewers[3].delete("/papers/2/conflict").status() == 204
+      }
+    })
+
+    expect ended_run(workshop, 1).int_at("assigned") == 2
+    expect workshop.outcomes() == ["b c d", "a b c"]
+  })
+}
+
+test "a repair passes over a paper that's withdrawn or submitted while it runs" {
+  with_server(() => {
+    workshop = Workshop(papers: 2, load_caps: [3, 3, 3])
+    during_run(workshop, "/repairs", () => {
+      expect workshop.author.delete("/papers/1").status() == 204
+      expect post_paper(workshop.author).status() == 201
+    })
+
+    expect ended_run(workshop, 1).text_at("status") == "done"
+    expect workshop.outcomes() == ["a b c", "awaiting_run"]
+  })
+}
+
+test "of a fresh run and two repairs that are started at once, one is taken" {
+  with_server(() => {
+    workshop = Workshop(papers: 1, load_caps: [1, 1, 1])
+    statuses =
+      tasks.map(["/repairs", "/runs", "/repairs"], route => workshop.chair.post(route, "").status())
+    expect statuses.sorted() == [202, 409, 409]
   })
 }
 
@@ -161,4 +210,23 @@ test "whatever fails for a moment, a run that was started is done, and its whole
 
 fn run_statuses() -> List<Text> {
   test_db.rows("select status from run").filter_map(row => row[0])
+}
+
+// How many migrations there were while every run started afresh.
+const before_repairs = 27
+
+test "an older version's runs are fresh, and its unassigned papers have no old panel" {
+  stored: Sql = """
+    insert into st_member (id, name, login_name, stamp) values ('ann', 'ann@mit.edu', 'ann@mit.edu', '');
+    insert into person select id, name from st_member;
+    insert into paper (submitter_id, title, abstract, authors, unassigned_reason)
+      values ('ann', 'On Flows', '', array['ann@mit.edu'], 'late_conflict');
+    insert into run (status) values ('done'), ('failed')
+    """
+  scenes.with_upgrade(before_repairs, [stored], () => {
+    chair = scenes.log_in_chair()
+    expect [0, 1].all(at => chair.get("/runs").text_at("items.{at}.kind") == "fresh")
+    expect scenes.outcomes_shown(chair) == ["late_conflict"]
+      and scenes.old_panels_shown(chair) == [""]
+  })
 }

@@ -85,8 +85,8 @@ pub fn conflicts_shown(reviewer: TestClient) -> List<Text> {
 }
 
 // Returns a run that has ended as done.
-pub fn run_until_done(chair: TestClient) -> Reply {
-  path = "/runs/{chair.post("/runs", "").int_at("id")}"
+pub fn run_until_done(chair: TestClient, route: Str = "/runs") -> Reply {
+  path = "/runs/{chair.post(route, "").int_at("id")}"
   expect becomes_true(1m, () => chair.get(path).text_at("status") == "done")
   chair.get(path)
 }
