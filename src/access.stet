@@ -152,3 +152,12 @@ Runs is tables.Shared { name = "run" }
 pub fn runs_for_chair(_: Staff<Text>) -> sql.Writable<Runs, sql.Everyone> { Runs.rows() }
 
 pub fn runs_for_job() -> sql.Writable<Runs, sql.Everyone> { Runs.rows() }
+
+pub type RepairChanges {}
+RepairChanges is tables.Shared { name = "repair_change" }
+
+pub fn changes_for_chair(_: Staff<Text>) -> sql.Rows<RepairChanges> {
+  RepairChanges.rows().read_only()
+}
+
+pub fn changes_for_job() -> sql.Writable<RepairChanges, sql.Everyone> { RepairChanges.rows() }

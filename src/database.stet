@@ -361,5 +361,18 @@ pub Migrations is db.Schema {
       "add_run_kind",
       "alter table run add column kind text not null default 'fresh' check (kind in ('fresh', 'repair'))",
     ),
+
+    // This is a record, so it outlasts the paper and the reviewers.
+    db.step(
+      "create_repair_change",
+      """
+        create table repair_change (
+          run_id bigint not null references run,
+          paper_id bigint not null,
+          added text[] not null,
+          dropped text[] not null,
+          primary key (run_id, paper_id))
+        """,
+    ),
   ]
 }

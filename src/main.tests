@@ -25,7 +25,8 @@ fn set_up_author(name: Str) -> Customer {
 
   _ = author.get("/papers?after={author.get("/papers?limit=1").text_at("next")}")
   _ = post_history(chair, ["{name}@{name}.edu"])
-  _ = chair.get("/runs/{chair.post("/runs", "").int_at("id")}")
+  _ = chair.get("/runs/{scenes.run_until_done(chair).int_at("id")}")
+  _ = chair.get("/runs/{scenes.run_until_done(chair, "/repairs").int_at("id")}/changes")
   Customer {
     people: [author],
     staff: [chair, reviewer],

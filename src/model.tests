@@ -34,7 +34,10 @@ data Model {
   papers: List<Paper> = [],
   deleted: List<Paper> = [],
   history: List<List<Text>> = [],
+  changes_by_repair: Map<Int, List<Change>> = Map(),
 }
+
+data Change is json.Json { paper_id: Int, added: List<Text>, dropped: List<Text> }
 
 // A webmail address has none.
 fn institution(email: Str) -> Text? {
@@ -121,6 +124,7 @@ fn stored_outcome(id: Int) -> (List<Text>, Text?) {
 fn run(edit model: Model, chair: TestClient, route: Str) {
   ended = scenes.run_until_done(chair, route)
   best = model.best_score()
+  var changes = List<Change>()
   for at, paper in copy model.papers {
     (panel, reason) = stored_outcome(paper.id)
     expect paper.panel.is_empty() or panel == paper.panel
@@ -133,7 +137,16 @@ fn run(edit model: Model, chair: TestClient, route: Str) {
     }
 
     model.papers[at] = Paper { ..paper, panel, reason }
+    if panel != paper.panel {
+      changes.push(Change {
+        paper_id: paper.id,
+        added: panel.filter(member => not paper.old_panel.has(member)),
+        dropped: paper.old_panel.filter(member => not panel.has(member)),
+      })
+    }
   }
+
+  if route == "/repairs" { model.changes_by_repair[ended.int_at("id")] = changes }
 
   expect model.is_within_caps() and model.score() == best
   expect (ended.int_at("assigned"), ended.int_at("total_bid")) == (best.0, best.2)
@@ -288,6 +301,12 @@ test "the stored and shown assignments agree with a plain model after every step
       }
     }
 
+    // They're read only now, to show that nothing since has altered them.
+    for id, changes in model.changes_by_repair {
+      expect chair.get("/runs/{id}/changes").json_at("papers") == json.encode(changes)
+    }
+
+    expect model.changes_by_repair.any((_, changes) => changes.any(one => one.dropped.size == 1))
     expect reasons_seen.size == 7  // each of the six, and none
   })
 }

@@ -1,7 +1,10 @@
 // A repair fills the table's holes, and leaves each panel that stands alone.
+import json { Json }
+import sql { Row }
+import ./addresses { Address }
 import ./audit
 import ./bids { BidsByReviewer }
-import ./plan { Plan }
+import ./plan { Entry, Outcome, Plan }
 import ./proposal { Proposal }
 
 // `holes` has the ids of the papers that were unassigned when it began.
@@ -34,10 +37,13 @@ pub data Stale {}
 
 // Like `Proposal.apply_to`, but also fails if a panel has come or gone since the repair began. A
 // late conflict can take one away, and the room that it leaves may allow a better repair.
-pub fn Repair.apply_to(self, edit current: Plan) {
+pub fn Repair.apply_to(self, edit current: Plan) -> List<Change> {
   claim current.is_same_workshop(old current)
   claim if succeeds { @proposed.is_kept_by(current) }
   claim if succeeds { keeps_panels(old current, current) }
+  claim if succeeds {
+    are_changes(result, (old current).entries.map(entry => entry.outcome), current.entries)
+  }
 
   is_stale = current.entries.any(entry => {
     outcome = @proposed.plan.outcome_of(entry.paper.id) else return false
@@ -49,11 +55,69 @@ pub fn Repair.apply_to(self, edit current: Plan) {
   })
 
   if is_stale { fail Stale {} }
+
+  before = current.entries.map(entry => entry.outcome)
   @proposed.apply_to(edit current)
+  changes_between(before, current.entries)
 }
 
 pub spec fn keeps_panels(before: Plan, after: Plan) -> Bool {
   after.entries.size == before.entries.size and every at, entry in before.entries {
     if entry.outcome is :assigned(_) { after.entries[at].outcome == entry.outcome }
   }
+}
+
+// Whom to tell about a paper that was filled.
+pub data Change is Json, Row { paper_id: Int, added: List<Address>, dropped: List<Address> }
+
+fn changes_between(before: [Outcome], after: [Entry]) -> List<Change> {
+  require before.size == after.size
+  claim are_changes(result, before, after)
+
+  var changes = List<Change>()
+  for at, entry in after {
+    invariant are_changes(changes, before[..at], after[..at])
+
+    :unassigned(_, old_panel) = before[at] else continue
+    :assigned(panel) = entry.outcome else continue
+    changes.push(Change {
+      paper_id: entry.paper.id,
+      added: all_but(panel, old_panel),
+      dropped: all_but(old_panel, panel),
+    })
+  }
+
+  changes
+}
+
+fn all_but(people: [Address], others: [Address]) -> List<Address> {
+  claim is_all_but(result, people, others)
+
+  addresses.sorted(people.filter(person => not others.has(person)))
+}
+
+// Each paper that was filled has its change, and there are no others.
+spec fn are_changes(changes: [Change], before: [Outcome], after: [Entry]) -> Bool {
+  before.size == after.size
+    and (every at, entry in after {
+      if before[at] is :unassigned(_, _) and entry.outcome is :assigned(_) {
+        any change in changes { change.describes(before[at], entry) }
+      }
+    })
+    and every change in changes {
+      any at, entry in after { change.describes(before[at], entry) }
+    }
+}
+
+spec fn Change.describes(self, was: Outcome, entry: Entry) -> Bool {
+  @paper_id == entry.paper.id
+    and was is :unassigned(_, old_panel)
+    and entry.outcome is :assigned(panel)
+    and is_all_but(@added, panel, old_panel)
+    and is_all_but(@dropped, old_panel, panel)
+}
+
+spec fn is_all_but(listed: [Address], people: [Address], others: [Address]) -> Bool {
+  (every person in listed { people.has(person) and not others.has(person) })
+    and every person in people { others.has(person) or listed.has(person) }
 }

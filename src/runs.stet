@@ -17,7 +17,7 @@ import ./addresses { Address }
 import ./bids { Bid, BidsByReviewer }
 import ./plan { Plan }
 import ./proposal { Proposal }
-import ./repair { Repair }
+import ./repair { Change, Repair }
 import ./stored_plan
 
 pub fn add_routes(edit router: http.Router<Text>) {
@@ -25,6 +25,7 @@ pub fn add_routes(edit router: http.Router<Text>) {
   router.change("POST /repairs", start_repair)
   router.read("GET /runs", list)
   router.read("GET /runs/:id", show)
+  router.query("GET /runs/:id/changes", show_changes)
   router.background(work)
 }
 
@@ -83,6 +84,22 @@ fn show(chair: Staff<Text>, id: Int) -> Run {
   error.found(db.find<Run>(access.runs_for_chair(chair), id))
 }
 
+data Changes is Json { papers: List<Change> }
+
+fn show_changes(chair: Staff<Text>, edit tx: Tx, id: Int) -> Changes {
+  run = error.found(tx.find<Run>(access.runs_for_chair(chair), id))
+  if run.kind != :repair or run.status != :done {
+    fail error.new(404, "Only a repair that's done has changes.")
+  }
+
+  Changes {
+    papers: tx.all<Change>("""
+      select paper_id, added, dropped from {access.changes_for_chair(chair)}
+      where run_id = {id} order by paper_id
+      """),
+  }
+}
+
 const job_options: jobs.Options = jobs.Options {
   waits: [1s, 2s, 5s, 15s],
   give_up: :after_tries(8),
@@ -129,6 +146,17 @@ fn Answer.proposed(self) -> read Proposal {
   match self {
     :fresh(proposed) => proposed
     :repair(repaired) => repaired.proposed
+  }
+}
+
+// Returns the changes to record, of which a fresh run has none.
+fn Answer.apply_to(self, edit current: Plan) -> List<Change> {
+  match self {
+    :fresh(proposed) => {
+      proposed.apply_to(edit current)
+      []
+    }
+    :repair(repaired) => repaired.apply_to(edit current)
   }
 }
 
@@ -205,6 +233,8 @@ spec fn has_just(placed: BidsByReviewer, groups: [SameBids]) -> Bool {
     }
 }
 
+data StoredChange is Row { run_id: Int, change: Change }
+
 // If this fails, nothing is saved, and the next try solves the workshop as it is then.
 fn finish(_: Text, edit tx: Tx, run_id: Text, outcome: jobs_sql.Outcome<Answer>) {
   // What's saved is what was proposed, and a run that gave up saves no plan.
@@ -229,16 +259,17 @@ fn finish(_: Text, edit tx: Tx, run_id: Text, outcome: jobs_sql.Outcome<Answer>)
     return
   }
 
-  stored_plan.update(edit tx, current => {
-    {
-      match answer {
-        :fresh(proposed) => proposed.apply_to(edit current)
-        :repair(repaired) => repaired.apply_to(edit current)
-      }
-    } catch _ {
+  changes = stored_plan.update(edit tx, current => {
+    answer.apply_to(edit current) catch _ {
       fail error.unavailable("a conflict, a cap or a reviewer changed during the run")
     }
   })
+
+  id = run_id.to_int() else panic("a job holds a run's id")
+  _ = tx.insert_all(
+    access.changes_for_job(),
+    changes.map(change => StoredChange { run_id: id, change }),
+  )
 
   proposed = answer.proposed()
   assigned = proposed.plan.entries.count(entry => entry.outcome is :assigned(_))

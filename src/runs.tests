@@ -88,8 +88,10 @@ test "a run that keeps failing blocks other changes, until it's recorded as fail
     expect workshop.chair.post("/repairs", "").status() == 409
     expect workshop.adjust([(1, "a b c")]).status() == 409
     expect workshop.chair.post("/reviewers/1/dropout", "").status() == 409
+    expect workshop.chair.get("/runs/{id}/changes").status() == 404
 
     expect ended_run(workshop, id).text_at("status") == "failed"
+    expect workshop.chair.get("/runs/{id}/changes").status() == 404
     expect workshop.outcomes() == ["awaiting_run"]
     expect workshop.adjust([(1, "a b c")]).status() == 204
   })
@@ -162,6 +164,7 @@ test "a repair starts again if a panel that stood is taken away, even by a confl
 
     expect ended_run(workshop, 1).int_at("assigned") == 2
     expect workshop.outcomes() == ["b c d", "a b c"]
+    expect scenes.changes_shown(workshop.chair, 1) == ["1: +b c d -", "2: +a -d"]
   })
 }
 
@@ -175,6 +178,7 @@ test "a repair passes over a paper that's withdrawn or submitted while it runs" 
 
     expect ended_run(workshop, 1).text_at("status") == "done"
     expect workshop.outcomes() == ["a b c", "awaiting_run"]
+    expect scenes.changes_shown(workshop.chair, 1) == ["2: +a b c -"]
   })
 }
 
@@ -205,6 +209,28 @@ test "whatever fails for a moment, a run that was started is done, and its whole
     }
 
     expect workshop.outcomes() == expected
+  })
+}
+
+test "whatever fails for a moment, a repair is saved together with its changes, and only once" {
+  set_time_limit(5m)
+  with_server(() => {
+    workshop = Workshop(papers: 2, load_caps: [2, 2, 2, 1])
+    expect workshop.adjust([(1, "a b c"), (2, "a b c")]).status() == 204
+    expect workshop.reviewers[0].put("/papers/1/conflict", "").status() == 204
+    simulate(() => {
+      _ = workshop.chair.post("/repairs", "")
+      scenarios.wait(2s)
+    })
+
+    expect becomes_true(10m, () => run_statuses().all(status => status == "done"))
+    recorded = test_db.rows("select paper_id, added, dropped from repair_change")
+    if run_statuses().is_empty() {
+      expect workshop.outcomes() == ["late_conflict", "a b c"] and recorded.is_empty()
+    } else {
+      expect workshop.outcomes() == ["b c d", "a b c"]
+      expect recorded == [["1", `{d@d.edu}`, `{a@a.edu}`]]
+    }
   })
 }
 

@@ -147,6 +147,14 @@ pub fn old_panels_shown(chair: TestClient) -> List<Text> {
   shown.at("unassigned").items().map(paper => letters_in(paper.at("old_panel")))
 }
 
+// Returns a line for each paper that a repair filled, such as "1: +a b -c".
+pub fn changes_shown(chair: TestClient, run_id: Int) -> List<Text> {
+  shown = json.parse(chair.get("/runs/{run_id}/changes").body)
+  shown.at("papers").items().map(paper => {
+    "{paper.at("paper_id").int()}: +{letters_in(paper.at("added"))} -{letters_in(paper.at("dropped"))}"
+  })
+}
+
 fn letters_in(emails: json.Node) -> Text {
   emails.decode<List<Text>>().map(email => email[..1]).join(" ")
 }

@@ -26,7 +26,8 @@ spec fn was_loaded(loaded: Plan) -> Bool {
 }
 
 // Lets `change` edit the plan, and saves the outcomes that then differ from the stored ones.
-pub fn update(edit tx: Tx, change: pure fn(edit Plan) fails error.Error) {
+// Returns what `change` does.
+pub fn update<T: Owned>(edit tx: Tx, change: pure fn(edit Plan) -> T fails error.Error) -> T {
   // No `change` can swap in other papers or reviewers, by which the rules would then be judged.
   claim before save(_, stored, saved) {
     (any load_papers(_) returned papers { identical(papers, stored) })
@@ -37,8 +38,9 @@ pub fn update(edit tx: Tx, change: pure fn(edit Plan) fails error.Error) {
 
   stored = load_papers(edit tx)
   var current = restore(load_reviewers(edit tx), stored)
-  change(edit current)
+  answer = change(edit current)
   save(edit tx, stored, current)
+  answer
 }
 
 fn save(edit tx: Tx, stored: [StoredPaper], saved: Plan) {
