@@ -78,6 +78,18 @@ paper=$(sql -c "select min(paper_id) from assignment where reviewer = 'chair@wor
 call 204 PUT "/papers/$paper/conflict"
 [ "$(sql -c "select unassigned_reason from paper where id = $paper")" = late_conflict ]
 
+# A tenth of the reviewers drop out, so a repair has to search too.
+for id in $(seq 100); do call 204 POST "/reviewers/$id/dropout" > /dev/null; done
+call 202 POST /repairs
+for _ in $(seq 600); do
+  call 200 GET /runs/2 > /dev/null
+  grep -q '"running"' reply || break
+  sleep 1
+done
+cat reply; echo
+grep -q '"status":"done".*"assigned":1500,"unassigned":500' reply
+call 200 GET /runs/2/changes
+
 # The database checks an import against every assignment, so import it again now that there are some.
 call 204 DELETE /history
 call 204 POST /history --json @history.json

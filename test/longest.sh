@@ -86,6 +86,25 @@ SQL
 call 204 POST /history --json @history.json
 is_released "$paper"
 
+# Every reviewer drops out and three new ones take over, which makes the longest changes.
+for id in $(seq 10); do call 204 POST "/reviewers/$id/dropout"; done
+call 200 GET /assignments
+sql <<'SQL'
+insert into st_member (id, name, login_name, stamp)
+  select 'new' || i, longest(-i), longest(-i), '' from generate_series(11, 13) i;
+insert into person select id, name from st_member where id like 'new%';
+insert into reviewer (address, load_cap) select address, 2000 from person where member_id like 'new%';
+SQL
+call 202 POST /repairs
+for _ in $(seq 300); do
+  call 200 GET /runs/2 > /dev/null
+  grep -q '"running"' reply || break
+  sleep 1
+done
+grep -q '"status":"done".*"assigned":2000,"unassigned":0' reply
+call 200 GET /runs/2/changes
+[ "$(grep -o @ reply | wc -l)" = 12000 ]
+
 call 200 GET /assignments
 [ "$(grep -o '"paper_id"' reply | wc -l)" = 2000 ]
 
