@@ -109,7 +109,7 @@ pub spec fn keeps_old_panels_of(current: Plan, start: [Outcome]) -> Bool {
   }
 }
 
-spec fn has_right_reason(current: Plan, entry: Entry) -> Bool {
+pub spec fn has_right_reason(current: Plan, entry: Entry) -> Bool {
   eligible = current.reviewers.values().count(reviewer => audit.is_eligible(reviewer, entry.paper))
   if entry.outcome is :unassigned(reason, _) {
     reason == if eligible < 3 { Reason.too_few_reviewers } else { Reason.reviewers_full }

@@ -19,6 +19,7 @@ pub fn Repair.new(current: Plan, placed: BidsByReviewer) -> Repair {
       and audit.has_best_panels(repaired, start, placed)
       and audit.has_no_room_beside(repaired, start)
       and proposal.keeps_old_panels_of(repaired, start)
+      and (every entry in repaired.entries { proposal.has_right_reason(current, entry) })
       and result.proposed.total_bid == audit.total_of(repaired, placed)
   }
 
