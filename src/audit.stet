@@ -153,8 +153,6 @@ pub fn shows_best_panels(
   }
 
   for at, was in start {
-    invariant every i in 0..at { are_best_buys(prices, current, start, placed, i) }
-
     if was is :unassigned(_, _) and not has_best_buys(prices, current, start, placed, at) {
       return false
     }

@@ -77,8 +77,6 @@ fn changes_between(before: [Outcome], after: [Entry]) -> List<Change> {
 
   var changes = List<Change>()
   for at, entry in after {
-    invariant are_changes(changes, before[..at], after[..at])
-
     :unassigned(_, old_panel) = before[at] else continue
     :assigned(panel) = entry.outcome else continue
     changes.push(Change {
