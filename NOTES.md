@@ -30,10 +30,10 @@ None.
 - Only a paper's submitter confirms their address. So an author can shut out whole institutions by listing made-up coauthors there.
 - A new `CHAIR_EMAIL` adds a second chair, and the first keeps full access. Nothing removes a chair.
 - An address is ASCII with no quoted part, even a coauthor's or one in the history, so josé@uni.es and "a@b"@x.org are refused. Write an international domain in its xn-- form.
-- A reviewer who declares a conflict gets the same reply whether or not they had the paper, though it takes about a millisecond longer if they did.
+- A reviewer who declares a conflict gets the same reply whether or not they had the paper, though it takes a few milliseconds longer if they did.
 - A paper has three reviewers or none. If one of them turns out to have a conflict, it loses all three, and is listed as `late_conflict` until the chair or a run fills it.
 - A dropout sets the reviewer's cap to 0, and each of their papers loses all three reviewers and is listed as `reviewer_left`. They stay listed. An unknown id gets 404, even during a run.
-- The three whom a late conflict or a dropout takes from a paper are its old panel, which adds nothing to their loads. It's forgotten when the paper gets reviewers, when the chair adjusts it, even to none, or when a fresh run includes it. Nothing else alters it, not even a member's removal. A paper that an older version unassigned has none.
+- The three whom a late conflict or a dropout takes from a paper are its old panel, which adds nothing to their loads. It's forgotten when the paper gets reviewers, when the chair adjusts it, even to none, or when a fresh run includes it. Nothing else alters it, not even a member's removal. A paper that an older version or an upgrade unassigned has none.
 - A run is `fresh` or a `repair`. A fresh run replaces the chair's adjustments. While either is under way, adjustments, dropouts and other runs get 409.
 - A repair tries every unassigned paper, within the room that's left under the caps. It aims to cover the most papers, then to bring back the most old members who may review the paper now, and then for the highest total bid. It can fall short in choosing which to leave out, and `is_best`, which compares it only with other repairs, is then false.
 - A paper that a repair leaves out keeps its old panel. It's `too_few_reviewers` if fewer than three have no conflict and a cap above 0, however full they are, and otherwise `reviewers_full`.
