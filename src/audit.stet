@@ -5,7 +5,6 @@
 // the holes to fill. A fresh run starts from a table that's all holes, with no old panels.
 part proofs/audit
 
-import arrays
 import ./addresses { Address }
 import ./bids { BidsByReviewer }
 import ./conflicts { Paper, Reviewer }
@@ -178,8 +177,7 @@ fn has_best_buys(
   entry = current.entries[at]
   :assigned([a, b, c]) = entry.outcome else return true
   id = entry.paper.id
-  gains =
-    arrays.map([a, b, c], member => worth(placed, start, at, id, member) - price_of(prices, member))
+  gains = [a, b, c].map(member => worth(placed, start, at, id, member) - price_of(prices, member))
   least = min(gains[0], min(gains[1], gains[2]))
   current.reviewers.all((address, reviewer) => {
     worth(placed, start, at, id, address) - price_of(prices, address) <= least
