@@ -1,4 +1,4 @@
-// The routes by which authors submit and withdraw papers.
+// The routes by which authors submit, correct and withdraw papers.
 import error
 import json { Json }
 import sql { Row }
@@ -7,7 +7,7 @@ import server/http { Created, MaybeStaff, SignedIn }
 import server/owned
 import server/row
 import server/verbs { Verbs }
-import ./access
+import ./access { Papers }
 import ./addresses { Address }
 import ./stored_plan
 
@@ -15,7 +15,11 @@ pub fn add_routes(edit router: http.Router<Text>) {
   // Loading the plan is costly, so only the chair and the run may cause that.
   claim stored_plan.load_papers never called
 
-  router.with(http.Options { max_body }, group => group.change("POST /papers", submit))
+  router.with(http.Options { max_body }, group => {
+    group.change("POST /papers", submit)
+    group.change("PATCH /papers/:id", correct)
+  })
+
   router.read("GET /papers", list)
   router.change("DELETE /papers/:id", withdraw)
 }
@@ -59,6 +63,31 @@ pub data Submission is Json, Row { id: Int, title: Text, abstract: Text, authors
 
 fn list(user: MaybeStaff<Text>, paging: owned.Wanted<100>) -> Page<Submission> {
   db.page<Submission>(access.visible_papers(user), "id", paging.page())
+}
+
+data Correction is Json { title: Title?, abstract: Abstract? }
+
+fn correct(user: MaybeStaff<Text>, edit tx: Tx, id: Int, body: http.Later<Correction>) {
+  if user.staff is some(chair) {
+    correct_among(edit tx, access.papers_for_chair(chair), id, body)
+  } else {
+    correct_among(edit tx, access.own_papers(user.caller), id, body)
+  }
+}
+
+fn correct_among<W: sql.Ownership>(
+  edit tx: Tx,
+  papers: sql.Writable<Papers, W>,
+  id: Int,
+  body: http.Later<Correction>,
+) {
+  was = error.found(tx.find<Submission>(papers, id))
+  wanted = body.read()
+  tx.save(papers, was, Submission {
+    ..was,
+    title: wanted.title else was.title,
+    abstract: wanted.abstract else was.abstract,
+  })
 }
 
 // The database keeps its declared conflicts, for the papers that its submitter adds later.
