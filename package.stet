@@ -19,5 +19,6 @@ limits src/main.stet
   only src/assignments, src/runs may use src/stored_plan.load, src/stored_plan.update
   only src/history may use src/stored_plan.release_conflicted_papers
   only src/committee may use src/stored_plan.release_papers_of
+  only src/papers may use src/stored_plan.release_if_conflicted
 
   nobody may use db.unchecked

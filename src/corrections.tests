@@ -3,7 +3,7 @@ import json
 import server/scenarios { TestClient, anonymous, kill }
 import ./scenes {
   add_reviewer, changes_shown, conflicts_shown, log_in_chair, old_panels_shown, outcomes_shown,
-  put_bid, run_until_done, sign_up, with_server,
+  patch_coauthors, post_history, post_paper, put_bid, run_until_done, sign_up, with_server,
 }
 
 with scenarios
@@ -63,6 +63,17 @@ test "a corrected paper keeps its id, bids, conflicts and reviewers, and shows e
     expect outcomes_shown(chair) == ["r s t"]
     expect chair.get("/assignments.csv").body.lines()[1]
       == `"1","On Flows","rae@eth.ch","sam@ox.ac.uk","tom@inria.fr",""`
+
+    coauthors: List<Text> = ["Cy@Yale.edu", "ann@mit.edu", "cy@yale.edu", "bo@cmu.edu"]
+    expect patch_coauthors(ann, 1, coauthors).status() == 204
+    expect ann.get("/papers").json_at("items.0.authors")
+      == `["ann@mit.edu","cy@yale.edu","bo@cmu.edu"]`
+
+    expect chair.patch("/papers/1", `{"abstract":"","coauthors":[]}`).status() == 204
+    expect trial.paper() == `{"id":1,"title":"On Flows","abstract":"","authors":["ann@mit.edu"]}`
+    expect outcomes_shown(chair) == ["r s t"]
+    expect rae.get("/bids").text_at("items.0.bid") == "eager"
+    expect conflicts_shown(uma) == ["declared"]
   })
 }
 
@@ -103,15 +114,81 @@ test "to anyone but its submitter and the chair, a paper to correct is as if it 
 test "a correction that's refused or empty changes nothing" {
   with_server(() => {
     trial = Trial()
+    trial.give_to_rae_sam_and_tom(1)
+    too_many = List.filled_by(101, at => "a{at}@yale.edu")
+    expect patch_coauthors(trial.ann, 1, too_many).status() == 400
     for (body, status) in [
+      (`{"title":"New","coauthors":["J. Doe"]}`, 400),
       (`{"title":" ","abstract":"New"}`, 400),
       (`{"title":"New","authors":[]}`, 400),
-      (`{"title":"New","abstract":"\u0000"}`, 400),
+      (`{"abstract":"\u0000","coauthors":["di@eth.ch"]}`, 400),
       (`{}`, 204),
       (`{"title":null}`, 204),
+      (`{"abstract":null,"coauthors":null}`, 204),
     ] {
       expect trial.ann.patch("/papers/1", body).status() == status
-      expect trial.paper() == as_submitted
+      expect trial.paper() == as_submitted and outcomes_shown(trial.chair) == ["r s t"]
     }
+  })
+}
+
+test "taking a coauthor off ends their conflicts, and leaves the last run's outcome alone" {
+  with_server(() => {
+    trial = Trial()
+    Trial { chair, ann, .. } = trial
+    expect ann.delete("/papers/1").status() == 204
+    expect post_paper(ann, ["di@eth.ch", "ed@ox.ac.uk"]).int_at("id") == 2
+    expect put_bid(trial.uma, 2, "unwilling").status() == 204
+    first = run_until_done(chair)
+    expect (first.int_at("assigned"), first.int_at("unassigned")) == (0, 1)
+
+    expect patch_coauthors(ann, 2, []).status() == 204
+    expect outcomes_shown(chair) == ["too_few_reviewers"] and conflicts_shown(trial.rae) == ["none"]
+    _ = run_until_done(chair, "/repairs")
+    expect outcomes_shown(chair) == ["r s t"]
+    expect chair.get("/runs/1").body == first.body
+  })
+}
+
+test "a new coauthor who brings any kind of conflict takes that paper alone from its reviewers" {
+  with_server(() => {
+    trial = Trial()
+    Trial { chair, ann, .. } = trial
+    expect post_paper(ann).int_at("id") == 2
+    for paper in 1..=2 { trial.give_to_rae_sam_and_tom(paper) }
+    expect post_history(chair, ["sam@ox.ac.uk", "cy@yale.edu"]).status() == 204
+    expect post_history(chair, ["cy@yale.edu", "ed@yale.edu"]).status() == 204
+
+    // Uma isn't on the panel, and a coauthor's coauthor is no conflict.
+    expect patch_coauthors(ann, 1, ["uma@kth.se", "ed@yale.edu"]).status() == 204
+    expect outcomes_shown(chair) == ["r s t", "r s t"]
+
+    coauthor: Text = each("Sam@ox.ac.uk", "di@cs.ox.ac.uk", "cy@yale.edu")
+    expect patch_coauthors(each(ann, chair), 1, ["bo@cmu.edu", coauthor]).status() == 204
+    expect outcomes_shown(chair) == ["late_conflict", "r s t"]
+    expect patch_coauthors(ann, 1, ["di@eth.ch"]).status() == 204
+    expect patch_coauthors(ann, 1, [coauthor]).status() == 204
+    expect outcomes_shown(chair) == ["late_conflict", "r s t"]
+    expect old_panels_shown(chair) == ["r s t"]
+
+    _ = run_until_done(chair, "/repairs")
+    expect changes_shown(chair, 1) == ["1: +u -s"]
+  })
+}
+
+test "a correction changes nothing in the history, and takes on no deleted paper's conflict" {
+  with_server(() => {
+    trial = Trial()
+    Trial { chair, ann, .. } = trial
+    expect post_paper(ann).int_at("id") == 2
+    expect trial.uma.put("/papers/2/conflict", "").status() == 204
+    expect ann.delete("/papers/2").status() == 204
+
+    expect patch_coauthors(ann, 1, ["rae@eth.ch"]).status() == 204
+    expect chair.post("/history/submissions", "").status() == 204
+    expect patch_coauthors(ann, 1, ["sam@ox.ac.uk"]).status() == 204
+    expect patch_coauthors(ann, 1, []).status() == 204
+    expect [trial.rae, trial.sam, trial.uma].flat_map(conflicts_shown)
+      == ["past_coauthor", "none", "none"]
   })
 }

@@ -62,6 +62,16 @@ fn clear(chair: Staff<Text>, edit tx: Tx) {
   tx.execute("delete from {access.history_for_chair(chair)}")
 }
 
+// Whether any of `people` has written with any of `others`. It reads only their own rows, where
+// `past_coauthors` may read the whole history.
+pub fn have_written_together(edit tx: Tx, people: [Address], others: [Address]) -> Bool {
+  tx.one<Text>("""
+    select work from {access.history()} where address = any({people}::text[])
+    intersect select work from {access.history()} where address = any({others}::text[]) limit 1
+    """)
+    is not none
+}
+
 // `bits` says which of the people who were asked about have written with this author.
 data Coauthor is Row { address: Text, bits: Bits }
 

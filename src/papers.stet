@@ -9,6 +9,7 @@ import server/row
 import server/verbs { Verbs }
 import ./access { Papers }
 import ./addresses { Address }
+import ./conflicts { Paper }
 import ./stored_plan
 
 pub fn add_routes(edit router: http.Router<Text>) {
@@ -50,13 +51,18 @@ fn submit(author: SignedIn<Text>, edit tx: Tx, new: NewPaper) -> Created<Submitt
     fail error.conflict("The workshop has as many papers as it can take.", code: "quota")
   }
 
-  var authors: List<Address> = [access.own_address(edit tx, author)]
-  for coauthor in new.coauthors { authors.push_unique(coauthor) }
-
+  authors = authors_of(access.own_address(edit tx, author), new.coauthors)
   Created(row.required(tx.execute_one<Submitted>("""
     insert into {own} (title, abstract, authors)
     values ({new.title}, {new.abstract}, {authors}::text[]) returning id
     """)))
+}
+
+fn authors_of(submitter: Address, coauthors: [Address]) -> List<Address> {
+  var authors: List<Address> = [submitter]
+  for coauthor in coauthors { authors.push_unique(coauthor) }
+
+  authors
 }
 
 pub data Submission is Json, Row { id: Int, title: Text, abstract: Text, authors: List<Address> }
@@ -65,7 +71,7 @@ fn list(user: MaybeStaff<Text>, paging: owned.Wanted<100>) -> Page<Submission> {
   db.page<Submission>(access.visible_papers(user), "id", paging.page())
 }
 
-data Correction is Json { title: Title?, abstract: Abstract? }
+data Correction is Json { title: Title?, abstract: Abstract?, coauthors: Coauthors? }
 
 fn correct(user: MaybeStaff<Text>, edit tx: Tx, id: Int, body: http.Later<Correction>) {
   if user.staff is some(chair) {
@@ -83,11 +89,14 @@ fn correct_among<W: sql.Ownership>(
 ) {
   was = error.found(tx.find<Submission>(papers, id))
   wanted = body.read()
-  tx.save(papers, was, Submission {
-    ..was,
-    title: wanted.title else was.title,
-    abstract: wanted.abstract else was.abstract,
-  })
+  title = wanted.title else was.title
+  abstract = wanted.abstract else was.abstract
+  authors = wanted.coauthors.map(listed => authors_of(was.authors[0], listed)) else was.authors
+  tx.save(papers, was, Submission { id, title, abstract, authors })
+
+  if authors != was.authors {
+    stored_plan.release_if_conflicted(edit tx, Paper { id, title, authors })
+  }
 }
 
 // The database keeps its declared conflicts, for the papers that its submitter adds later.

@@ -64,6 +64,10 @@ pub fn post_paper(author: TestClient, coauthors: [Text] = []) -> Reply {
   )
 }
 
+pub fn patch_coauthors(caller: TestClient, paper: Int, coauthors: [Text]) -> Reply {
+  caller.patch("/papers/{paper}", json.object().put("coauthors", coauthors).finish())
+}
+
 pub fn post_reviewer(chair: TestClient, email: Str, load_cap: Int) -> Reply {
   chair.post("/reviewers", json.object().put("email", email).put("load_cap", load_cap).finish())
 }

@@ -164,6 +164,16 @@ pub fn release_if_assigned(edit tx: Tx, me: OnCommittee, paper_id: Int) {
   if access.is_assigned(edit tx, me, paper_id) { release(edit tx, [paper_id], :late_conflict) }
 }
 
+// The same, for one paper whose authors have changed. It doesn't say whether it released it.
+pub fn release_if_conflicted(edit tx: Tx, paper: Paper) {
+  panel = tx.all<Address>("select reviewer from {access.assignments()} where paper_id = {paper.id}")
+
+  // A panel that stands has no declared conflict, and caps don't come into it.
+  has_conflict = history.have_written_together(edit tx, panel, paper.authors)
+    or panel.any(address => conflicts.find(Reviewer { address, load_cap: 0 }, paper) is not none)
+  if has_conflict { release(edit tx, [paper.id], :late_conflict) }
+}
+
 // For a reviewer who has dropped out.
 pub fn release_papers_of(edit tx: Tx, reviewer: Address) {
   ids = tx.all<Int>("select paper_id from {access.assignments()} where reviewer = {reviewer}")
