@@ -374,5 +374,32 @@ pub Migrations is db.Schema {
           primary key (run_id, paper_id))
         """,
     ),
+
+    // Any author can change a paper's authors, so that checks the one paper and not every
+    // assignment. It's planned each time, since the history may have grown.
+    db.step(
+      "check_new_authors_by_paper",
+      """
+        create function check_new_authors() returns trigger language plpgsql
+          set plan_cache_mode = force_custom_plan as $$
+        begin
+          if exists (
+            select work from past_author
+            where address = any(array(select reviewer from assignment where paper_id = new.id))
+            intersect
+            select work from past_author
+            where address = any(array(select unnest(authors) from paper where id = new.id))
+          ) then
+            raise using errcode = '23R01', constraint = 'no_past_coauthor',
+              message = 'the transaction would break the rule no_past_coauthor';
+          end if;
+          return null;
+        end
+        $$;
+        drop trigger no_past_coauthor on paper;
+        create constraint trigger no_past_coauthor after update of authors on paper
+          initially deferred for each row execute function check_new_authors()
+        """,
+    ),
   ]
 }

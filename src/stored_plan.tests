@@ -7,7 +7,8 @@ import server/test_db
 import ./addresses { address }
 import ./conflicts
 import ./scenes {
-  Workshop, add_reviewer, old_panels_shown, post_history, post_paper, post_reviewer, with_server,
+  Workshop, add_reviewer, old_panels_shown, patch_coauthors, post_history, post_paper,
+  post_reviewer, with_server,
 }
 
 with scenarios
@@ -84,6 +85,29 @@ test "submissions that join the history as the chair assigns papers leave no con
     })
 
     expect statuses is [204, 204 | 409, 204]
+    expect test_db.rows("select * from assignment").is_empty()
+  })
+}
+
+test "new coauthors that arrive as the chair assigns or imports leave no conflict stored" {
+  with_server(() => {
+    workshop = Workshop(papers: 2, load_caps: [2, 2, 2])
+    expect workshop.adjust([(2, "a b c")]).status() == 204
+
+    // A slow database spreads the calls out, so that they overlap differently each time.
+    scenarios.set_peer("sql", :slow(20ms))
+    delay = 60ms * each(0..8)
+    statuses = tasks.map_index(4, i => {
+      scenarios.wait(if i < 2 { delay } else { 100ms })
+      match i {
+        0 => patch_coauthors(workshop.author, 1, ["bo@a.edu"]).status()
+        1 => patch_coauthors(workshop.author, 2, ["cy@yale.edu"]).status()
+        2 => post_history(workshop.chair, ["b@b.edu", "cy@yale.edu"]).status()
+        else => workshop.adjust([(1, "a b c")]).status()
+      }
+    })
+
+    expect statuses is [204, 204, 204, 204 | 409]
     expect test_db.rows("select * from assignment").is_empty()
   })
 }
@@ -170,6 +194,10 @@ test "the database itself refuses each kind of found conflict, whichever side of
       expect breaks(rule, ["update paper set authors = authors || {author}::text"])
     }
 
+    expect breaks("no_past_coauthor", [
+      "update paper set authors = authors || 'flo@yale.edu'::text",
+      "insert into past_author values ('new', 'b@b.edu'), ('new', 'flo@yale.edu')",
+    ])
     expect breaks("no_past_coauthor", [
       "insert into past_author values ('new', 'b@b.edu')",
       "insert into past_author values ('new', 'bo@d.edu')",
