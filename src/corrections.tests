@@ -1,5 +1,6 @@
 // A reviewer goes by their first letter.
 import json
+import tasks
 import server/scenarios { TestClient, anonymous, kill }
 import ./scenes {
   add_reviewer, changes_shown, conflicts_shown, log_in_chair, old_panels_shown, outcomes_shown,
@@ -190,5 +191,32 @@ test "a correction changes nothing in the history, and takes on no deleted paper
     expect patch_coauthors(ann, 1, []).status() == 204
     expect [trial.rae, trial.sam, trial.uma].flat_map(conflicts_shown)
       == ["past_coauthor", "none", "none"]
+  })
+}
+
+test "an author's replies are the same whether or not their correction takes a panel away" {
+  with_server(() => {
+    trial = Trial()
+    if each(false, true) { trial.give_to_rae_sam_and_tom(1) }
+    reply = patch_coauthors(trial.ann, 1, ["di@eth.ch"])
+    expect reply.status() == 204 and reply.body == ""
+    expect trial.paper() == as_submitted.replace("bo@cmu.edu", "di@eth.ch")
+  })
+}
+
+test "corrections of different fields that are sent at once are all kept, as is a bid" {
+  with_server(() => {
+    trial = Trial()
+    scenarios.set_peer("sql", :slow(20ms))
+    statuses = tasks.map_index(4, i => match i {
+      0 => trial.ann.patch("/papers/1", `{"title":"On Flows"}`).status()
+      1 => trial.chair.patch("/papers/1", `{"abstract":""}`).status()
+      2 => patch_coauthors(trial.ann, 1, []).status()
+      else => put_bid(trial.rae, 1, "eager").status()
+    })
+
+    expect statuses == [204, 204, 204, 204]
+    expect trial.paper() == `{"id":1,"title":"On Flows","abstract":"","authors":["ann@mit.edu"]}`
+    expect trial.rae.get("/bids").text_at("items.0.bid") == "eager"
   })
 }

@@ -92,6 +92,29 @@ test "the quotas alone decide how large a paper may be, whatever its script or i
   })
 }
 
+test "a correction has a submission's limits, and is taken from an account that's at its quota" {
+  with_server(() => {
+    ann = sign_up("ann@mit.edu")
+    for _ in 0..50 { expect post_paper(ann).status() == 201 }
+
+    largest = long_paper("𝛼", 500, 10_000, 100)
+    expect ann.patch("/papers/1", largest.body(is_escaped: true)).status() == 204
+    for too_large in [
+      long_paper("a", 501, 10_000, 100),
+      long_paper("a", 500, 10_001, 100),
+      long_paper("a", 500, 10_000, 101),
+    ] {
+      expect ann.patch("/papers/1", too_large.body(is_escaped: true)).status() == 400
+    }
+
+    stored = ann.get("/papers")
+    expect stored.text_at("items.0.title") == largest.title
+    expect stored.text_at("items.0.abstract") == largest.abstract
+    expect stored.json_at("items.0.authors") == json.encode(["ann@mit.edu"] + largest.coauthors)
+    expect stored.int_at("items.size") == 50 and stored.text_at("items.1.title") == "On Flows"
+  })
+}
+
 test "a paper is listed for its submitter and the chair, and only they can withdraw it" {
   with_server(() => {
     (ann, bo, chair) = (sign_up("ann@mit.edu"), sign_up("bo@cmu.edu"), log_in_chair())

@@ -1,7 +1,10 @@
+import sql
 import tasks
 import server/scenarios { Reply, becomes_true, kill }
 import server/test_db
-import ./scenes { Workshop, post_history, post_paper, post_reviewer, put_bid, with_server }
+import ./scenes {
+  Workshop, patch_coauthors, post_history, post_paper, post_reviewer, put_bid, with_server,
+}
 
 with scenarios
 
@@ -124,10 +127,14 @@ test "a conflict that's declared during a run is kept to, whenever it comes" {
 }
 
 fn during_run(workshop: Workshop, route: Str, step: fn()) {
+  during_run_held_by("lock table past_author", workshop, route, step)
+}
+
+fn during_run_held_by(lock: sql.Statement, workshop: Workshop, route: Str, step: fn()) {
   // The lock holds the run up while it reads its snapshot, which the step then comes too late for.
   with db.Pool = db.new_pool(), db.Db = test_db.of_scene() {
     db.transaction_no_retry(tx => {
-      _ = tx.execute_and_count("lock table past_author")
+      _ = tx.execute_and_count(lock)
       _ = start_run(workshop, route)
       scenarios.wait(1s)
       step()
@@ -179,6 +186,37 @@ test "a repair passes over a paper that's withdrawn or submitted while it runs" 
     expect ended_run(workshop, 1).text_at("status") == "done"
     expect workshop.outcomes() == ["a b c", "awaiting_run"]
     expect scenes.changes_shown(workshop.chair, 1) == ["2: +a b c -"]
+  })
+}
+
+test "a title that's corrected during a run is in the table that the run leaves" {
+  with_server(() => {
+    workshop = Workshop(papers: 1, load_caps: [1, 1, 1])
+    during_run(workshop, each("/runs", "/repairs"), () => {
+      expect workshop.author.patch("/papers/1", `{"title":"On Cuts"}`).status() == 204
+      expect workshop.chair.get("/runs/1").text_at("status") == "running"
+    })
+
+    expect ended_run(workshop, 1).text_at("status") == "done"
+    expect workshop.chair.get("/assignments").text_at("assigned.0.title") == "On Cuts"
+  })
+}
+
+test "a run starts again if a new coauthor spoils its answer, or takes away a panel that stood" {
+  with_server(() => {
+    workshop = Workshop(papers: 1, load_caps: [1, 1, 1, 1])
+    expect put_bid(workshop.reviewers[0], 1, "eager").status() == 204
+    expect post_history(workshop.chair, ["a@a.edu", "cy@yale.edu"]).status() == 204
+    if each(false, true) { expect workshop.adjust([(1, "a b c")]).status() == 204 }
+
+    // The correction reads the history, so the run is held up at the bids.
+    coauthor: Text = each("bo@a.edu", "cy@yale.edu")
+    during_run_held_by("lock table bid", workshop, each("/runs", "/repairs"), () => {
+      expect patch_coauthors(workshop.author, 1, [coauthor]).status() == 204
+    })
+
+    expect ended_run(workshop, 1).text_at("status") == "done"
+    expect workshop.outcomes() == ["b c d"]
   })
 }
 
