@@ -5,7 +5,8 @@ import random
 import server/scenarios { TestClient }
 import server/test_db
 import ./scenes {
-  add_reviewer, log_in_chair, post_history, post_paper, put_bid, sign_up, with_server,
+  add_reviewer, log_in_chair, patch_coauthors, post_history, post_paper, put_bid, sign_up,
+  with_server,
 }
 
 const reviewers: List<Text> = ["a@a.edu", "b@cs.b.ac.uk", "c@c.edu", "d@gmail.com", "e@gmail.com"]
@@ -161,6 +162,7 @@ fn pick<T: Copy>(edit rng: random.Rng, choices: [T]) -> T { choices[rng.below(ch
 
 type Step =
   | withdraw
+  | correct
   | bid
   | declare
   | retract
@@ -192,6 +194,16 @@ fn take_step(edit model: Model, clients: Clients, edit rng: random.Rng) {
       caller = pick(edit rng, [clients.chair, clients.submitters[model.papers[at].authors[0]]])
       expect caller.delete("/papers/{id}").status() == 204
       model.deleted.push(model.papers.remove(at))
+    }
+    :correct => {
+      submitter = model.papers[at].authors[0]
+      caller = pick(edit rng, [clients.chair, clients.submitters[submitter]])
+      listed = List.filled_by(rng.below(3), _ => pick(edit rng, coauthors + [submitter]))
+      expect patch_coauthors(reviewer, id, listed).status() == 404
+      expect patch_coauthors(caller, id, listed).status() == 204
+      model.papers[at].authors = Set.of([submitter] + listed).keys()
+      expect clients.chair.get("/papers").json_at("items.{at}.authors")
+        == json.encode(model.papers[at].authors)
     }
     :bid => for edit paper in model.papers {
       (bid, points) = pick(edit rng, [("eager", 2), ("willing", 1), ("unwilling", -1)])
@@ -279,7 +291,7 @@ test "the stored and shown assignments agree with a plain model after every step
 
     var model = Model { load_caps: Map.of(reviewers, email => (email, 2)) }
     var rng = random.new(6), reasons_seen = Set<Text?>()
-    for _ in 0..500 {
+    for _ in 0..550 {
       take_step(edit model, clients, edit rng)
 
       var shown = Map<Int, (List<Text>, Text?, List<Text>)>()
