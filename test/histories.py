@@ -4,7 +4,7 @@
 There are always 1,000 reviewers, and by default 200 papers. Pass PAPERS for another number. The
 reviewers and the papers are put straight into the database, to save time.
 """
-import collections, json, os, random, subprocess, sys, time
+import collections, concurrent.futures, json, os, random, subprocess, sys, time
 import urllib.error, urllib.request
 
 PAPERS = int(sys.argv[1]) if sys.argv[1:] else 200
@@ -170,6 +170,22 @@ def check_conflicts(papers, works, add_history):
         page = call(200, "GET", "/bids?after=" + page["next"])
         shown += [paper["conflict"] is None for paper in page["items"]]
     assert shown == [CHAIR in reviewers for reviewers in free]
+    check_corrections(papers, works, panels)
+
+
+def check_corrections(papers, works, panels):
+    """Twelve papers take others' coauthors at once. Just the panels that then have a conflict go."""
+    chosen = rng.sample(sorted(panels), min(12, len(panels)))
+    corrected = [papers[paper][:1] + rng.choice(papers)[1:] for paper in chosen]
+    correct = lambda paper, authors: call(204, "PATCH", f"/papers/{paper}", {"coauthors": authors[1:]})
+    with concurrent.futures.ThreadPoolExecutor(12) as pool:
+        list(pool.map(correct, chosen, corrected))
+
+    free = free_reviewers(corrected, works)
+    lost = {paper for paper, theirs in zip(chosen, free) if not panels[paper] <= theirs}
+    print(f"  {len(chosen)} corrections took away {len(lost)} panels", flush=True)
+    stored = sql("select distinct paper_id from assignment").split()
+    assert set(map(int, stored)) == panels.keys() - lost
 
 
 def drawn_history(people, work_count, reviewers_each, authors_each):

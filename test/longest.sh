@@ -76,6 +76,16 @@ for paper in $papers; do is_released "$paper"; done
 echo "peak memory: $before KB before the declarations, and $(peak_kb) KB after"
 [ "$(peak_kb)" -lt $((before + 100000)) ]
 
+# A paper is corrected to the longest texts, and to coauthors of whom the last is its reviewer.
+paper=$(sql -c "select min(paper_id) from assignment")
+sql > correction.json <<SQL
+select json_build_object('title', repeat(U&'\\+01D6FD', 500), 'abstract', repeat(U&'\\+01D6FD', 10000),
+  'coauthors', authors[3:] || (select min(reviewer) from assignment where paper_id = paper.id))
+from paper where id = $paper
+SQL
+call 204 PATCH "/papers/$paper" --json @correction.json
+is_released "$paper"
+
 # This is 4 MB of history, in which one paper's authors have all written with its reviewers.
 paper=$(sql -c "select max(paper_id) from assignment")
 sql > history.json <<SQL
