@@ -59,6 +59,11 @@ fn submit(author: SignedIn<Text>, edit tx: Tx, new: NewPaper) -> Created<Submitt
 }
 
 fn authors_of(submitter: Address, coauthors: [Address]) -> List<Address> {
+  claim result.first() == submitter
+  claim every author: Address {
+    result.has(author) == (author == submitter or coauthors.has(author))
+  }
+
   var authors: List<Address> = [submitter]
   for coauthor in coauthors { authors.push_unique(coauthor) }
 
