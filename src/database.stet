@@ -376,12 +376,12 @@ pub Migrations is db.Schema {
     ),
 
     // Any author can change a paper's authors, so that checks the one paper and not every
-    // assignment. It's planned each time, since the history may have grown.
+    // assignment. It has to use the index, even if the history has grown since it was analyzed.
     db.step(
       "check_new_authors_by_paper",
       """
         create function check_new_authors() returns trigger language plpgsql
-          set plan_cache_mode = force_custom_plan as $$
+          set plan_cache_mode = force_custom_plan set enable_seqscan = off as $$
         begin
           if exists (
             select work from past_author

@@ -65,11 +65,15 @@ fn clear(chair: Staff<Text>, edit tx: Tx) {
 // Whether any of `people` has written with any of `others`. It reads only their own rows, where
 // `past_coauthors` may read the whole history.
 pub fn have_written_together(edit tx: Tx, people: [Address], others: [Address]) -> Bool {
-  tx.one<Text>("""
+  // After a large import, Postgres may not yet know that the index is quicker.
+  _ = tx.one<Text>("select set_config('enable_seqscan', 'off', true)")
+  shared_work = tx.one<Text>("""
     select work from {access.history()} where address = any({people}::text[])
     intersect select work from {access.history()} where address = any({others}::text[]) limit 1
     """)
-    is not none
+
+  _ = tx.one<Text>("select set_config('enable_seqscan', null, true)")
+  shared_work is not none
 }
 
 // `bits` says which of the people who were asked about have written with this author.
