@@ -44,6 +44,7 @@ Bodies are JSON. Signing up or logging in returns a `token`, to send as a bearer
 | Signed in | `POST /logout` | | |
 | | `POST /papers` | `title`, optional `abstract` and `coauthors` | Submits a paper |
 | | `GET /papers`, `DELETE /papers/:id` | | Your own, or anyone's for the chair |
+| | `PATCH /papers/:id` | any of `title`, `abstract` and `coauthors` | Corrects your own, or anyone's for the chair. `coauthors` replaces the list |
 | Reviewer | `GET /bids` | | Every paper, with your `bid` and any `conflict` |
 | | `PUT /papers/:id/bid` | `bid`: `eager`, `willing` or `unwilling` | |
 | | `PUT`, `DELETE /papers/:id/conflict` | | Declares or retracts a conflict |
@@ -63,12 +64,14 @@ Bodies are JSON. Signing up or logging in returns a `token`, to send as a bearer
 
 If there are reviewers enough for every paper that has three without a conflict, a fresh run finds the highest total bid. If not, it also has to choose which papers to leave out. It makes a close guess, and then searches within a budget. A run's `is_best` is false if the budget ran out, and another choice of papers might then cover more or have a higher total. Raise some caps and run it again.
 
-A late conflict or a dropout takes all three reviewers from a paper, which remembers them as its old panel. A repair leaves every other panel alone. It covers as many papers as it can, then brings back the most old members, and then goes by the bids. It chooses which papers to leave out as a fresh run does, and that search can take about 40 s at the quotas.
+A late conflict or a dropout takes all three reviewers from a paper, which remembers them as its old panel. A correction is a late conflict if a new coauthor has a conflict with one of them. A repair leaves every other panel alone. It covers as many papers as it can, then brings back the most old members, and then goes by the bids. It chooses which papers to leave out as a fresh run does, and that search can take about 40 s at the quotas.
 
 ## What conflicts are missed
 An institution is told by the end of a domain, so cs.mit.edu is mit.edu, and eng.ox.ac.uk is ox.ac.uk. That rule can join separate institutes under one domain, and it misses an institution with two unrelated domains.
 
-A conflict that was declared with a deleted paper passes to the papers that the same account submits afterwards. It doesn't reach those that were submitted before the deletion, or another account's. So it's missed if an author submits the new version before withdrawing the old, or has a coauthor submit it.
+A conflict that was declared with a deleted paper passes to the papers that the same account submits afterwards. It doesn't reach those that were submitted before the deletion, or another account's. So it's missed if an author submits the new version before withdrawing the old, corrects an earlier paper into it, or has a coauthor submit it.
+
+Conflicts are found from a paper's authors as they're listed now, so leaving a real coauthor out, or taking one off, hides theirs.
 
 ## What's checked
 **Proved:**
@@ -81,22 +84,24 @@ A conflict that was declared with a deleted paper passes to the papers that the 
 - A repair keeps each panel that stands, both when it begins and when it's saved. A paper that it leaves out keeps its old panel, and one that a fresh run leaves out has none.
 - The changes that a repair works out are for just the papers that it filled, and name exactly those who joined and left each. Storing them and reading them back is only tested.
 - The table has one row for each paper in the loaded plan, with its reviewers, or its reason and old panel. The CSV writer is given the same rows without the old panels, and one more. That this is the header, and that the sheet is what's sent, is only tested.
-- The routes for submitting and bidding never load the whole plan, which is costly.
+- The list of authors that's worked out for a submission or a correction begins with the address that's given as the submitter's, and has the coauthors and nobody else. Which address that is, and saving the list, are only tested.
+- The routes for submitting, correcting and bidding never load the whole plan, which is costly.
 - A run of either kind says that a paper has too few reviewers exactly when fewer than three have no conflict with it and a cap above 0. The total in its proposal is that of its panels.
 
 **Checked on every run, by a check that's proved:** after a fresh run, no other choice of reviewers for the covered papers has a higher total bid, and no paper that's left out could be added, even by moving reviewers. After a repair, no other reviewers for the papers that it fills would bring back more old members, or as many with a higher total bid, and no paper could be added without changing a panel that stands. That's for the workshop as it was when the run began. The solver itself isn't proved. An answer that fails the check in src/audit.stet isn't saved, and that the solver's answers pass is only tested.
 
-**Where the proofs stop:** at the text of the SQL statements, at the queue that hands a run's answer on to be saved, and at the libraries that write JSON and CSV. They take as given the webmail list, which suffixes are shared, the points for each bid, the functions that look up a reviewer's bid and a past coauthor's bit, and that the query for past coauthors returns each author once. They're about plans, so releasing a paper when its reviewer declares a conflict or drops out, and keeping its old panel then, is left to the database's checks and the tests.
+**Where the proofs stop:** at the text of the SQL statements, at the queue that hands a run's answer on to be saved, and at the libraries that write JSON and CSV. They take as given the webmail list, which suffixes are shared, the points for each bid, the functions that look up a reviewer's bid and a past coauthor's bit, and that the query for past coauthors returns each author once. They're about plans, so releasing a paper when its reviewer declares a conflict or drops out, or when a correction brings a conflict, and keeping its old panel then, is left to the database's checks and the tests.
 
 **Checked by the database at each commit:** three different reviewers or a reason, that an old panel has three members and only an unassigned paper has one, load caps, that reviewers have confirmed their addresses, and every kind of conflict, whether it or the assignment came first. Another program that writes to the database at the same time as the server has to use serializable transactions, or a past coauthor could get through. The table would still show that paper as `late_conflict`.
 
 **Only tested:**
-- The SQL statements, the chair's adjustments, dropouts, old panels, and the numbers and changes that a run records, against a plain model over 500 random steps.
+- The SQL statements, the chair's adjustments, dropouts, corrected coauthors, old panels, and the numbers and changes that a run records, against a plain model over 550 random steps.
+- That only its submitter or the chair can correct a paper, that a correction keeps its bids and declared conflicts, that a refused one changes nothing, and that a run starts again if one spoils its answer.
 - Which papers to leave out when reviewers run short, and `is_best`. That's against trying every assignment, at up to 15 papers. At 300, where the search runs out, it's against workshops whose best is known, and a run has to cover 99% as many papers and get 97% of the total. A repair is held to the same, with old members in place of the total. Another workshop may fall further short, most likely if nearly every reviewer has a conflict with each paper.
 - That a declared conflict passes on from a deleted paper, which the database's triggers do, and that an author's replies show nothing of it. Timing isn't compared: submitting takes up to 0.1 s longer if 1,000 conflicts pass on.
 - That a repair starts again if a panel is taken away while it runs, and that old panels and changes are sorted.
 - Adding the submissions to the history.
 - Which suffixes are shared, that the database tells institutions apart as the code does, and that an upgrade releases just the old panels that have a colleague on them.
 - The webmail list. It has to match the database's copy, and have nothing that's named as a university or a government body is. A provider that both lack causes extra conflicts.
-- That an author or a reviewer gets the same replies from every route whatever the assignments are. Timing isn't compared: declaring a conflict takes a few milliseconds longer if the reviewer had that paper, which they then lose.
+- That an author or a reviewer gets the same replies from every route whatever the assignments are. Timing isn't compared: declaring a conflict takes a few milliseconds longer if the reviewer had that paper, which they then lose. So does a correction that takes a panel away, which could tell an author who times it that a coauthor has a conflict with one of the three.
 - Which texts count as addresses, confirming an address, who may use each route, the conflicts that a reviewer is shown, changes that race, runs that crash or fail, and that the largest papers fit the server's limits. So do histories in which nearly every reviewer has written with nearly every author.
