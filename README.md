@@ -69,28 +69,37 @@ A late conflict or a dropout takes all three reviewers from a paper, which remem
 ## What conflicts are missed
 An institution is told by the end of a domain, so cs.mit.edu is mit.edu, and eng.ox.ac.uk is ox.ac.uk. That rule can join separate institutes under one domain, and it misses an institution with two unrelated domains.
 
-A conflict that was declared with a deleted paper passes to the papers that the same account submits afterwards. It doesn't reach those that were submitted before the deletion, or another account's. So it's missed if an author submits the new version before withdrawing the old, corrects an earlier paper into it, or has a coauthor submit it.
+A conflict that was declared with a deleted paper passes to the papers that the same account submits afterwards. It doesn't reach those that were submitted before the deletion, or another account's. So it's missed if an author submits the new version before withdrawing the old, corrects an earlier paper into it, or has a coauthor submit it. A declared conflict stays with a paper's id, so correcting one paper into another sheds it even if nothing is withdrawn.
 
 Conflicts are found from a paper's authors as they're listed now, so leaving a real coauthor out, or taking one off, hides theirs.
 
 ## What's checked
+A *plan* is the server's working copy of the papers, the reviewers and who has which. It's loaded from the database for a run, the table or the chair's adjustments. A *panel* is a paper's three reviewers.
+
 **Proved:**
-- An address's domain is the lowercase part after the last @ of the text that was read, and two spellings that differ in case are one address.
+- An address's domain is the lowercase part after its last @, and two spellings that differ only in case are one address.
 - An address's institution is the last two labels of its domain, or the last three under a country's shared suffix such as ac.uk. A domain counts as webmail exactly when it's on the list.
-- A conflict is found exactly when the reviewer is one of the authors, shares an author's institution while neither one's domain is on the webmail list, has one of them as a past coauthor, or has declared one. Sharing a whole domain that isn't on that list is always a conflict.
-- In any plan, whether a run or the chair made it, every paper has three different reviewers or a reason, nobody has a paper that they have a conflict with, and nobody is over their cap. Three reviewers who keep those rules are always accepted for a paper that has none.
-- Every paper, reviewer, cap, declaration and past coauthor that the queries return reaches the plan, and every bid reaches the run. A stored panel is kept unless one of its members has a conflict, and then it becomes the old panel.
-- A run saves what it proposed for each paper that's still there. The rows that are handed to the statements that save a plan cover each paper whose reviewers, reason or old panel changed, and say only what the plan does.
+- A reviewer has a conflict with a paper exactly when they're one of its authors, have written with one, have declared a conflict, or share an institution with one and neither address is webmail. Sharing a whole domain that isn't webmail is always a conflict.
+- In any plan, whether a run or the chair made it, every paper has three different reviewers or a reason, nobody has a paper that they have a conflict with, and nobody is over their cap. A plan accepts any three reviewers who keep those rules, for a paper that has none.
+- Loading loses nothing that the database returns: no paper, reviewer, cap, declared conflict, past coauthor or bid. A stored panel is kept unless one of its members has a conflict, and then it becomes the old panel.
+- A run sends the database what it worked out, for each paper that's still there. Saving a plan sends every change to a paper's reviewers, reason or old panel, and nothing that isn't in the plan.
 - A repair keeps each panel that stands, both when it begins and when it's saved. A paper that it leaves out keeps its old panel, and one that a fresh run leaves out has none.
-- The changes that a repair works out are for just the papers that it filled, and name exactly those who joined and left each. Storing them and reading them back is only tested.
-- The table has one row for each paper in the loaded plan, with its reviewers, or its reason and old panel. The CSV writer is given the same rows without the old panels, and one more. That this is the header, and that the sheet is what's sent, is only tested.
-- The list of authors that's worked out for a submission or a correction begins with the address that's given as the submitter's, and has the coauthors and nobody else. Which address that is, and saving the list, are only tested.
-- The routes for submitting, correcting and bidding never load the whole plan, which is costly.
-- A run of either kind says that a paper has too few reviewers exactly when fewer than three have no conflict with it and a cap above 0. The total in its proposal is that of its panels.
+- A repair lists changes for just the papers that it filled, and names exactly who joined and left each. Storing that list and reading it back are only tested.
+- The table has one row for each paper in the plan, with its reviewers, or its reason and old panel. The CSV has the same rows, without the old panels. Its header, and sending it, are only tested.
+- A paper's authors are its submitter, first, then its coauthors, and nobody else. That the routes pick the right submitter and save that list is only tested.
+- Submitting, correcting and bidding never load the whole plan, which is costly.
+- A run or a repair says that a paper has too few reviewers exactly when, as it began, fewer than three had a cap above 0 and no conflict with it. The total bid that it works out is that of its panels.
 
-**Checked on every run, by a check that's proved:** after a fresh run, no other choice of reviewers for the covered papers has a higher total bid, and no paper that's left out could be added, even by moving reviewers. After a repair, no other reviewers for the papers that it fills would bring back more old members, or as many with a higher total bid, and no paper could be added without changing a panel that stands. That's for the workshop as it was when the run began. The solver itself isn't proved. An answer that fails the check in src/audit.stet isn't saved, and that the solver's answers pass is only tested.
+**Checked on every run, by a check that's proved.** The solver itself isn't proved. An answer that fails the check in src/audit.stet isn't saved, and that the solver's answers pass is only tested. For the workshop as it was when the run began:
+- After a fresh run, no other reviewers for the covered papers have a higher total bid. No paper that's left out could be added, even by moving reviewers.
+- After a repair, no other reviewers for the papers that it fills would bring back more old members, or as many with a higher total bid. No paper could be added without changing a panel that stands.
+- Neither says that the best papers were chosen when reviewers run short. Another choice may cover more, or have a higher total. That, and `is_best`, are only tested.
 
-**Where the proofs stop:** at the text of the SQL statements, at the queue that hands a run's answer on to be saved, and at the libraries that write JSON and CSV. They take as given the webmail list, which suffixes are shared, the points for each bid, the functions that look up a reviewer's bid and a past coauthor's bit, and that the query for past coauthors returns each author once. They're about plans, so releasing a paper when its reviewer declares a conflict or drops out, or when a correction brings a conflict, and keeping its old panel then, is left to the database's checks and the tests.
+**Where the proofs stop:**
+- They don't cover the SQL statements, the queue that hands on a run's answer to be saved, or the libraries that write JSON and CSV. They assume that the query for past coauthors returns each author once.
+- They take as given the webmail list, which suffixes are shared, the points for each bid, and the functions that look up a bid or a past coauthor.
+- They don't cover taking a paper from its reviewers, and keeping its old panel, after a declared conflict, a dropout or a correction. The database's checks and the tests do.
+- They say nothing of who may see or change what, which is only tested.
 
 **Checked by the database at each commit:** three different reviewers or a reason, that an old panel has three members and only an unassigned paper has one, load caps, that reviewers have confirmed their addresses, and every kind of conflict, whether it or the assignment came first. Another program that writes to the database at the same time as the server has to use serializable transactions, or a past coauthor could get through. The table would still show that paper as `late_conflict`.
 
@@ -103,5 +112,5 @@ Conflicts are found from a paper's authors as they're listed now, so leaving a r
 - Adding the submissions to the history.
 - Which suffixes are shared, that the database tells institutions apart as the code does, and that an upgrade releases just the old panels that have a colleague on them.
 - The webmail list. It has to match the database's copy, and have nothing that's named as a university or a government body is. A provider that both lack causes extra conflicts.
-- That an author or a reviewer gets the same replies from every route whatever the assignments are. Timing isn't compared: declaring a conflict takes a few milliseconds longer if the reviewer had that paper, which they then lose. So does a correction that takes a panel away, which could tell an author who times it that a coauthor has a conflict with one of the three.
+- That an author or a reviewer gets the same replies from every route whatever the assignments are. The time that they take does differ. Correcting coauthors is slower while the paper has reviewers, so an author who adds a guess as a coauthor and times many corrections can find out one of the three (see REVIEWS.md). Declaring a conflict takes a few milliseconds longer if the reviewer had that paper, which they then lose.
 - Which texts count as addresses, confirming an address, who may use each route, the conflicts that a reviewer is shown, changes that race, runs that crash or fail, and that the largest papers fit the server's limits. So do histories in which nearly every reviewer has written with nearly every author.
