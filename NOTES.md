@@ -20,6 +20,7 @@
 14. Only its submitter or the chair can correct a paper.
 15. A correction loses no bid and no declared conflict.
 16. A correction that's refused changes nothing.
+17. The time of a correction tells its author nothing about who reviews the paper.
 
 ## Other rules
 - An address's institution is the last two labels of its domain. It's the last three, if it has three, when the last label has two letters and the one before is ac, co, com, edu, go, gov, ne, net, or, org, re or res.

@@ -73,6 +73,12 @@ A conflict that was declared with a deleted paper passes to the papers that the 
 
 Conflicts are found from a paper's authors as they're listed now, so leaving a real coauthor out, or taking one off, hides theirs.
 
+## What timing can still show
+A correction is answered after 180 ms, or the next multiple of that if it isn't yet done, whether it's accepted or refused. So its time doesn't show whether the paper had a panel, who was on it, or whether it lost it. These can still show something:
+- **A correction whose work takes over 140 ms,** where a few are usual. It may then be answered 180 ms later with a panel than without. That takes an overloaded server or a distant database, or authors and reviewers who have over 100,000 past papers between them. An author can bring that about by flooding the server, or, in a history that large, by whom she lists.
+- **The moment when a correction is saved,** which an author can watch for with other requests. That's about a millisecond later if the paper has a panel, and more with a large history. Each correction begins up to 40 ms late, at random, so it would take her very many tries.
+- **Other requests,** which aren't evened out. Withdrawing a paper takes a little longer if it had a panel. Declaring a conflict takes a few milliseconds longer if the reviewer had that paper, which they then lose. Submitting takes up to 0.1 s longer if 1,000 conflicts pass on from a deleted paper.
+
 ## What's checked
 A *plan* is the server's working copy of the papers, the reviewers and who has which. It's loaded from the database for a run, the table or the chair's adjustments. A *panel* is a paper's three reviewers.
 
@@ -107,10 +113,10 @@ A *plan* is the server's working copy of the papers, the reviewers and who has w
 - The SQL statements, the chair's adjustments, dropouts, corrected coauthors, old panels, and the numbers and changes that a run records, against a plain model over 550 random steps.
 - That only its submitter or the chair can correct a paper, that a correction keeps its bids and declared conflicts, that a refused one changes nothing, and that a run starts again if one spoils its answer.
 - Which papers to leave out when reviewers run short, and `is_best`. That's against trying every assignment, at up to 15 papers. At 300, where the search runs out, it's against workshops whose best is known, and a run has to cover 99% as many papers and get 97% of the total. A repair is held to the same, with old members in place of the total. Another workshop may fall further short, most likely if nearly every reviewer has a conflict with each paper.
-- That a declared conflict passes on from a deleted paper, which the database's triggers do, and that an author's replies show nothing of it. Timing isn't compared: submitting takes up to 0.1 s longer if 1,000 conflicts pass on.
+- That a declared conflict passes on from a deleted paper, which the database's triggers do, and that an author's replies show nothing of it.
 - That a repair starts again if a panel is taken away while it runs, and that old panels and changes are sorted.
 - Adding the submissions to the history.
 - Which suffixes are shared, that the database tells institutions apart as the code does, and that an upgrade releases just the old panels that have a colleague on them.
 - The webmail list. It has to match the database's copy, and have nothing that's named as a university or a government body is. A provider that both lack causes extra conflicts.
-- That an author or a reviewer gets the same replies from every route whatever the assignments are. The time that they take does differ. Correcting coauthors is slower while the paper has reviewers, so an author who adds a guess as a coauthor and times many corrections can find out one of the three (see REVIEWS.md). Declaring a conflict takes a few milliseconds longer if the reviewer had that paper, which they then lose.
+- That an author or a reviewer gets the same replies from every route whatever the assignments are. That a correction takes as long whatever they are, in a scene and, by slow/timing.py, on the built server.
 - Which texts count as addresses, confirming an address, who may use each route, the conflicts that a reviewer is shown, changes that race, runs that crash or fail, and that the largest papers fit the server's limits. So do histories in which nearly every reviewer has written with nearly every author.

@@ -220,3 +220,15 @@ test "corrections of different fields that are sent at once are all kept, as is 
     expect trial.rae.get("/bids").text_at("items.0.bid") == "eager"
   })
 }
+
+test "a correction that's repeated under its idempotency key isn't made again" {
+  with_server(() => {
+    trial = Trial()
+    keyed = trial.ann.with_header("idempotency-key", "the first correction")
+    expect keyed.patch("/papers/1", `{"title":"On Cuts"}`).status() == 204
+    expect trial.ann.patch("/papers/1", `{"title":"On Flwos"}`).status() == 204
+    expect keyed.patch("/papers/1", `{"title":"On Cuts"}`).status() == 204
+    expect keyed.patch("/papers/1", `{"title":"On Paths"}`).status() == 409
+    expect trial.paper() == as_submitted
+  })
+}

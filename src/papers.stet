@@ -10,6 +10,7 @@ import server/verbs { Verbs }
 import ./access { Papers }
 import ./addresses { Address }
 import ./conflicts { Paper }
+import ./steady
 import ./stored_plan
 
 pub fn add_routes(edit router: http.Router<Text>) {
@@ -18,7 +19,9 @@ pub fn add_routes(edit router: http.Router<Text>) {
 
   router.with(http.Options { max_body }, group => {
     group.change("POST /papers", submit)
-    group.change("PATCH /papers/:id", correct)
+
+    // What a correction does depends on who reviews the paper.
+    steady.change(edit group, "PATCH /papers/:id", correct)
   })
 
   router.read("GET /papers", list)

@@ -1,5 +1,5 @@
-// In a scene, time only passes in waits. So with a slow database, a reply's time shows exactly how
-// many times the server has asked it something.
+// In a scene, time only passes in waits. So with a slow database, a reply's time shows how many
+// times the server has asked it something.
 import json
 import server/scenarios { Reply }
 import ./scenes { Workshop, post_history, with_server }
@@ -31,7 +31,7 @@ test "whatever a correction says, it takes as long whoever reviews the paper, or
       coauthors_body(["cy@yale.edu"]),
       coauthors_body(List.filled_by(100, at => "{at}@nowhere.org")),
     ] {
-      var seen = Set<(Int, Duration)>()
+      var seen = List<(Int, Duration)>()
       for (panel, has_lost_it) in [
         ("", false),
         ("a b c", false),
@@ -46,11 +46,23 @@ test "whatever a correction says, it takes as long whoever reviews the paper, or
           expect workshop.reviewers[4].delete("/papers/1/conflict").status() == 204
         }
 
-        seen.add(time_of(() => workshop.author.patch("/papers/1", body)))
+        seen.push(time_of(() => workshop.author.patch("/papers/1", body)))
       }
 
-      expect seen.size == 1
-      expect seen.all(((_, time)) => time < 200ms)
+      // The scene's network adds a few milliseconds at random. Taking a panel away costs 40.
+      (status, first) = seen[0]
+      expect seen.all(other => other.0 == status and (other.1 - first).abs() <= 8ms)
+      expect first < 210ms
     }
+  })
+}
+
+test "an author can't use up a correction's wait by sending its body slowly" {
+  with_server(() => {
+    workshop = Workshop(papers: 1, load_caps: [])
+    body = coauthors_body([]) + " ".repeat(each(10, 100_000))
+    slowly = workshop.author.with_slow_body(100ms)
+    (status, time) = time_of(() => slowly.patch("/papers/1", body))
+    expect status == 204 and time >= 270ms
   })
 }
