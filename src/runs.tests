@@ -3,7 +3,8 @@ import tasks
 import server/scenarios { Reply, becomes_true, kill }
 import server/test_db
 import ./scenes {
-  Workshop, patch_coauthors, post_history, post_paper, post_reviewer, put_bid, with_server,
+  Workshop, changes_shown, old_panels_shown, patch_coauthors, post_history, post_paper,
+  post_reviewer, put_bid, with_server,
 }
 
 with scenarios
@@ -171,7 +172,7 @@ test "a repair starts again if a panel that stood is taken away, even by a confl
 
     expect ended_run(workshop, 1).int_at("assigned") == 2
     expect workshop.outcomes() == ["b c d", "a b c"]
-    expect scenes.changes_shown(workshop.chair, 1) == ["1: +b c d -", "2: +a -d"]
+    expect changes_shown(workshop.chair, 1) == ["1: +b c d -", "2: +a -d"]
   })
 }
 
@@ -185,7 +186,7 @@ test "a repair passes over a paper that's withdrawn or submitted while it runs" 
 
     expect ended_run(workshop, 1).text_at("status") == "done"
     expect workshop.outcomes() == ["a b c", "awaiting_run"]
-    expect scenes.changes_shown(workshop.chair, 1) == ["2: +a b c -"]
+    expect changes_shown(workshop.chair, 1) == ["2: +a b c -"]
   })
 }
 
@@ -217,6 +218,103 @@ test "a run starts again if a new coauthor spoils its answer, or takes away a pa
 
     expect ended_run(workshop, 1).text_at("status") == "done"
     expect workshop.outcomes() == ["b c d"]
+  })
+}
+
+// Papers A and B are 1 and 2. Rae, Sam and Tom are eager for both, and Uma hasn't bid.
+fn three_eager_of_four() -> Workshop {
+  Workshop { chair, author, .. } = Workshop(papers: 2, load_caps: [])
+  emails = ["rae@eth.ch", "sam@ox.ac.uk", "tom@inria.fr", "uma@kth.se"]
+  reviewers = emails.map(email => scenes.add_reviewer(chair, email, 2))
+  for eager in reviewers[..3] {
+    for paper in 1..=2 { expect put_bid(eager, paper, "eager").status() == 204 }
+  }
+
+  Workshop { chair, author, reviewers }
+}
+
+// Returns the `assigned`, `unassigned` and `total_bid` of a run, which has to end as done.
+fn numbers_of(workshop: Workshop, id: Int) -> (Int, Int, Int) {
+  run = ended_run(workshop, id)
+  expect run.text_at("status") == "done"
+  (run.int_at("assigned"), run.int_at("unassigned"), run.int_at("total_bid"))
+}
+
+test "a conflict during a fresh run costs that paper alone its panel" {
+  with_server(() => {
+    workshop = three_eager_of_four()
+    during_run_held_by("lock table bid", workshop, "/runs", () => {
+      reply = if each(true, false) {
+        patch_coauthors(workshop.author, 1, ["di@eth.ch"])
+      } else {
+        workshop.reviewers[0].put("/papers/1/conflict", "")
+      }
+
+      expect reply.status() == 204
+    })
+
+    expect numbers_of(workshop, 1) == (2, 0, 12)
+    expect workshop.outcomes() == ["late_conflict", "r s t"]
+    expect old_panels_shown(workshop.chair) == ["r s t"]
+
+    _ = scenes.run_until_done(workshop.chair, "/repairs")
+    expect workshop.outcomes() == ["s t u", "r s t"]
+    expect changes_shown(workshop.chair, 2) == ["1: +u -r"]
+  })
+}
+
+test "a cap or a removal that spoils a run's answer starts it again, with or without a conflict" {
+  with_server(() => {
+    workshop = three_eager_of_four()
+    is_removed = each(false, true)
+    during_run(workshop, each("/runs", "/repairs"), () => {
+      if each(false, true) {
+        expect workshop.reviewers[0].put("/papers/1/conflict", "").status() == 204
+      }
+
+      reply = if is_removed {
+        workshop.chair.delete("/reviewers/1")
+      } else {
+        workshop.chair.patch("/reviewers/1", `{"load_cap":1}`)
+      }
+
+      expect reply.status() == 204
+    })
+
+    expect numbers_of(workshop, 1) == (2, 0, if is_removed { 8 } else { 10 })
+    expect old_panels_shown(workshop.chair).is_empty()
+  })
+}
+
+// B has Rae, Sam and Tom when the repair begins.
+fn repair_while_sam_declares(paper: Int) -> Workshop {
+  workshop = three_eager_of_four()
+  panel = `{"papers":[{"paper_id":2,"reviewers":["rae@eth.ch","sam@ox.ac.uk","tom@inria.fr"]}]}`
+  expect workshop.chair.patch("/assignments", panel).status() == 204
+  during_run(workshop, "/repairs", () => {
+    expect workshop.reviewers[1].put("/papers/{paper}/conflict", "").status() == 204
+  })
+
+  expect numbers_of(workshop, 1) == (2, 0, 12)
+  expect changes_shown(workshop.chair, 1) == ["1: +r s t -"]
+  expect old_panels_shown(workshop.chair) == ["r s t"]
+  workshop
+}
+
+test "a paper that loses a standing panel during a repair stays without one" {
+  with_server(() => {
+    expect repair_while_sam_declares(2).outcomes() == ["r s t", "late_conflict"]
+  })
+}
+
+test "a conflict with a paper that a repair fills is as if it had come just afterwards" {
+  with_server(() => {
+    workshop = repair_while_sam_declares(1)
+    expect workshop.outcomes() == ["late_conflict", "r s t"]
+
+    _ = scenes.run_until_done(workshop.chair, "/repairs")
+    expect workshop.outcomes() == ["r t u", "r s t"]
+    expect changes_shown(workshop.chair, 2) == ["1: +u -s"]
   })
 }
 
@@ -290,7 +388,6 @@ test "an older version's runs are fresh, and its unassigned papers have no old p
   scenes.with_upgrade(before_repairs, [stored], () => {
     chair = scenes.log_in_chair()
     expect [0, 1].all(at => chair.get("/runs").text_at("items.{at}.kind") == "fresh")
-    expect scenes.outcomes_shown(chair) == ["late_conflict"]
-      and scenes.old_panels_shown(chair) == [""]
+    expect scenes.outcomes_shown(chair) == ["late_conflict"] and old_panels_shown(chair) == [""]
   })
 }

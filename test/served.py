@@ -1,5 +1,6 @@
 """Starts the built server for a script, and calls it. It's for scripts to import, and isn't one."""
-import contextlib, http.client, json, os, re, subprocess, time
+import contextlib, http.client, json, os, re, subprocess, threading, time
+from concurrent.futures import ThreadPoolExecutor
 
 CHAIR, PASSWORD = "chair@workshop.org", "a long password"
 
@@ -26,6 +27,14 @@ class Client:
 
     def correct(self, paper, **fields):
         self.call(204, "PATCH", f"/papers/{paper}", fields)
+
+    def run(self, route, within):
+        """Starts a run or a repair, which has to be done in so many seconds. Returns how many it took."""
+        began, path = time.time(), f"/runs/{self.call(202, 'POST', route)['id']}"
+        wait_for(lambda: self.call(200, "GET", path)["status"] != "running", within)
+        assert self.call(200, "GET", path)["status"] == "done"
+        print(f"  {route}: {time.time() - began:.1f} s", flush=True)
+        return time.time() - began
 
 
 def sql(script):
@@ -63,6 +72,33 @@ def add_reviewers(emails, load_cap):
           where email not in (select address from person);
         insert into person select id, name from st_member on conflict do nothing;
         insert into reviewer (address, load_cap) select unnest(array{emails}), {load_cap}""")
+
+
+def add_papers(count):
+    sql(f"""
+        insert into paper (submitter_id, title, abstract, authors)
+          select member_id, 'On Flows', '', array[address, 'a' || n || '@cmu.edu']
+          from person, generate_series(1, {count}) n where address = '{CHAIR}'""")
+
+
+@contextlib.contextmanager
+def meanwhile(steps, period=0):
+    """Repeats each step in a thread of its own, once in each period if it can. None may fail."""
+    has_ended = threading.Event()
+
+    def repeat(step):
+        while not has_ended.is_set():
+            began = time.time()
+            step()
+            has_ended.wait(began + period - time.time())
+
+    with ThreadPoolExecutor(len(steps)) as pool:
+        repeating = pool.map(repeat, steps)
+        try:
+            yield
+        finally:
+            has_ended.set()
+        list(repeating)
 
 
 @contextlib.contextmanager
