@@ -1,3 +1,4 @@
+import random
 import sql
 import tasks
 import server/scenarios { Reply, becomes_true, kill }
@@ -316,6 +317,60 @@ test "a conflict with a paper that a repair fills is as if it had come just afte
     expect workshop.outcomes() == ["r t u", "r s t"]
     expect changes_shown(workshop.chair, 2) == ["1: +u -s"]
   })
+}
+
+// Gives some reviewers conflicts of every kind, with at most one correction for each paper.
+fn bring_conflicts(workshop: Workshop, edit rng: random.Rng) {
+  for paper in 1..=4 {
+    at = rng.below(5)
+    letter = "abcde"[at..at + 1]
+    status = match rng.below(8) {
+      0 => workshop.reviewers[at].put("/papers/{paper}/conflict", "").status()
+      1 => patch_coauthors(workshop.author, paper, ["{letter}@{letter}.edu"]).status()
+      2 => patch_coauthors(workshop.author, paper, ["bo@cs.{letter}.edu"]).status()
+      3 => post_history(workshop.chair, ["{letter}@{letter}.edu", "{paper}@yale.edu"]).status()
+      else => continue
+    }
+
+    expect status == 204
+  }
+}
+
+// Returns what the chair sees after each of many runs and repairs, in which reviewers may run
+// short.
+fn runs_with_conflicts(come_during: Bool) -> List<Text> {
+  var seen = List<Text>(), rng = random.new(1)
+  with_server(() => {
+    workshop = Workshop(papers: 4, load_caps: [3, 3, 2, 2, 2])
+    chair = workshop.chair
+    for id in 1..=24 {
+      for paper in 1..=4 {
+        reviewer = workshop.reviewers[rng.below(5)]
+        expect put_bid(reviewer, paper, ["eager", "unwilling"][rng.below(2)]).status() == 204
+        expect patch_coauthors(workshop.author, paper, ["{paper}@yale.edu"]).status() == 204
+        _ = reviewer.delete("/papers/{paper}/conflict")
+      }
+
+      route: Str = if id % 3 == 1 { "/runs" } else { "/repairs" }
+      during_run_held_by("lock table bid", workshop, route, () => {
+        if come_during { bring_conflicts(workshop, edit rng) }
+      })
+
+      numbers = numbers_of(workshop, id)
+      if not come_during { bring_conflicts(workshop, edit rng) }
+      seen.push("{numbers} {chair.get("/runs/{id}/changes").body} {chair.get("/assignments").body}")
+      expect chair.delete("/history").status() == 204
+    }
+  })
+
+  seen
+}
+
+test "whatever conflicts come during a run, it's as if they had come just afterwards" {
+  set_time_limit(2m)
+  (during, afterwards) = (runs_with_conflicts(true), runs_with_conflicts(false))
+  for at, seen in during { expect seen == afterwards[at] }
+  expect during.count(seen => seen.contains("late_conflict")) >= 12
 }
 
 test "of a fresh run and two repairs that are started at once, one is taken" {
