@@ -1,13 +1,13 @@
 # Notes
 
 ## Open questions
-- Should an author's correction be able to take a paper from its reviewers? The ticket doesn't say what happens when a new coauthor has a conflict with one of them. Keeping the panel would break rule 1, and refusing would tell the author who reviews it, against rule 7. So it's a late conflict. An author can thus unassign their own paper, or make a run start again, by listing made-up coauthors, though they aren't told that they have.
+None.
 
 ## Rules that must always hold
-1. Nobody is assigned a paper that they have a conflict with, whether it was found or declared, and whether that was before or after the assignment.
+1. Nobody is assigned a paper that they have a conflict with, whether it was found or declared, and whether that was before, during or after the run or the adjustment.
 2. Every paper has three different reviewers, or is listed as unassigned with the reason.
 3. No reviewer has more papers than their load cap, even after the chair's changes.
-4. A fresh run leaves out no paper that it could add, and no other choice of reviewers for its papers has a higher total bid.
+4. Judged by the workshop as it began, a fresh run leaves out no paper that it could add, and no other choice of reviewers for its papers has a higher total bid.
 5. An address's domain is the lowercase part after its last @, so a change of case hides no conflict.
 6. Nobody submits, bids or is assigned under an address that they haven't confirmed.
 7. Only the chair sees who reviews a paper, or changes that.
@@ -15,7 +15,7 @@
 9. Withdrawing a paper and then submitting it again from the same account never sheds a declared conflict.
 10. Whatever was a conflict before institutions were compared is still one, so sharing a whole domain that isn't on the webmail list always is.
 11. A repair never changes a panel that stands, whether a run or the chair made it.
-12. A repair leaves out no paper that it could add. No other reviewers for the papers that it fills would bring back more members of their old panels, or as many with a higher total bid.
+12. Judged by the workshop as it began, a repair leaves out no paper that it could add. No other reviewers for the papers that it fills would bring back more members of their old panels, or as many with a higher total bid.
 13. Only the chair sees an old panel or a repair's changes.
 14. Only its submitter or the chair can correct a paper.
 15. A correction loses no bid and no declared conflict.
@@ -28,7 +28,7 @@
 - When a paper is deleted, by its submitter or the chair, each conflict that stands declared with it passes to every paper that the same account submits afterwards. There it's an ordinary `declared` conflict, and retracting it affects that paper alone. Bids don't pass on, and the author's replies show nothing of this.
 - A correction replaces any of a paper's title, abstract and coauthors, by the rules for submitting. A field that's left out or null stays. The submitter stays its owner and first author, even when the chair corrects it. Anyone else gets 404, whatever the body's fields are.
 - A correction uses no quota, and is accepted during a run. It changes nothing in the history or in a finished run's record, and gives an unassigned paper no new reason or old panel.
-- If a corrected list of authors gives one of the paper's reviewers a conflict, that's a late conflict, and the reply is the same. Taking the coauthor off again doesn't bring the panel back, but a repair can. Someone who's taken off the list causes no conflict as its author.
+- If a corrected list of authors gives one of the paper's reviewers a conflict, that's a late conflict, and the reply is the same. So an author can unassign their own paper by listing made-up coauthors, though they aren't told that they have. Taking the coauthor off again doesn't bring the panel back, but a repair can. Someone who's taken off the list causes no conflict as its author.
 - A correction isn't a submission, so no deleted paper's conflicts pass to it.
 - Sharing a submission to this workshop isn't a conflict until the chair adds the submissions to the history, since anyone could otherwise empty the table by listing made-up coauthors. That adds the papers that there are at that moment, as an import of their authors would. A later withdrawal takes nothing out, and clearing the history clears these too.
 - An unwilling reviewer may be assigned. An eager bid counts 2, willing 1, no bid 0 and unwilling -1.
@@ -48,7 +48,8 @@
 - A repair's `assigned`, `unassigned` and `total_bid` count the whole table, with the papers that there were when it began.
 - A repair's changes list each paper that it filled, even one whose old panel came back whole, but not one that was withdrawn while it ran. Nothing alters them later.
 - Old panels and a repair's changes have their addresses in ASCII order.
-- A run uses the papers, their authors and the bids as they were when it began. If a conflict, a cap or a removal spoils its answer, it starts again, and after eight tries it fails and changes nothing. So does a run whose answer can't be shown to keep rule 4, or 12 for a repair. A repair also starts again if a late conflict takes away a panel that stood when it began.
+- A run uses the papers, their authors and the bids as they were when it began. If a cap or a removal spoils its answer, counting any panels that conflicts would take away, it starts again, and after eight tries it fails and changes nothing. So does a run whose answer can't be shown to keep rule 4, or 12 for a repair.
+- No conflict starts a run again. If someone whom it chose for a paper has a conflict with it when the run ends, the paper is `late_conflict`, with the chosen three as its old panel. A paper that loses a standing panel during a repair stays `late_conflict`, with that old panel, even if the conflict is retracted. The run's numbers and changes are what they'd be without those conflicts.
 - An unassigned paper's reason says what happened when it was left out, and isn't updated when caps or conflicts change.
 - A reviewer may have as many papers as their cap. A cap can't go below the papers that they have, and a reviewer who has papers can't be removed.
 - A reviewer's bids and declared conflicts are kept if they're removed and listed again.

@@ -64,7 +64,7 @@ Bodies are JSON. Signing up or logging in returns a `token`, to send as a bearer
 
 If there are reviewers enough for every paper that has three without a conflict, a fresh run finds the highest total bid. If not, it also has to choose which papers to leave out. It makes a close guess, and then searches within a budget. A run's `is_best` is false if the budget ran out, and another choice of papers might then cover more or have a higher total. Raise some caps and run it again.
 
-A late conflict or a dropout takes all three reviewers from a paper, which remembers them as its old panel. A correction is a late conflict if a new coauthor has a conflict with one of them. A repair leaves every other panel alone. It covers as many papers as it can, then brings back the most old members, and then goes by the bids. It chooses which papers to leave out as a fresh run does, and that search can take about 40 s at the quotas.
+A late conflict or a dropout takes all three reviewers from a paper, which remembers them as its old panel. A correction is a late conflict if a new coauthor has a conflict with one of them. So is a conflict that arrives during a run, which costs only that paper its panel, and doesn't show in the run's numbers or changes. A repair leaves every other panel alone. It covers as many papers as it can, then brings back the most old members, and then goes by the bids. It chooses which papers to leave out as a fresh run does, and that search can take about 40 s at the quotas.
 
 ## What conflicts are missed
 An institution is told by the end of a domain, so cs.mit.edu is mit.edu, and eng.ox.ac.uk is ox.ac.uk. That rule can join separate institutes under one domain, and it misses an institution with two unrelated domains.
@@ -88,9 +88,9 @@ A *plan* is the server's working copy of the papers, the reviewers and who has w
 - A reviewer has a conflict with a paper exactly when they're one of its authors, have written with one, have declared a conflict, or share an institution with one and neither address is webmail. Sharing a whole domain that isn't webmail is always a conflict.
 - In any plan, whether a run or the chair made it, every paper has three different reviewers or a reason, nobody has a paper that they have a conflict with, and nobody is over their cap. A plan accepts any three reviewers who keep those rules, for a paper that has none.
 - Loading loses nothing that the database returns: no paper, reviewer, cap, declared conflict, past coauthor or bid. A stored panel is kept unless one of its members has a conflict, and then it becomes the old panel.
-- A run sends the database what it worked out, for each paper that's still there. Saving a plan sends every change to a paper's reviewers, reason or old panel, and nothing that isn't in the plan.
-- A repair keeps each panel that stands, both when it begins and when it's saved. A paper that it leaves out keeps its old panel, and one that a fresh run leaves out has none.
-- A repair lists changes for just the papers that it filled, and names exactly who joined and left each. Storing that list and reading it back are only tested.
+- A run sends the database what it worked out, for each paper that's still there. But if one of a new panel has a conflict with the paper by then, they become its old panel. The plan never refuses a run's answer for a conflict. Saving a plan sends every change to a paper's reviewers, reason or old panel, and nothing that isn't in the plan.
+- A repair keeps each panel that stands, both when it begins and when it's saved, and saves nothing for a paper that had one when it began. A paper that it leaves out keeps its old panel, and one that a fresh run leaves out has none.
+- A repair lists changes for just the papers that it chose a panel for and that are still there, and names exactly who joined and left each. Storing that list and reading it back are only tested.
 - The table has one row for each paper in the plan, with its reviewers, or its reason and old panel. The CSV has the same rows, without the old panels. Its header, and sending it, are only tested.
 - A paper's authors are its submitter, first, then its coauthors, and nobody else. That the routes pick the right submitter and save that list is only tested.
 - Submitting, correcting and bidding never load the whole plan, which is costly.
@@ -111,10 +111,11 @@ A *plan* is the server's working copy of the papers, the reviewers and who has w
 
 **Only tested:**
 - The SQL statements, the chair's adjustments, dropouts, corrected coauthors, old panels, and the numbers and changes that a run records, against a plain model over 550 random steps.
-- That only its submitter or the chair can correct a paper, that a correction keeps its bids and declared conflicts, that a refused one changes nothing, and that a run starts again if one spoils its answer.
+- That only its submitter or the chair can correct a paper, that a correction keeps its bids and declared conflicts, and that a refused one changes nothing.
 - Which papers to leave out when reviewers run short, and `is_best`. That's against trying every assignment, at up to 15 papers. At 300, where the search runs out, it's against workshops whose best is known, and a run has to cover 99% as many papers and get 97% of the total. A repair is held to the same, with old members in place of the total. Another workshop may fall further short, most likely if nearly every reviewer has a conflict with each paper.
 - That a declared conflict passes on from a deleted paper, which the database's triggers do, and that an author's replies show nothing of it.
-- That a repair starts again if a panel is taken away while it runs, and that old panels and changes are sorted.
+- That a run starts again for a cap or a removal, and for no conflict, and that conflicts during it leave what they would just afterwards.
+- That old panels and changes are sorted.
 - Adding the submissions to the history.
 - Which suffixes are shared, that the database tells institutions apart as the code does, and that an upgrade releases just the old panels that have a colleague on them.
 - The webmail list. It has to match the database's copy, and have nothing that's named as a university or a government body is. A provider that both lack causes extra conflicts.

@@ -37,7 +37,7 @@ test "each paper that's left out has its own reason" {
   expect outcomes_in(current) == ["too_few_reviewers", "reviewers_full", "a b c"]
 }
 
-test "a proposal survives a withdrawal and a new paper, but not a new conflict or a lower cap" {
+test "a proposal survives a withdrawal, a new paper and a conflict, but not a lower cap" {
   reviewers = ["a", "b", "c"].map(name => reviewer(name, 2))
   proposed = propose(Plan(reviewers, [paper(1), paper(2)]), Map())
 
@@ -45,9 +45,14 @@ test "a proposal survives a withdrawal and a new paper, but not a new conflict o
   proposed.apply_to(edit later)
   expect outcomes_in(later) == ["a b c", "awaiting_run"]
 
-  changed = each(reviewer("c", 1), Reviewer { ..reviewer("c", 2), declared_papers: Set.of([2]) })
-  var stale = Plan([reviewers[0], reviewers[1], changed], [paper(1), paper(2)])
-  expect proposed.apply_to(edit stale) fails _
+  declarer = Reviewer { ..reviewer("c", 2), declared_papers: Set.of([2]) }
+  later = Plan([reviewers[0], reviewers[1], declarer], [paper(1), paper(2)])
+  proposed.apply_to(edit later)
+  expect outcomes_in(later) == ["a b c", "late_conflict"]
+
+  lowered = Reviewer { ..each(reviewers[2], declarer), load_cap: 1 }
+  var stale = Plan([reviewers[0], reviewers[1], lowered], [paper(1), paper(2)])
+  expect proposed.apply_to(edit stale) fails Spoiled {}
 }
 
 // The proof says that an answer which passes the audit is right. This says that the solver's does.

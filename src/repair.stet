@@ -7,8 +7,8 @@ import ./bids { BidsByReviewer }
 import ./plan { Entry, Outcome, Plan }
 import ./proposal { Proposal }
 
-// `holes` has the ids of the papers that were unassigned when it began.
-pub data Repair { proposed: Proposal, holes: Set<Int> }
+// `standing` has the ids of the papers that had a panel when it began.
+pub data Repair { proposed: Proposal, standing: Set<Int>, changes: List<Change> }
 
 pub fn Repair.new(current: Plan, placed: BidsByReviewer) -> Repair {
   spec start = current.entries.map(entry => entry.outcome)
@@ -23,43 +23,61 @@ pub fn Repair.new(current: Plan, placed: BidsByReviewer) -> Repair {
       and result.proposed.total_bid == audit.total_of(repaired, placed)
   }
 
-  holes = current.entries.filter_map(entry => {
-    if entry.outcome is :unassigned(_, _) { entry.paper.id } else { none }
+  claim if succeeds {
+    are_changes(result.changes, start, result.proposed.plan.entries)
+  }
+
+  claim if succeeds {
+    every id: Int {
+      result.standing.has(id)
+        == any entry in current.entries { entry.paper.id == id and entry.outcome is :assigned(_) }
+    }
+  }
+
+  standing = current.entries.filter_map(entry => {
+    if entry.outcome is :assigned(_) { entry.paper.id } else { none }
   })
 
-  Repair {
-    proposed: proposal.fill_holes(current, current.entries.map(entry => entry.outcome), placed),
-    holes: Set.of(holes),
-  }
+  before = current.entries.map(entry => entry.outcome)
+  proposed = proposal.fill_holes(current, before, placed)
+  changes = changes_between(before, proposed.plan.entries)
+  Repair { proposed, standing: Set.of(standing), changes }
 }
 
-// The panels that stand aren't those that the repair worked around.
+// The chair has changed the panels that the repair worked around, just as it began.
 pub data Stale {}
 
-// Like `Proposal.apply_to`, but also fails if a panel has come or gone since the repair began. A
-// late conflict can take one away, and the room that it leaves may allow a better repair.
+// Like `Proposal.apply_to`, for the papers that had no panel. One that has since lost its panel to
+// a conflict stays without. Returns the changes, apart from those to papers that were withdrawn.
 pub fn Repair.apply_to(self, edit current: Plan) -> List<Change> {
   claim current.is_same_workshop(old current)
-  claim if succeeds { @proposed.is_kept_by(current) }
+  claim if succeeds { @proposed.is_kept_by(current, @standing) }
   claim if succeeds { keeps_panels(old current, current) }
+  claim every at, entry in (old current).entries {
+    if @standing.has(entry.paper.id) { current.entries[at].outcome == entry.outcome }
+  }
+
   claim if succeeds {
-    are_changes(result, (old current).entries.map(entry => entry.outcome), current.entries)
+    every change: Change {
+      result.has(change)
+        == (@changes.has(change)
+          and any entry in current.entries { entry.paper.id == change.paper_id })
+    }
   }
 
   is_stale = current.entries.any(entry => {
     outcome = @proposed.plan.outcome_of(entry.paper.id) else return false
-    if entry.outcome is :assigned(_) {
-      entry.outcome != outcome
-    } else {
-      not @holes.has(entry.paper.id)
+    stood = @standing.has(entry.paper.id)
+    match entry.outcome {
+      :assigned(_) => not stood or entry.outcome != outcome
+      :unassigned(reason, _) => stood and reason != :late_conflict
     }
   })
 
   if is_stale { fail Stale {} }
 
-  before = current.entries.map(entry => entry.outcome)
-  @proposed.apply_to(edit current)
-  changes_between(before, current.entries)
+  @proposed.apply_to(edit current, except: @standing)
+  @changes.filter(change => current.position_of(change.paper_id) is not none)
 }
 
 pub spec fn keeps_panels(before: Plan, after: Plan) -> Bool {

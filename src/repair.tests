@@ -47,6 +47,17 @@ test "a table can always be repaired, and a second repair then changes nothing" 
   expect changed > 600
 }
 
+test "a repair is stale if the chair's adjustment was saved just after it read the table" {
+  people = ["a@a.edu", "b@b.edu", "c@c.edu"].map(email => address(email))
+  papers = [1, 2].map(id => Paper { id, title: "On Flows", authors: [] })
+  var current = Plan(people.map(person => Reviewer { address: person, load_cap: 2 }), papers)
+  current.assign(0, people)
+  repaired = Repair(current, Map())
+
+  if each(true, false) { current.assign(1, people) } else { current.unassign(0, :cleared_by_chair) }
+  expect repaired.apply_to(edit current) fails Stale {}
+}
+
 // ## The ticket's cases
 // Papers A, B and C are 1, 2 and 3, and a reviewer goes by their first letter.
 

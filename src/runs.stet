@@ -160,6 +160,13 @@ fn Answer.apply_to(self, edit current: Plan) -> List<Change> {
   }
 }
 
+spec fn Answer.is_kept_by(self, saved: Plan) -> Bool {
+  match self {
+    :fresh(proposed) => proposed.is_kept_by(saved, Set())
+    :repair(repaired) => repaired.proposed.is_kept_by(saved, repaired.standing)
+  }
+}
+
 fn solve(run_id: Text) -> Answer {
   // The answer is the one for the run's kind, the stored workshop and the stored bids.
   claim before Answer.new(kind, current, placed) {
@@ -239,7 +246,7 @@ data StoredChange is Row { run_id: Int, change: Change }
 fn finish(_: Text, edit tx: Tx, run_id: Text, outcome: jobs_sql.Outcome<Answer>) {
   // What's saved is what was proposed, and a run that gave up saves no plan.
   claim before stored_plan.save(_, _, saved) {
-    outcome is :answered(answer) and answer.proposed().is_kept_by(saved)
+    outcome is :answered(answer) and answer.is_kept_by(saved)
   }
 
   // A repair keeps each panel that stands as it's saved, and not just those that it began with.
@@ -261,7 +268,7 @@ fn finish(_: Text, edit tx: Tx, run_id: Text, outcome: jobs_sql.Outcome<Answer>)
 
   changes = stored_plan.update(edit tx, current => {
     answer.apply_to(edit current) catch _ {
-      fail error.unavailable("a conflict, a cap or a reviewer changed during the run")
+      fail error.unavailable("the chair's changes spoiled the run's answer")
     }
   })
 

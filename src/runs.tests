@@ -144,21 +144,22 @@ fn during_run_held_by(lock: sql.Statement, workshop: Workshop, route: Str, step:
   }
 }
 
-test "a run whose answer has gone stale solves the workshop again" {
+test "a conflict that's retracted before a run ends doesn't cost the paper its new panel" {
   with_server(() => {
     workshop = Workshop(papers: 1, load_caps: [1, 1, 1, 1])
-    expect put_bid(workshop.reviewers[0], 1, "eager").status() == 204
+    expect put_bid(workshop.reviewers[3], 1, "unwilling").status() == 204
 
     during_run(workshop, each("/runs", "/repairs"), () => {
       expect workshop.reviewers[0].put("/papers/1/conflict", "").status() == 204
+      expect workshop.reviewers[0].delete("/papers/1/conflict").status() == 204
     })
 
     expect ended_run(workshop, 1).text_at("status") == "done"
-    expect workshop.outcomes() == ["b c d"]
+    expect workshop.outcomes() == ["a b c"]
   })
 }
 
-test "a repair starts again if a panel that stood is taken away, even by a conflict that's retracted" {
+test "a repair neither uses nor undoes the loss of a panel, even to a conflict that's retracted" {
   with_server(() => {
     // While paper 2 has d, paper 1 can't be covered, since a has a conflict with it.
     workshop = Workshop(papers: 2, load_caps: [1, 2, 2, 1])
@@ -171,9 +172,24 @@ test "a repair starts again if a panel that stood is taken away, even by a confl
       }
     })
 
-    expect ended_run(workshop, 1).int_at("assigned") == 2
-    expect workshop.outcomes() == ["b c d", "a b c"]
-    expect changes_shown(workshop.chair, 1) == ["1: +b c d -", "2: +a -d"]
+    expect ended_run(workshop, 1).int_at("assigned") == 1
+    expect workshop.outcomes() == ["reviewers_full", "late_conflict"]
+    expect old_panels_shown(workshop.chair) == ["", "b c d"]
+    expect changes_shown(workshop.chair, 1).is_empty()
+  })
+}
+
+test "a fresh run fills a paper that loses its panel meanwhile, if it has chosen others" {
+  with_server(() => {
+    workshop = Workshop(papers: 1, load_caps: [1, 1, 1, 1])
+    expect put_bid(workshop.reviewers[0], 1, "unwilling").status() == 204
+    expect workshop.adjust([(1, "a b c")]).status() == 204
+    during_run(workshop, "/runs", () => {
+      expect workshop.reviewers[0].put("/papers/1/conflict", "").status() == 204
+    })
+
+    expect ended_run(workshop, 1).text_at("status") == "done"
+    expect workshop.outcomes() == ["b c d"]
   })
 }
 
@@ -204,10 +220,10 @@ test "a title that's corrected during a run is in the table that the run leaves"
   })
 }
 
-test "a run starts again if a new coauthor spoils its answer, or takes away a panel that stood" {
+test "a new coauthor during a run takes away the panel that it chose, or that stood" {
   with_server(() => {
     workshop = Workshop(papers: 1, load_caps: [1, 1, 1, 1])
-    expect put_bid(workshop.reviewers[0], 1, "eager").status() == 204
+    expect put_bid(workshop.reviewers[3], 1, "unwilling").status() == 204
     expect post_history(workshop.chair, ["a@a.edu", "cy@yale.edu"]).status() == 204
     if each(false, true) { expect workshop.adjust([(1, "a b c")]).status() == 204 }
 
@@ -218,7 +234,8 @@ test "a run starts again if a new coauthor spoils its answer, or takes away a pa
     })
 
     expect ended_run(workshop, 1).text_at("status") == "done"
-    expect workshop.outcomes() == ["b c d"]
+    expect workshop.outcomes() == ["late_conflict"]
+    expect old_panels_shown(workshop.chair) == ["a b c"]
   })
 }
 
