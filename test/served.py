@@ -92,7 +92,7 @@ def meanwhile(steps, period=0):
             step()
             has_ended.wait(began + period - time.time())
 
-    with ThreadPoolExecutor(len(steps)) as pool:
+    with ThreadPoolExecutor(len(steps) + 1) as pool:
         repeating = pool.map(repeat, steps)
         try:
             yield
