@@ -1,3 +1,4 @@
+import json
 import random
 import sql
 import tasks
@@ -388,6 +389,50 @@ test "whatever conflicts come during a run, it's as if they had come just afterw
   (during, afterwards) = (runs_with_conflicts(true), runs_with_conflicts(false))
   for at, seen in during { expect seen == afterwards[at] }
   expect during.count(seen => seen.contains("late_conflict")) >= 12
+}
+
+// Everything that an author or a reviewer can change.
+type Meddling = submit_and_withdraw | correct_title | correct_coauthors | bid | declare_and_retract
+
+// Each request has to succeed, however long it waits.
+fn meddle(workshop: Workshop, how: Meddling, turn: Int) {
+  (author, reviewer) = (workshop.author.with_timeout(1h), workshop.reviewers[0].with_timeout(1h))
+  reply = match how {
+    :submit_and_withdraw => author.delete("/papers/{post_paper(author).int_at("id")}")
+    :correct_title => author.patch("/papers/1", json.object().put("title", "No. {turn}").finish())
+    :correct_coauthors => patch_coauthors(author, 1, ["bo@{["a", "b", "c", "d"][turn % 4]}.edu"])
+    :bid => put_bid(reviewer, 1, ["eager", "willing"][turn % 2])
+    :declare_and_retract => {
+      expect reviewer.put("/papers/1/conflict", "").status() == 204
+      reviewer.delete("/papers/1/conflict")
+    }
+  }
+
+  expect reply.status() == 204
+}
+
+test "whatever an author or a reviewer keeps doing, a slow run is done in about its usual time" {
+  set_time_limit(5m)
+  with_server(() => {
+    workshop = Workshop(papers: 2, load_caps: [9, 9, 9, 9])
+    (route, how) = (each("/runs", "/repairs"), each(Meddling.all))
+
+    // Saving the answer now takes seconds, as it does with a large history.
+    scenarios.set_peer("sql", :slow(200ms))
+    began = Clock.monotonic()
+    expect ended_run(workshop, start_run(workshop, route)).text_at("status") == "done"
+    alone = Clock.monotonic() - began
+    expect workshop.adjust([(1, ""), (2, "")]).status() == 204
+
+    deadline = Clock.monotonic() + alone * 5
+    _ = start_run(workshop, route)
+    var turn = 0
+    while run_statuses() != ["done", "done"] {
+      expect Clock.monotonic() < deadline
+      meddle(workshop, how, turn)
+      turn += 1
+    }
+  })
 }
 
 test "of a fresh run and two repairs that are started at once, one is taken" {
