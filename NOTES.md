@@ -21,6 +21,7 @@ None.
 15. A correction loses no bid and no declared conflict.
 16. A correction that's refused changes nothing.
 17. The time of a correction tells its author nothing about who reviews the paper.
+18. Nothing that an author or a reviewer does keeps a run from being done.
 
 ## Other rules
 - An address's institution is the last two labels of its domain. It's the last three, if it has three, when the last label has two letters and the one before is ac, co, com, edu, go, gov, ne, net, or, org, re or res.
@@ -49,6 +50,7 @@ None.
 - A repair's changes list each paper that it filled, even one whose old panel came back whole, but not one that was withdrawn while it ran. Nothing alters them later.
 - Old panels and a repair's changes have their addresses in ASCII order.
 - A run uses the papers, their authors and the bids as they were when it began. If a cap or a removal spoils its answer, counting any panels that conflicts would take away, it starts again, and after eight tries it fails and changes nothing. So does a run whose answer can't be shown to keep rule 4, or 12 for a repair.
+- While a run saves its answer, changes to papers, declared conflicts, reviewers and the history wait. An author's or a reviewer's request about a paper waits for up to 15 minutes, which is as long as the run's try may take.
 - No conflict starts a run again. If someone whom it chose for a paper has a conflict with it when the run ends, the paper is `late_conflict`, with the chosen three as its old panel. A paper that loses a standing panel during a repair stays `late_conflict`, with that old panel, even if the conflict is retracted. The run's numbers and changes are what they'd be without those conflicts.
 - An unassigned paper's reason says what happened when it was left out, and isn't updated when caps or conflicts change.
 - A reviewer may have as many papers as their cap. A cap can't go below the papers that they have, and a reviewer who has papers can't be removed.

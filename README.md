@@ -13,7 +13,7 @@ Build it with `stet build`. It needs Postgres 14 or later, and these settings:
 | `SMTP_LOGIN` | user:password@HOST, if the relay needs it |
 | `HOST`, `PORT`, `HOSTS` | Where it listens, 127.0.0.1:8080 by default, and the names that it answers to |
 
-At the quotas, with the longest addresses, the run or one of the chair's requests takes about 500 MB of memory, and the server can reach 1 GB. The history has no quota, and the time to load the table grows with it: about 3 s at a million authorships.
+At the quotas, with the longest addresses, the run or one of the chair's requests takes about 500 MB of memory, and the server can reach 1 GB. The history has no quota, and the time to load the table grows with it: about 3 s at a million authorships. A run loads it again as it saves its answer, and other changes wait for that, so none can hold the run up. There's no limit on the rate of requests, though, and a flood of costly ones slows everything: with 2.5 million authorships, 30 callers who kept reading `GET /bids` made a run of 6 s take 51.
 
 To upgrade, stop the old server first, so that it stores no panel that the new rules refuse.
 
@@ -115,6 +115,7 @@ A *plan* is the server's working copy of the papers, the reviewers and who has w
 - Which papers to leave out when reviewers run short, and `is_best`. That's against trying every assignment, at up to 15 papers. At 300, where the search runs out, it's against workshops whose best is known, and a run has to cover 99% as many papers and get 97% of the total. A repair is held to the same, with old members in place of the total. Another workshop may fall further short, most likely if nearly every reviewer has a conflict with each paper.
 - That a declared conflict passes on from a deleted paper, which the database's triggers do, and that an author's replies show nothing of it.
 - That a run starts again for a cap or a removal, and for no conflict, and that conflicts during it leave what they would just afterwards.
+- That a run is done in about its usual time while authors and reviewers keep changing things, and that their requests succeed.
 - That old panels and changes are sorted.
 - Adding the submissions to the history.
 - Which suffixes are shared, that the database tells institutions apart as the code does, and that an upgrade releases just the old panels that have a colleague on them.

@@ -144,6 +144,11 @@ OldSeats is tables.Shared { name = "old_seat" }
 
 pub fn old_seats() -> sql.Writable<OldSeats, sql.Everyone> { OldSeats.rows() }
 
+pub type PlanTurn {}
+PlanTurn is tables.Shared { name = "plan_turn" }
+
+pub fn plan_turn() -> sql.Writable<PlanTurn, sql.Everyone> { PlanTurn.rows() }
+
 // ## Runs
 
 pub type Runs {}

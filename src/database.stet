@@ -401,5 +401,42 @@ pub Migrations is db.Schema {
           initially deferred for each row execute function check_new_authors()
         """,
     ),
+
+    // A run updates this one row in order to have the plan to itself, and every other change to the
+    // plan shares it. A serializable transaction that began before the run's commit then fails, and
+    // is run again. The advisory lock makes them queue, or sharers could keep overtaking the run.
+    db.step(
+      "take_turns_with_runs",
+      """
+        create table plan_turn (taken bigint not null);
+        insert into plan_turn values (0);
+        create function take_plan_turn() returns trigger language plpgsql as $$
+        begin
+          perform pg_advisory_xact_lock('plan_turn'::regclass::int8);
+          return null;
+        end
+        $$;
+        create trigger take_plan_turn before update on plan_turn execute function take_plan_turn();
+        create function share_plan_turn() returns trigger language plpgsql as $$
+        begin
+          perform pg_advisory_xact_lock_shared('plan_turn'::regclass::int8);
+          perform from plan_turn for share;
+          return null;
+        end
+        $$;
+        create trigger share_plan_turn before insert or update or delete on paper
+          execute function share_plan_turn();
+        create trigger share_plan_turn before insert or update or delete on declaration
+          execute function share_plan_turn();
+        create trigger share_plan_turn before insert or update or delete on reviewer
+          execute function share_plan_turn();
+        create trigger share_plan_turn before insert or update or delete on past_author
+          execute function share_plan_turn();
+        create trigger share_plan_turn before insert or update or delete on assignment
+          execute function share_plan_turn();
+        create trigger share_plan_turn before insert or update or delete on old_seat
+          execute function share_plan_turn()
+        """,
+    ),
   ]
 }

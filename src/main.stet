@@ -27,9 +27,12 @@ fn add_routes(edit router: http.Router<Text>, sender: Mailer) {
   router.background(() => sender.send_sign_up_codes())
   router.background(() => sender.send_reset_codes())
   accounts.add_routes(edit router)
-  papers.add_routes(edit router)
+  router.with(runs.waiting_options, group => {
+    papers.add_routes(edit group)
+    bidding.add_routes(edit group)
+  })
+
   committee.add_routes(edit router)
-  bidding.add_routes(edit router)
   history.add_routes(edit router)
   assignments.add_routes(edit router)
   runs.add_routes(edit router)

@@ -100,10 +100,15 @@ fn show_changes(chair: Staff<Text>, edit tx: Tx, id: Int) -> Changes {
   }
 }
 
+const max_try_time = 15m
+
+// For the routes of authors and reviewers, which may have to wait while a run saves its answer.
+pub const waiting_options: http.Options = http.Options { time_limit: max_try_time }
+
 const job_options: jobs.Options = jobs.Options {
   waits: [1s, 2s, 5s, 15s],
   give_up: :after_tries(8),
-  try_timeout: 15m,
+  try_timeout: max_try_time,
   limits: tasks.Limits { cpu: :total(10m) },
 }
 
@@ -114,11 +119,39 @@ fn work() {
     (_: Text, job: jobs.Job<Text>) => jobs_sql.unless_given_up(
       job,
       job_options,
-      () => solve(job.value),
+      () => try_run(job.value),
     ),
-    finish,
+    record_if_failed,
     jobs.Options { ..job_options, give_up: :not_ever },
   )
+}
+
+// If this fails, nothing is saved, and the next try solves the workshop as it is then.
+fn try_run(run_id: Text) {
+  claim before finish(_, id, answer) {
+    id == run_id
+      and any solve(asked) returned solved { asked == run_id and identical(solved, answer) }
+  }
+
+  answer = solve(run_id)
+  stored_plan.exclusively(tx => {
+    // A try can be repeated after it has saved its answer, as when the server then crashes.
+    runs = access.runs_for_job()
+    status =
+      tx.execute_one<Status>("select status from {runs} where id = {run_id}::int8 for update")
+    if status == some(:running) { finish(edit tx, run_id, answer) }
+  })
+}
+
+fn record_if_failed(_: Text, edit tx: Tx, run_id: Text, outcome: jobs_sql.Outcome<()>) {
+  // A run that gave up saves no plan.
+  claim stored_plan.save never called
+
+  if outcome is :answered(_) { return }
+  tx.execute("""
+    update {access.runs_for_job()} set status = 'failed', ended_at = now()
+    where id = {run_id}::int8 and status = 'running'
+    """)
 }
 
 type Answer = fresh(Proposal) | repair(Repair)
@@ -242,29 +275,18 @@ spec fn has_just(placed: BidsByReviewer, groups: [SameBids]) -> Bool {
 
 data StoredChange is Row { run_id: Int, change: Change }
 
-// If this fails, nothing is saved, and the next try solves the workshop as it is then.
-fn finish(_: Text, edit tx: Tx, run_id: Text, outcome: jobs_sql.Outcome<Answer>) {
-  // What's saved is what was proposed, and a run that gave up saves no plan.
-  claim before stored_plan.save(_, _, saved) {
-    outcome is :answered(answer) and answer.is_kept_by(saved)
-  }
+fn finish(edit tx: Tx, run_id: Text, answer: Answer) {
+  // What's saved is what was proposed.
+  claim before stored_plan.save(_, _, saved) { answer.is_kept_by(saved) }
 
   // A repair keeps each panel that stands as it's saved, and not just those that it began with.
   claim before stored_plan.save(_, _, saved) {
-    if outcome is :answered(:repair(_)) {
+    if answer is :repair(_) {
       any stored_plan.restore(_, _) returned loaded { repair.keeps_panels(loaded, saved) }
     }
   }
 
-  claim if succeeds and outcome is :answered(_) { stored_plan.save returned _ }
-
-  runs = access.runs_for_job()
-  :answered(answer) = outcome else {
-    tx.must_change(
-      "update {runs} set status = 'failed', ended_at = now() where id = {run_id}::int8"
-    )
-    return
-  }
+  claim if succeeds { stored_plan.save returned _ }
 
   changes = stored_plan.update(edit tx, current => {
     answer.apply_to(edit current) catch _ {
@@ -281,7 +303,7 @@ fn finish(_: Text, edit tx: Tx, run_id: Text, outcome: jobs_sql.Outcome<Answer>)
   proposed = answer.proposed()
   assigned = proposed.plan.entries.count(entry => entry.outcome is :assigned(_))
   tx.must_change("""
-    update {runs} set status = 'done', ended_at = now(),
+    update {access.runs_for_job()} set status = 'done', ended_at = now(),
       assigned = {assigned}, unassigned = {proposed.plan.entries.size - assigned},
       total_bid = {proposed.total_bid}, is_best = {proposed.is_best}
     where id = {run_id}::int8

@@ -114,6 +114,27 @@ test "a run outlasts a crash" {
   })
 }
 
+test "a job that's tried again after its run is done changes nothing, even if it then gives up" {
+  with_server(() => {
+    workshop = Workshop(papers: 1, load_caps: [1, 1, 1])
+    done = run_to_end(workshop)
+    expect workshop.adjust([(1, "")]).status() == 204
+
+    scenarios.allow_wrong_statements()
+    with db.Pool = db.new_pool(), db.Db = test_db.of_scene() {
+      if each(false, true) { _ = db.execute("alter table bid rename to lost_bid") }
+      db.transaction(tx => RunQueue {}.add(edit tx, "workshop", "1"))
+    }
+
+    expect becomes_true(
+      5m,
+      () => test_db.rows("select id from st_jobs where queue = 'runs'").is_empty(),
+    )
+    expect workshop.chair.get("/runs/1").body == done.body
+    expect workshop.outcomes() == ["cleared_by_chair"]
+  })
+}
+
 test "a conflict that's declared during a run is kept to, whenever it comes" {
   with_server(() => {
     workshop = Workshop(papers: 1, load_caps: [1, 1, 1, 1])
@@ -134,8 +155,11 @@ fn during_run(workshop: Workshop, route: Str, step: fn()) {
 }
 
 fn during_run_held_by(lock: sql.Statement, workshop: Workshop, route: Str, step: fn()) {
-  // The lock holds the run up while it reads its snapshot, which the step then comes too late for.
-  with db.Pool = db.new_pool(), db.Db = test_db.of_scene() {
+  var patient = test_db.of_scene()
+  patient.idle_transaction_timeout = none
+
+  // The lock holds the run up once it has its snapshot, which the step then comes too late for.
+  with db.Pool = db.new_pool(), db.Db = patient {
     db.transaction_no_retry(tx => {
       _ = tx.execute_and_count(lock)
       _ = start_run(workshop, route)
@@ -432,6 +456,39 @@ test "whatever an author or a reviewer keeps doing, a slow run is done in about 
       meddle(workshop, how, turn)
       turn += 1
     }
+  })
+}
+
+test "requests wait for a run that's slow to save, and then see its answer" {
+  set_time_limit(5m)
+  with_server(() => {
+    workshop = Workshop(papers: 3, load_caps: [3, 3, 3])
+    (author, reviewer) = (workshop.author.with_timeout(1h), workshop.reviewers[0].with_timeout(1h))
+
+    // The run is held up as it writes, and there are more requests than the server has connections.
+    statuses = tasks.map_index(21, i => {
+      if i == 0 {
+        during_run_held_by(
+          "lock table old_seat in share mode",
+          workshop,
+          "/runs",
+          () => scenarios.wait(1m),
+        )
+        return 204
+      }
+
+      scenarios.wait(10s)
+      match i {
+        1 => reviewer.put("/papers/1/conflict", "").status()
+        2 => patch_coauthors(author, 2, ["bo@b.edu"]).status()
+        else => author.delete("/papers/{post_paper(author).int_at("id")}").status()
+      }
+    })
+
+    expect statuses.all(status => status == 204)
+    expect numbers_of(workshop, 1) == (3, 0, 0)
+    expect test_db.rows("select distinct paper_id from assignment") == [["3"]]
+    expect old_panels_shown(workshop.chair) == ["a b c", "a b c"]
   })
 }
 

@@ -3,6 +3,7 @@ import error
 import sql { Row }
 import server/db { Tx }
 import server/http
+import server/marks
 import ./access { OnCommittee }
 import ./addresses { Address }
 import ./conflicts { Paper, Reviewer }
@@ -41,6 +42,15 @@ pub fn update<T: Owned>(edit tx: Tx, change: pure fn(edit Plan) -> T fails error
   answer = change(edit current)
   save(edit tx, stored, current)
   answer
+}
+
+// Runs `work` in a transaction that every other change to the plan waits for, so that none can make
+// it start again. It isn't serializable, since it has to see the changes that it has waited for.
+pub fn exclusively(work: marks.Change<Tx>) {
+  db.read_committed(tx => {
+    tx.must_change("update {access.plan_turn()} set taken = taken + 1")
+    work(edit tx)
+  })
 }
 
 fn save(edit tx: Tx, stored: [StoredPaper], saved: Plan) {
