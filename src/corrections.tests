@@ -1,7 +1,9 @@
 // A reviewer goes by their first letter.
 import json
+import sql
 import tasks
 import server/scenarios { TestClient, anonymous, kill }
+import ./database
 import ./scenes {
   add_reviewer, changes_shown, conflicts_shown, log_in_chair, old_panels_shown, outcomes_shown,
   patch_coauthors, post_history, post_paper, put_bid, run_until_done, sign_up, with_server,
@@ -230,5 +232,71 @@ test "a correction that's repeated under its idempotency key isn't made again" {
     expect keyed.patch("/papers/1", `{"title":"On Cuts"}`).status() == 204
     expect keyed.patch("/papers/1", `{"title":"On Paths"}`).status() == 409
     expect trial.paper() == as_submitted
+  })
+}
+
+fn removed_counts(caller: TestClient) -> List<Int> {
+  json.parse(caller.get("/papers").body)
+    .at("items")
+    .items()
+    .map(paper => paper.at("coauthors_removed").int())
+}
+
+test "a paper counts each address that a correction takes off it, and no others" {
+  with_server(() => {
+    (chair, ann) = (log_in_chair(), sign_up("ann@mit.edu"))
+    for id in 1..=2 { expect post_paper(ann).int_at("id") == id }
+
+    for (caller, body, status, count) in [
+      (ann, `{"coauthors":["bo@cmu.edu","cy@yale.edu"]}`, 204, 0),
+      (ann, `{"coauthors":["Cy@Yale.edu","ann@mit.edu","bo@cmu.edu"]}`, 204, 0),
+      (ann, `{"coauthors":["cy@yale.edu"]}`, 204, 1),
+      (ann, `{"title":" ","coauthors":[]}`, 400, 1),
+      (chair, `{"coauthors":[]}`, 204, 2),
+      (ann, `{"coauthors":["bo@cmu.edu","cy@yale.edu"]}`, 204, 2),
+      (ann, `{"coauthors_removed":0}`, 400, 2),
+    ] {
+      expect caller.patch("/papers/1", body).status() == status
+      expect removed_counts(ann) == [count, 0]
+    }
+
+    kill()
+    scenarios.start([])
+    expect removed_counts(ann) == [2, 0] and removed_counts(chair) == [2, 0]
+  })
+}
+
+test "an author who picks her panel by listing the other reviewers leaves a sign of it" {
+  reviewers: Sql = """
+    insert into st_member (id, name, login_name, stamp)
+      select email, email, email, '' from generate_series(0, 39) i, concat('r', i, '@u', i, '.edu') email;
+    insert into person select id, name from st_member;
+    insert into reviewer (address, load_cap) select address, 50 from person
+    """
+  scenes.with_upgrade(database.Migrations.steps.size, [reviewers], () => {
+    (chair, ann) = (log_in_chair(), sign_up("ann@mit.edu"))
+    expect post_paper(ann, List.filled_by(37, at => "r{at + 3}@u{at + 3}.edu")).status() == 201
+    _ = run_until_done(chair)
+
+    expect patch_coauthors(ann, 1, []).status() == 204
+    expect chair.get("/assignments").json_at("assigned.0.reviewers")
+      == `["r0@u0.edu","r1@u1.edu","r2@u2.edu"]`
+    expect removed_counts(chair) == [37]
+  })
+}
+
+test "a paper that an older version stored has had no coauthors removed" {
+  stored: Sql = """
+    insert into st_member (id, name, login_name, stamp) values ('ann', 'ann@mit.edu', 'ann@mit.edu', '');
+    insert into person select id, name from st_member;
+    insert into paper (submitter_id, title, abstract, authors)
+      values ('ann', 'On Flows', '', array['ann@mit.edu', 'bo@cmu.edu'])
+    """
+  before_counting = 33
+  scenes.with_upgrade(before_counting, [stored], () => {
+    chair = log_in_chair()
+    expect removed_counts(chair) == [0]
+    expect patch_coauthors(chair, 1, []).status() == 204
+    expect removed_counts(chair) == [1]
   })
 }
