@@ -23,6 +23,7 @@ const coauthors: List<Text> = [
 data Paper {
   id: Int,
   authors: List<Text>,
+  taken_off: List<Text> = [],
   points: Map<Text, Int> = Map(),
   declared: Set<Text> = Set(),
   panel: List<Text> = [],
@@ -201,6 +202,7 @@ fn take_step(edit model: Model, clients: Clients, edit rng: random.Rng) {
       listed = List.filled_by(rng.below(3), _ => pick(edit rng, coauthors + [submitter]))
       expect patch_coauthors(reviewer, id, listed).status() == 404
       expect patch_coauthors(caller, id, listed).status() == 204
+      model.papers[at].taken_off += model.papers[at].authors[1..].filter(one => not listed.has(one))
       model.papers[at].authors = Set.of([submitter] + listed).keys()
       expect clients.chair.get("/papers").json_at("items.{at}.authors")
         == json.encode(model.papers[at].authors)
@@ -307,7 +309,9 @@ test "the stored and shown assignments agree with a plain model after every step
 
       expect shown
         == Map.of(model.papers, paper => (paper.id, (paper.panel, paper.reason, paper.old_panel)))
-      for paper in model.papers {
+      listed = chair.get("/papers")
+      for at, paper in model.papers {
+        expect listed.int_at("items.{at}.coauthors_removed") == paper.taken_off.size
         expect stored_outcome(paper.id) == (paper.panel, paper.reason)
         reasons_seen.add(paper.reason)
       }
