@@ -22,6 +22,7 @@ None.
 16. A correction that's refused changes nothing.
 17. The time of a correction tells its author nothing about who reviews the paper.
 18. Nothing that an author or a reviewer does keeps a run from being done.
+19. A paper's `coauthors_removed` counts each time that a correction, by anyone, has taken an address off it, and never goes down.
 
 ## Other rules
 - An address's institution is the last two labels of its domain. It's the last three, if it has three, when the last label has two letters and the one before is ac, co, com, edu, go, gov, ne, net, or, org, re or res.
@@ -30,6 +31,7 @@ None.
 - A correction replaces any of a paper's title, abstract and coauthors, by the rules for submitting. A field that's left out or null stays. The submitter stays its owner and first author, even when the chair corrects it. Anyone else gets 404, whatever the body's fields are.
 - A correction uses no quota, and is accepted during a run. It changes nothing in the history or in a finished run's record, and gives an unassigned paper no new reason or old panel.
 - If a corrected list of authors gives one of the paper's reviewers a conflict, that's a late conflict, and the reply is the same. So an author can unassign their own paper by listing made-up coauthors, though they aren't told that they have. Taking the coauthor off again doesn't bring the panel back, but a repair can. Someone who's taken off the list causes no conflict as its author.
+- `coauthors_removed` starts at 0, also for papers that an older version stored. Reordering the list or changing an address's case takes nothing off, and putting someone back doesn't undo the count.
 - A correction isn't a submission, so no deleted paper's conflicts pass to it.
 - Sharing a submission to this workshop isn't a conflict until the chair adds the submissions to the history, since anyone could otherwise empty the table by listing made-up coauthors. That adds the papers that there are at that moment, as an import of their authors would. A later withdrawal takes nothing out, and clearing the history clears these too.
 - An unwilling reviewer may be assigned. An eager bid counts 2, willing 1, no bid 0 and unwilling -1.

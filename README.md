@@ -43,7 +43,7 @@ Bodies are JSON. Signing up or logging in returns a `token`, to send as a bearer
 | | `POST /reset-codes`, `POST /reset` | `email`; then `code`, `password` | Replaces a forgotten password |
 | Signed in | `POST /logout` | | |
 | | `POST /papers` | `title`, optional `abstract` and `coauthors` | Submits a paper |
-| | `GET /papers`, `DELETE /papers/:id` | | Your own, or anyone's for the chair |
+| | `GET /papers`, `DELETE /papers/:id` | | Your own, or anyone's for the chair. Each is listed with its `coauthors_removed` |
 | | `PATCH /papers/:id` | any of `title`, `abstract` and `coauthors` | Corrects your own, or anyone's for the chair. `coauthors` replaces the list |
 | Reviewer | `GET /bids` | | Every paper, with your `bid` and any `conflict` |
 | | `PUT /papers/:id/bid` | `bid`: `eager`, `willing` or `unwilling` | |
@@ -72,6 +72,8 @@ An institution is told by the end of a domain, so cs.mit.edu is mit.edu, and eng
 A conflict that was declared with a deleted paper passes to the papers that the same account submits afterwards. It doesn't reach those that were submitted before the deletion, or another account's. So it's missed if an author submits the new version before withdrawing the old, corrects an earlier paper into it, or has a coauthor submit it. A declared conflict stays with a paper's id, so correcting one paper into another sheds it even if nothing is withdrawn.
 
 Conflicts are found from a paper's authors as they're listed now, so leaving a real coauthor out, or taking one off, hides theirs.
+
+The service can't tell a made-up coauthor from a real one. So an author can pick her own panel, by listing the other reviewers or their colleagues as coauthors and taking them off after the run, and that panel stands. The sign of it is the paper's `coauthors_removed` in `GET /papers`, which goes up by one each time that a correction, even the chair's, takes an address off it. It starts at 0, also for a paper from before the count was kept, and never goes down. Mending a mistyped address counts too, so look for a high count, or for a long list of authors that's still there.
 
 ## What timing can still show
 A correction is answered after 180 ms, or the next multiple of that if it isn't yet done, whether it's accepted or refused. So its time doesn't show whether the paper had a panel, who was on it, or whether it lost it. These can still show something:
@@ -110,7 +112,7 @@ A *plan* is the server's working copy of the papers, the reviewers and who has w
 **Checked by the database at each commit:** three different reviewers or a reason, that an old panel has three members and only an unassigned paper has one, load caps, that reviewers have confirmed their addresses, and every kind of conflict, whether it or the assignment came first. Another program that writes to the database at the same time as the server has to use serializable transactions, or a past coauthor could get through. The table would still show that paper as `late_conflict`.
 
 **Only tested:**
-- The SQL statements, the chair's adjustments, dropouts, corrected coauthors, old panels, and the numbers and changes that a run records, against a plain model over 550 random steps.
+- The SQL statements, the chair's adjustments, dropouts, corrected coauthors and the count of those removed, old panels, and the numbers and changes that a run records, against a plain model over 550 random steps.
 - That only its submitter or the chair can correct a paper, that a correction keeps its bids and declared conflicts, and that a refused one changes nothing.
 - Which papers to leave out when reviewers run short, and `is_best`. That's against trying every assignment, at up to 15 papers. At 300, where the search runs out, it's against workshops whose best is known, and a run has to cover 99% as many papers and get 97% of the total. A repair is held to the same, with old members in place of the total. Another workshop may fall further short, most likely if nearly every reviewer has a conflict with each paper.
 - That a declared conflict passes on from a deleted paper, which the database's triggers do, and that an author's replies show nothing of it.

@@ -36,8 +36,7 @@ fn Trial.new() -> Trial {
   }
 }
 
-const as_submitted: Str =
-  `{"id":1,"title":"On Flwos","abstract":"We study flows.","authors":["ann@mit.edu","bo@cmu.edu"]}`
+const as_submitted: Str = `{"id":1,"title":"On Flwos","abstract":"We study flows.","authors":["ann@mit.edu","bo@cmu.edu"],"coauthors_removed":0}`
 
 fn Trial.paper(self) -> Text { @ann.get("/papers").json_at("items.0") }
 
@@ -73,7 +72,8 @@ test "a corrected paper keeps its id, bids, conflicts and reviewers, and shows e
       == `["ann@mit.edu","cy@yale.edu","bo@cmu.edu"]`
 
     expect chair.patch("/papers/1", `{"abstract":"","coauthors":[]}`).status() == 204
-    expect trial.paper() == `{"id":1,"title":"On Flows","abstract":"","authors":["ann@mit.edu"]}`
+    expect trial.paper()
+      == `{"id":1,"title":"On Flows","abstract":"","authors":["ann@mit.edu"],"coauthors_removed":2}`
     expect outcomes_shown(chair) == ["r s t"]
     expect rae.get("/bids").text_at("items.0.bid") == "eager"
     expect conflicts_shown(uma) == ["declared"]
@@ -202,7 +202,7 @@ test "an author's replies are the same whether or not their correction takes a p
     if each(false, true) { trial.give_to_rae_sam_and_tom(1) }
     reply = patch_coauthors(trial.ann, 1, ["di@eth.ch"])
     expect reply.status() == 204 and reply.body == ""
-    expect trial.paper() == as_submitted.replace("bo@cmu.edu", "di@eth.ch")
+    expect trial.paper() == as_submitted.replace("bo@cmu.edu", "di@eth.ch").replace(":0", ":1")
   })
 }
 
@@ -218,7 +218,8 @@ test "corrections of different fields that are sent at once are all kept, as is 
     })
 
     expect statuses == [204, 204, 204, 204]
-    expect trial.paper() == `{"id":1,"title":"On Flows","abstract":"","authors":["ann@mit.edu"]}`
+    expect trial.paper()
+      == `{"id":1,"title":"On Flows","abstract":"","authors":["ann@mit.edu"],"coauthors_removed":1}`
     expect trial.rae.get("/bids").text_at("items.0.bid") == "eager"
   })
 }

@@ -438,5 +438,22 @@ pub Migrations is db.Schema {
           execute function share_plan_turn()
         """,
     ),
+
+    // This is a trigger so that it covers every way of changing a paper, and nothing can lower it.
+    db.step(
+      "count_removed_coauthors",
+      """
+        alter table paper add column coauthors_removed bigint not null default 0;
+        create function count_removed_coauthors() returns trigger language plpgsql as $$
+        begin
+          new.coauthors_removed = old.coauthors_removed
+            + (select count(*) from unnest(old.authors) address where address <> all(new.authors));
+          return new;
+        end
+        $$;
+        create trigger count_removed_coauthors before update of authors, coauthors_removed on paper
+          for each row execute function count_removed_coauthors()
+        """,
+    ),
   ]
 }

@@ -73,7 +73,14 @@ fn authors_of(submitter: Address, coauthors: [Address]) -> List<Address> {
   authors
 }
 
-pub data Submission is Json, Row { id: Int, title: Text, abstract: Text, authors: List<Address> }
+// The database counts each address that a correction takes off.
+pub data Submission is Json, Row {
+  id: Int,
+  title: Text,
+  abstract: Text,
+  authors: List<Address>,
+  coauthors_removed: Int,
+}
 
 fn list(user: MaybeStaff<Text>, paging: owned.Wanted<100>) -> Page<Submission> {
   db.page<Submission>(access.visible_papers(user), "id", paging.page())
@@ -100,7 +107,7 @@ fn correct_among<W: sql.Ownership>(
   title = wanted.title else was.title
   abstract = wanted.abstract else was.abstract
   authors = wanted.coauthors.map(listed => authors_of(was.authors[0], listed)) else was.authors
-  tx.save(papers, was, Submission { id, title, abstract, authors })
+  tx.save(papers, was, Submission { ..was, title, abstract, authors })
 
   if authors != was.authors {
     stored_plan.release_if_conflicted(edit tx, Paper { id, title, authors })

@@ -193,7 +193,7 @@ test "an author's replies are the same whether or not a conflict passes on" {
     submitted = post_paper(workshop.author)
     expect withdrawn.status() == 204 and submitted.status() == 201 and submitted.body == `{"id":2}`
     expect workshop.author.get("/papers").json_at("items")
-      == `[{"id":2,"title":"On Flows","abstract":"","authors":["ann@mit.edu"]}]`
+      == `[{"id":2,"title":"On Flows","abstract":"","authors":["ann@mit.edu"],"coauthors_removed":0}]`
   })
 }
 
