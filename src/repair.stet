@@ -52,11 +52,7 @@ pub data Stale {}
 pub fn Repair.apply_to(self, edit current: Plan) -> List<Change> {
   claim current.is_same_workshop(old current)
   claim if succeeds { @proposed.is_kept_by(current, @standing) }
-  claim if succeeds { keeps_panels(old current, current) }
-  claim every at, entry in (old current).entries {
-    if @standing.has(entry.paper.id) { current.entries[at].outcome == entry.outcome }
-  }
-
+  claim if succeeds { @keeps_panels(old current, current) }
   claim if succeeds {
     every change: Change {
       result.has(change)
@@ -80,9 +76,12 @@ pub fn Repair.apply_to(self, edit current: Plan) -> List<Change> {
   @changes.filter(change => current.position_of(change.paper_id) is not none)
 }
 
-pub spec fn keeps_panels(before: Plan, after: Plan) -> Bool {
+// Each paper that has a panel, or had one when the repair began, is left as it is.
+pub spec fn Repair.keeps_panels(self, before: Plan, after: Plan) -> Bool {
   after.entries.size == before.entries.size and every at, entry in before.entries {
-    if entry.outcome is :assigned(_) { after.entries[at].outcome == entry.outcome }
+    if entry.outcome is :assigned(_) or @standing.has(entry.paper.id) {
+      after.entries[at].outcome == entry.outcome
+    }
   }
 }
 

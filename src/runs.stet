@@ -281,8 +281,8 @@ fn finish(edit tx: Tx, run_id: Text, answer: Answer) {
 
   // A repair keeps each panel that stands as it's saved, and not just those that it began with.
   claim before stored_plan.save(_, _, saved) {
-    if answer is :repair(_) {
-      any stored_plan.restore(_, _) returned loaded { repair.keeps_panels(loaded, saved) }
+    if answer is :repair(repaired) {
+      any stored_plan.restore(_, _) returned loaded { repaired.keeps_panels(loaded, saved) }
     }
   }
 
