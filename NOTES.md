@@ -1,7 +1,7 @@
 # Notes
 
 ## Open questions
-None.
+- Does a cap or a removal spoil a run's answer if a conflict in the same run would take the extra panel away anyway? The ticket has a conflict count as if it came just afterwards, so here it does, and the run starts again. The other reading would keep the answer, with numbers that count more papers for a reviewer than their cap.
 
 ## Rules that must always hold
 1. Nobody is assigned a paper that they have a conflict with, whether it was found or declared, and whether that was before, during or after the run or the adjustment.
