@@ -4,7 +4,7 @@ large history makes slow. Each has to take about as long as it does alone, and n
 
 It takes about two minutes. Run it as slow/largest.sh says.
 """
-import os, sys
+import os, sys, time
 
 sys.path.append(os.path.dirname(__file__) + "/../test")
 import served
@@ -13,17 +13,15 @@ REVIEWERS = [f"r{i}@u{i}.edu" for i in range(80)]
 
 
 def submits_and_withdraws():
-    author = served.Client(ann.token)
-    return lambda: author.call(204, "DELETE", f"/papers/{author.submit()}")
+    return lambda: ann.call(204, "DELETE", f"/papers/{ann.submit()}")
 
 
 def corrects(field, values):
-    author = served.Client(ann.token)
-    paper = author.submit()
+    paper = ann.submit()
 
     def step():
         values.reverse()
-        author.correct(paper, **{field: values[0]})
+        ann.correct(paper, **{field: values[0]})
 
     return step
 
@@ -33,20 +31,22 @@ def corrects_title():
 
 
 def declares_and_retracts(paper):
-    reviewer = served.Client(rae.token)
-    return lambda: [reviewer.call(204, method, f"/papers/{paper}/conflict") for method in ("PUT", "DELETE")]
+    return lambda: [rae.call(204, method, f"/papers/{paper}/conflict") for method in ("PUT", "DELETE")]
 
 
 def timed_run(name, route, steps, within, period=0):
-    """Every paper starts without reviewers, so that each run has as much to save."""
+    """Every paper starts without reviewers, so that each run has as much to save. Returns its time."""
     print(name, flush=True)
     chair.call(204, "PATCH", "/assignments", {"papers": [{"paper_id": 1 + at, "reviewers": []} for at in range(400)]})
     with served.meanwhile(steps, period):
-        return chair.run(route, within)
+        began = time.time()
+        chair.run(route, within)
+        return time.time() - began
 
 
 with served.server() as chair:
     ann, rae = served.sign_up("ann@mit.edu"), served.sign_up(REVIEWERS[0])
+    ann.timeout = rae.timeout = 300  # Their requests wait while a run saves its answer.
     served.add_reviewers(REVIEWERS, 17)
     served.add_papers(400)
     served.sql(f"""

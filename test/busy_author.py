@@ -7,8 +7,8 @@ REVIEWERS = [f"r{i}@u{i}.edu" for i in range(100)]
 rng = random.Random(1)
 
 
-def change_coauthors(client, paper):
-    client.correct(paper, coauthors=[f"bo@u{i}.edu" for i in rng.sample(range(100), 50)])
+def change_coauthors(paper):
+    ann.correct(paper, coauthors=[f"bo@u{i}.edu" for i in rng.sample(range(100), 50)])
 
 
 def check_table():
@@ -16,7 +16,7 @@ def check_table():
     # No request can show the table and the authors at one moment.
     assert served.sql("""
         select count(*) from assignment join paper on id = paper_id
-        where 'bo@' || split_part(reviewer, '@', 2) = any(authors)""") == "0\n"
+        where 'bo@' || split_part(reviewer, '@', 2) = any(authors)""") == "0"
     table = chair.call(200, "GET", "/assignments")
     assert all(row["paper_id"] in hers and row["reason"] == "late_conflict" for row in table["unassigned"])
     panels = {row["paper_id"]: row["reviewers"] for row in table["assigned"] if row["paper_id"] not in hers}
@@ -30,7 +30,7 @@ with served.server() as chair:
     ann = served.sign_up("ann@mit.edu")
     hers = [ann.submit() for _ in range(5)]
 
-    with served.meanwhile([functools.partial(change_coauthors, served.Client(ann.token), paper) for paper in hers]):
+    with served.meanwhile([functools.partial(change_coauthors, paper) for paper in hers]):
         chair.run("/runs", within=30)
         panels = check_table()
         chair.run("/repairs", within=30)

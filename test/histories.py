@@ -4,66 +4,13 @@
 There are always 1,000 reviewers, and by default 200 papers. Pass PAPERS for another number. The
 reviewers and the papers are put straight into the database, to save time.
 """
-import collections, concurrent.futures, json, os, random, subprocess, sys, time
-import urllib.error, urllib.request
+import collections, concurrent.futures, random, sys
+import served
+from served import CHAIR, sql
 
 PAPERS = int(sys.argv[1]) if sys.argv[1:] else 200
-CHAIR, PASSWORD = "chair@workshop.org", "a long password"
 REVIEWERS = [CHAIR] + [f"r{i}@r{i}.edu" for i in range(1, 1000)]
-rng, token = random.Random(1), ""
-
-
-def call(status, method, path, body=None):
-    headers = {"content-type": "application/json"}
-    if token:
-        headers["authorization"] = "Bearer " + token
-    data = None if body is None else json.dumps(body, separators=(",", ":")).encode()
-    request = urllib.request.Request(os.environ["URL"] + path, data, headers, method=method)
-    began = time.time()
-    try:
-        reply = urllib.request.urlopen(request, timeout=60)
-    except urllib.error.HTTPError as refusal:
-        reply = refusal
-    text = reply.read()
-    if time.time() - began > 1:
-        print(f"  {method} {path}: {time.time() - began:.1f} s", flush=True)
-    assert reply.status == status, f"{method} {path}: {reply.status} {text}"
-    return json.loads(text) if "json" in reply.headers.get("content-type", "") else text
-
-
-class Refused(Exception):
-    pass
-
-
-def sql(script):
-    command = ["psql", os.environ["DATABASE_URL"], "-qAt", "-v", "ON_ERROR_STOP=1", "-f-"]
-    done = subprocess.run(command, input=script, text=True, capture_output=True)
-    if done.returncode:
-        raise Refused(done.stderr)
-    return done.stdout
-
-
-def wait_for(look, seconds=600):
-    deadline = time.time() + seconds
-    while not (found := look()):
-        assert time.time() < deadline, "timed out"
-        time.sleep(0.1)
-    return found
-
-
-def is_up():
-    try:
-        return urllib.request.urlopen(os.environ["URL"] + "/healthz").status == 200
-    except OSError:
-        return False
-
-
-def add_reviewers():
-    sql(f"""
-        insert into st_member (id, name, login_name, stamp)
-          select address, address, address, '' from unnest(array{REVIEWERS[1:]}) address;
-        insert into person select id, name from st_member where role = 0;
-        insert into reviewer (address, load_cap) select address, 2000 from person""")
+rng = random.Random(1)
 
 
 def add_papers(papers):
@@ -77,7 +24,7 @@ def add_papers(papers):
 
 def empty_workshop():
     sql("delete from paper")
-    call(204, "DELETE", "/history")
+    chair.call(204, "DELETE", "/history")
 
 
 def import_history(works):
@@ -86,19 +33,17 @@ def import_history(works):
     for authors in works:
         more = 20 + sum(len(author) + 3 for author in authors)
         if size + more > 4_000_000:
-            call(204, "POST", "/history", {"papers": batch})
+            chair.call(204, "POST", "/history", {"papers": batch})
             batch, size = [], 0
         batch.append({"authors": authors})
         size += more
-    call(204, "POST", "/history", {"papers": batch})
+    chair.call(204, "POST", "/history", {"papers": batch})
 
 
 def run():
     """Returns the table that a run leaves."""
-    path = f"/runs/{call(202, 'POST', '/runs')['id']}"
-    wait_for(lambda: call(200, "GET", path)["status"] != "running")
-    assert call(200, "GET", path)["status"] == "done"
-    return call(200, "GET", "/assignments")
+    chair.run("/runs", within=600)
+    return chair.call(200, "GET", "/assignments")
 
 
 def one_large_collaboration():
@@ -109,7 +54,7 @@ def one_large_collaboration():
         empty_workshop()
         for step in order:
             step()
-        call(200, "GET", "/assignments")
+        chair.call(200, "GET", "/assignments")
         assert [paper["reason"] for paper in run()["unassigned"]] == ["too_few_reviewers"] * 30
 
 
@@ -131,7 +76,7 @@ def panels_in(table):
 def database_refuses_work(reviewer, author):
     try:
         sql(f"insert into past_author values ('new', '{reviewer}'), ('new', '{author}')")
-    except Refused as refusal:
+    except served.Refused as refusal:
         return "no_past_coauthor" in str(refusal)
     return False
 
@@ -142,7 +87,7 @@ def settle_on_small_history():
     sql("vacuum analyze past_author")
     for _ in range(12):
         import_history([["ann@mit.edu", f"{rng.random()}@cmu.edu"]])
-        call(200, "GET", "/bids")
+        chair.call(200, "GET", "/bids")
 
 
 def check_conflicts(papers, works, add_history):
@@ -157,8 +102,8 @@ def check_conflicts(papers, works, add_history):
     settle_on_small_history()
     add_history()
     kept = {paper: panel for paper, panel in before.items() if panel <= free[paper]}
-    assert panels_in(call(200, "GET", "/assignments")) == kept
-    assert sql("select count(*) from assignment") == f"{3 * len(kept)}\n"
+    assert panels_in(chair.call(200, "GET", "/assignments")) == kept
+    assert sql("select count(*) from assignment") == str(3 * len(kept))
 
     panels = panels_in(run())
     print(f"  {len(kept)} panels were kept, and a run fills {len(panels)}", flush=True)
@@ -167,7 +112,7 @@ def check_conflicts(papers, works, add_history):
 
     shown, page = [], {"next": ""}
     while page.get("next") is not None:
-        page = call(200, "GET", "/bids?after=" + page["next"])
+        page = chair.call(200, "GET", "/bids?after=" + page["next"])
         shown += [paper["conflict"] is None for paper in page["items"]]
     assert shown == [CHAIR in reviewers for reviewers in free]
     check_corrections(papers, works, panels)
@@ -177,7 +122,7 @@ def check_corrections(papers, works, panels):
     """Twelve papers take others' coauthors at once. Just the panels that then have a conflict go."""
     chosen = rng.sample(sorted(panels), min(12, len(panels)))
     corrected = [papers[paper][:1] + rng.choice(papers)[1:] for paper in chosen]
-    correct = lambda paper, authors: call(204, "PATCH", f"/papers/{paper}", {"coauthors": authors[1:]})
+    correct = lambda paper, authors: chair.correct(paper, coauthors=authors[1:])
     with concurrent.futures.ThreadPoolExecutor(12) as pool:
         list(pool.map(correct, chosen, corrected))
 
@@ -210,16 +155,11 @@ def submissions_as_history():
     # The others have authors from so many of those that few reviewers are left.
     for paper in range(1, PAPERS, 2):
         papers[paper][1:51] = [authors[0] for authors in rng.sample(papers[::2], 50)]
-    check_conflicts(papers, papers, lambda: call(204, "POST", "/history/submissions"))
+    check_conflicts(papers, papers, lambda: chair.call(204, "POST", "/history/submissions"))
 
 
-settings = {"CHAIR_EMAIL": CHAIR, "CHAIR_PASSWORD": PASSWORD, "SMTP": "log", "MAIL_FROM": CHAIR}
-with open("server.log", "w") as log:
-    server = subprocess.Popen([os.environ["PROGRAM"]], env=os.environ | settings, stdout=log, stderr=log)
-try:
-    wait_for(is_up)
-    token = call(200, "POST", "/login", {"email": CHAIR, "password": PASSWORD})["token"]
-    add_reviewers()
+with served.server() as chair:
+    served.add_reviewers(REVIEWERS, 2000)
     one_large_collaboration()
 
     # One paper by everyone; several, so that few authors have the same coauthors; and very many by
@@ -228,6 +168,3 @@ try:
     drawn_history(PAPERS * 101, 40, 400, PAPERS * 10)
     drawn_history(200, PAPERS, 100, 100)
     submissions_as_history()
-finally:
-    server.terminate()
-    server.wait()

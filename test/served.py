@@ -1,26 +1,51 @@
-"""Starts the built server for a script, and calls it. It's for scripts to import, and isn't one."""
-import contextlib, http.client, json, os, re, subprocess, threading, time
+"""What the scripts in test/ and slow/ share: it starts the built server, calls it, and reaches its
+database. It knows nothing of the right answers, which each script works out for itself.
+
+It needs PROGRAM, a free PORT and the DATABASE_URL of an empty database, and writes server.log in
+the current folder. It's for scripts to import, and isn't one.
+"""
+import contextlib, http.client, json, os, re, subprocess, threading, time, urllib.request
 from concurrent.futures import ThreadPoolExecutor
 
 CHAIR, PASSWORD = "chair@workshop.org", "a long password"
+this_thread = threading.local()
+
+
+def connection(timeout):
+    """Each thread keeps one open, so that a request's time is the server's and not a handshake's.
+    One that's been idle is replaced, since the server may be about to close it."""
+    if time.time() > getattr(this_thread, "reuse_until", 0):
+        this_thread.connection = http.client.HTTPConnection("127.0.0.1", int(os.environ["PORT"]))
+        this_thread.connection.connect()
+    this_thread.reuse_until = time.time() + 10
+    this_thread.connection.sock.settimeout(timeout)
+    return this_thread.connection
 
 
 class Client:
-    """One caller, on one connection."""
+    """One caller, whom threads may share. Each reply has to come within `timeout` seconds."""
 
-    def __init__(self, token=None):
-        self.token = token
-        self.connection = http.client.HTTPConnection("127.0.0.1", int(os.environ["PORT"]), timeout=300)
+    def __init__(self, token=None, timeout=60):
+        self.token, self.timeout = token, timeout
 
     def call(self, status, method, path, body=None):
+        """Returns the reply's JSON or text, which has to come with this status. A body that's
+        text is sent as it is, and any other as JSON with no spaces. A slow reply's time is printed."""
         headers = {"content-type": "application/json"}
         if self.token:
             headers["authorization"] = "Bearer " + self.token
-        self.connection.request(method, path, None if body is None else json.dumps(body).encode(), headers)
-        reply = self.connection.getresponse()
-        text = reply.read()
+        if body is not None and not isinstance(body, str):
+            body = json.dumps(body, separators=(",", ":"))
+
+        began, opened = time.time(), connection(self.timeout)
+        opened.request(method, path, body and body.encode(), headers)
+        reply = opened.getresponse()
+        text = reply.read().decode("utf-8-sig")
+        if time.time() - began > 1:
+            print(f"  {method} {path}: {time.time() - began:.1f} s", flush=True)
+
         assert reply.status == status, f"{method} {path}: {reply.status} {text}"
-        return json.loads(text) if text else None
+        return json.loads(text) if "json" in reply.getheader("content-type", "") else text
 
     def submit(self):
         return self.call(201, "POST", "/papers", {"title": "On Flows"})["id"]
@@ -29,17 +54,26 @@ class Client:
         self.call(204, "PATCH", f"/papers/{paper}", fields)
 
     def run(self, route, within):
-        """Starts a run or a repair, which has to be done in so many seconds. Returns how many it took."""
+        """Starts a run or a repair, which has to be done in so many seconds, and returns its record."""
         began, path = time.time(), f"/runs/{self.call(202, 'POST', route)['id']}"
         wait_for(lambda: self.call(200, "GET", path)["status"] != "running", within)
-        assert self.call(200, "GET", path)["status"] == "done"
+        run = self.call(200, "GET", path)
+        assert run["status"] == "done", run
         print(f"  {route}: {time.time() - began:.1f} s", flush=True)
-        return time.time() - began
+        return run
+
+
+class Refused(Exception):
+    """The database refused a statement. This has its message."""
 
 
 def sql(script):
+    """Returns the rows as psql prints them, one on each line."""
     command = ["psql", os.environ["DATABASE_URL"], "-qAt", "-v", "ON_ERROR_STOP=1", "-f-"]
-    return subprocess.run(command, input=script, text=True, stdout=subprocess.PIPE, check=True).stdout
+    done = subprocess.run(command, input=script, encoding="utf-8", capture_output=True)
+    if done.returncode:
+        raise Refused(done.stderr)
+    return done.stdout.strip()
 
 
 def wait_for(look, seconds=120):
@@ -52,9 +86,7 @@ def wait_for(look, seconds=120):
 
 def is_up():
     with contextlib.suppress(OSError):
-        connection = Client().connection
-        connection.request("GET", "/healthz")
-        return connection.getresponse().status == 200
+        return urllib.request.urlopen(f"http://127.0.0.1:{os.environ['PORT']}/healthz").status == 200
 
 
 def sign_up(email):

@@ -4,29 +4,14 @@ table against the spec with none of the server's code.
 
 By default it has the size that SPEC.md speaks of. Pass PAPERS REVIEWERS LOAD_CAP for another.
 """
-import collections, csv, io, json, os, random, re, subprocess, sys, time
-import urllib.error, urllib.request
+import collections, csv, io, random, sys, time
 from concurrent.futures import ThreadPoolExecutor
+import served
 
 PAPERS, REVIEWERS, LOAD_CAP = map(int, sys.argv[1:] or (300, 80, 12))
 POINTS = {"eager": 2, "willing": 1, None: 0, "unwilling": -1}
 WEBMAIL = ["gmail.com", "qq.com"]
-PASSWORD = "a long password"
 rng = random.Random(1)
-
-
-def call(token, method, path, body=None):
-    headers = {"content-type": "application/json"}
-    if token:
-        headers["authorization"] = "Bearer " + token
-    data = None if body is None else json.dumps(body).encode()
-    request = urllib.request.Request(os.environ["URL"] + path, data, headers, method=method)
-    try:
-        with urllib.request.urlopen(request, timeout=60) as reply:
-            text = reply.read().decode("utf-8-sig")
-            return json.loads(text) if "json" in reply.headers.get("content-type", "") else text
-    except urllib.error.HTTPError as e:
-        sys.exit(f"{method} {path}: {e.code} {e.read()}")
 
 
 def at_once(step, items):
@@ -35,28 +20,6 @@ def at_once(step, items):
         results = list(pool.map(step, items))
     print(f"{len(results)} times {step.__name__}: {time.time() - began:.1f} s", flush=True)
     return results
-
-
-def wait_for(look, seconds=120):
-    deadline = time.time() + seconds
-    while not (found := look()):
-        assert time.time() < deadline, "timed out"
-        time.sleep(0.05)
-    return found
-
-
-def is_up():
-    try:
-        return urllib.request.urlopen(os.environ["URL"] + "/healthz").status == 200
-    except OSError:
-        return False
-
-
-def sign_up(email):
-    call(None, "POST", "/email-codes", {"email": email})
-    mail = re.compile(re.escape(email) + r".*?\b(\w{4}-\w{4}-\w{4})\b", re.S)
-    code = wait_for(lambda: mail.search(open("server.log").read())).group(1)
-    return call(None, "POST", "/signup", {"email": email, "code": code, "password": PASSWORD})["token"]
 
 
 def people(kind, count):
@@ -86,24 +49,23 @@ def can_be_bettered(panels, points):
     return True
 
 
-def play():
-    chair = call(None, "POST", "/login", {"email": "chair@workshop.org", "password": PASSWORD})["token"]
+def play(chair):
     reviewers, authors = people("reviewer", REVIEWERS), people("author", PAPERS // 25 + 1)
     everyone = reviewers + authors + people("coauthor", PAPERS)
-    tokens = dict(zip(reviewers + authors, at_once(sign_up, reviewers + authors)))
+    clients = dict(zip(reviewers + authors, at_once(served.sign_up, reviewers + authors)))
 
     def list_reviewer(email):
-        call(chair, "POST", "/reviewers", {"email": email, "load_cap": LOAD_CAP})
+        chair.call(201, "POST", "/reviewers", {"email": email, "load_cap": LOAD_CAP})
 
     def submit(names):
         paper = {"title": "On Flows", "coauthors": [name.upper() for name in names[1:]]}
-        return call(tokens[names[0]], "POST", "/papers", paper)["id"], names
+        return clients[names[0]].call(201, "POST", "/papers", paper)["id"], names
 
     def bid(pair):
-        call(tokens[pair[0]], "PUT", f"/papers/{pair[1]}/bid", {"bid": bids[pair]})
+        clients[pair[0]].call(204, "PUT", f"/papers/{pair[1]}/bid", {"bid": bids[pair]})
 
     def declare(pair):
-        call(tokens[pair[0]], "PUT", f"/papers/{pair[1]}/conflict")
+        clients[pair[0]].call(204, "PUT", f"/papers/{pair[1]}/conflict")
 
     at_once(list_reviewer, reviewers)
     drafts = [[authors[i % len(authors)]] + rng.sample(everyone, 3) for i in range(PAPERS)]
@@ -115,7 +77,7 @@ def play():
     at_once(declare, declared)
 
     history = [rng.sample(everyone, 3) for _ in range(PAPERS * 2)]
-    call(chair, "POST", "/history", {"papers": [{"authors": names} for names in history]})
+    chair.call(204, "POST", "/history", {"papers": [{"authors": names} for names in history]})
     wrote_together = {(a, b) for names in history for a in names for b in names}
 
     def has_conflict(reviewer, paper):
@@ -132,12 +94,10 @@ def play():
         if not has_conflict(reviewer, paper):
             points[paper][reviewer] = POINTS[bids.get((reviewer, paper))]
 
-    path = f"/runs/{call(chair, 'POST', '/runs')['id']}"
-    wait_for(lambda: call(chair, "GET", path)["status"] != "running")
-    run = call(chair, "GET", path)
+    run = chair.run("/runs", within=120)
     print(run)
 
-    rows = list(csv.DictReader(io.StringIO(call(chair, "GET", "/assignments.csv"))))
+    rows = list(csv.DictReader(io.StringIO(chair.call(200, "GET", "/assignments.csv"))))
     assert [int(row["paper_id"]) for row in rows] == sorted(papers)
     panels = {
         int(row["paper_id"]): {row[f"reviewer_{i}"] for i in (1, 2, 3)}
@@ -153,17 +113,5 @@ def play():
     assert not can_be_bettered(panels, points)
 
 
-settings = {
-    "CHAIR_EMAIL": "chair@workshop.org",
-    "CHAIR_PASSWORD": PASSWORD,
-    "SMTP": "log",
-    "MAIL_FROM": "papers@workshop.org",
-}
-with open("server.log", "w") as log:
-    server = subprocess.Popen([os.environ["PROGRAM"]], env=os.environ | settings, stdout=log, stderr=log)
-try:
-    wait_for(is_up)
-    play()
-finally:
-    server.terminate()
-    server.wait()
+with served.server() as chair:
+    play(chair)
