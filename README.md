@@ -124,3 +124,11 @@ A *plan* is the server's working copy of the papers, the reviewers and who has w
 - The webmail list. It has to match the database's copy, and have nothing that's named as a university or a government body is. A provider that both lack causes extra conflicts.
 - That an author or a reviewer gets the same replies from every route whatever the assignments are. That a correction takes as long whatever they are, in a scene and, by slow/timing.py, on the built server.
 - Which texts count as addresses, confirming an address, who may use each route, the conflicts that a reviewer is shown, changes that race, runs that crash or fail, and that the largest papers fit the server's limits. So do histories in which nearly every reviewer has written with nearly every author.
+
+## Running the checks
+`stet prove` proves the claims, and `stet test --scripts` runs the tests and the scripts in test/. The scripts in slow/ take up to eight minutes each, so they're run by hand, one at a time, on an idle machine. They need Python 3 and psql. Each needs an empty folder and an empty database, which these lines give it if `DATABASE_URL` isn't set. Run them from the project's top, after `stet build`:
+
+    project=$PWD
+    for script in "$project"/slow/*; do
+      (cd "$(mktemp -d)" && PROGRAM="$project/tmp/main" PORT=8090 "$project/kit/bin/with-database" "$script") || echo "$script failed"
+    done

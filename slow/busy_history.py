@@ -2,7 +2,7 @@
 """Authors and reviewers keep changing things, while the built server does runs and repairs that a
 large history makes slow. Each has to take about as long as it does alone, and no request may fail.
 
-It takes about two minutes. Run it as slow/largest.sh says.
+It takes about two minutes. README.md says how to run it.
 """
 import os, sys, time
 

@@ -1,7 +1,7 @@
 #!/usr/bin/env python3
 """An author times her corrections, to find out who reviews her papers and whether anyone does.
 
-It needs an idle machine, and takes about eight minutes. Run it as slow/largest.sh says.
+It needs an idle machine, and takes about eight minutes. README.md says how to run it.
 """
 import os, random, sys, time
 

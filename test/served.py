@@ -9,6 +9,7 @@ from concurrent.futures import ThreadPoolExecutor
 
 CHAIR, PASSWORD = "chair@workshop.org", "a long password"
 this_thread = threading.local()
+process = None  # the server's, once it has started
 
 
 def connection(timeout):
@@ -59,7 +60,7 @@ class Client:
         wait_for(lambda: self.call(200, "GET", path)["status"] != "running", within)
         run = self.call(200, "GET", path)
         assert run["status"] == "done", run
-        print(f"  {route}: {time.time() - began:.1f} s", flush=True)
+        print(f"  {route}: {time.time() - began:.1f} s, {run}", flush=True)
         return run
 
 
@@ -113,6 +114,19 @@ def add_papers(count):
           from person, generate_series(1, {count}) n where address = '{CHAIR}'""")
 
 
+def stored_panels():
+    """Returns the body of an adjustment that sets every paper to the reviewers that it has."""
+    return sql("""
+        select json_build_object('papers', json_agg(json_build_object(
+          'paper_id', id, 'reviewers', array(select reviewer from assignment where paper_id = paper.id))))
+        from paper""")
+
+
+def peak_kb():
+    """Returns the most memory that the server has had."""
+    return int(re.search(r"VmHWM:\s*(\d+)", open(f"/proc/{process.pid}/status").read()).group(1))
+
+
 @contextlib.contextmanager
 def meanwhile(steps, period=0):
     """Repeats each step in a thread of its own, once in each period if it can. None may fail."""
@@ -136,12 +150,16 @@ def meanwhile(steps, period=0):
 @contextlib.contextmanager
 def server():
     """Gives the chair's client."""
+    global process
     settings = {"CHAIR_EMAIL": CHAIR, "CHAIR_PASSWORD": PASSWORD, "SMTP": "log", "MAIL_FROM": CHAIR}
     with open("server.log", "w") as log:
         process = subprocess.Popen([os.environ["PROGRAM"]], env=os.environ | settings, stdout=log, stderr=log)
     try:
         wait_for(is_up)
         yield Client(Client().call(200, "POST", "/login", {"email": CHAIR, "password": PASSWORD})["token"])
+    except Exception:
+        print("The server's log ends:\n", *open("server.log").readlines()[-5:], sep="", flush=True)
+        raise
     finally:
         process.terminate()
         process.wait()

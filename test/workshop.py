@@ -95,7 +95,6 @@ def play(chair):
             points[paper][reviewer] = POINTS[bids.get((reviewer, paper))]
 
     run = chair.run("/runs", within=120)
-    print(run)
 
     rows = list(csv.DictReader(io.StringIO(chair.call(200, "GET", "/assignments.csv"))))
     assert [int(row["paper_id"]) for row in rows] == sorted(papers)
