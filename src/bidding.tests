@@ -89,10 +89,9 @@ test "a reviewer in any department of an author's institution has a conflict, ho
 
     _ = scenes.run_until_done(chair)
     expect scenes.outcomes_shown(chair) == ["c p s"]
-    expect chair.patch(
-      "/assignments",
-      `{"papers":[{"paper_id":1,"reviewers":["rae@ee.mit.edu","p@pku.edu.cn","s@summit.edu"]}]}`,
-    ).status() == 409
+    expect scenes.patch_assignments(chair, [(1, "rae@ee.mit.edu p@pku.edu.cn s@summit.edu")])
+        .status()
+      == 409
   })
 }
 

@@ -1,55 +1,32 @@
-// A reviewer goes by their first letter.
 import json
 import sql
 import tasks
 import server/scenarios { TestClient, anonymous, kill }
 import ./database
 import ./scenes {
-  add_reviewer, changes_shown, conflicts_shown, log_in_chair, old_panels_shown, outcomes_shown,
-  patch_coauthors, post_history, post_paper, put_bid, run_until_done, sign_up, with_server,
+  Workshop, changes_shown, conflicts_shown, log_in_chair, old_panels_shown, patch_coauthors,
+  post_history, post_paper, put_bid, run_until_done, sign_up, with_server,
 }
 
 with scenarios
 
-data Trial {
-  chair: TestClient,
-  ann: TestClient,
-  rae: TestClient,
-  sam: TestClient,
-  tom: TestClient,
-  uma: TestClient,
-}
-
-// Ann has submitted paper 1, with a typo in its title.
-fn Trial.new() -> Trial {
-  (chair, ann) = (log_in_chair(), sign_up("ann@mit.edu"))
+// Ann has submitted paper 1, with a typo in its title. Rae, Sam, Tom and Uma review.
+fn workshop_with_a_typo() -> Workshop {
+  workshop = Workshop(papers: 0, load_caps: [2, 2, 2, 2], emails: scenes.rae_to_wes)
   paper = `{"title":"On Flwos","abstract":"We study flows.","coauthors":["bo@cmu.edu"]}`
-  expect ann.post("/papers", paper).int_at("id") == 1
-
-  Trial {
-    chair,
-    ann,
-    rae: add_reviewer(chair, "rae@eth.ch", 2),
-    sam: add_reviewer(chair, "sam@ox.ac.uk", 2),
-    tom: add_reviewer(chair, "tom@inria.fr", 2),
-    uma: add_reviewer(chair, "uma@kth.se", 2),
-  }
+  expect workshop.author.post("/papers", paper).int_at("id") == 1
+  workshop
 }
 
 const as_submitted: Str = `{"id":1,"title":"On Flwos","abstract":"We study flows.","authors":["ann@mit.edu","bo@cmu.edu"],"coauthors_removed":0}`
 
-fn Trial.paper(self) -> Text { @ann.get("/papers").json_at("items.0") }
-
-fn Trial.give_to_rae_sam_and_tom(self, paper: Int) {
-  panel: List<Text> = ["rae@eth.ch", "sam@ox.ac.uk", "tom@inria.fr"]
-  change = json.object().put("paper_id", paper).put("reviewers", panel).finish()
-  expect @chair.patch("/assignments", `{"papers":[` + change + "]}").status() == 204
-}
+fn first_paper(workshop: Workshop) -> Text { workshop.author.get("/papers").json_at("items.0") }
 
 test "a corrected paper keeps its id, bids, conflicts and reviewers, and shows everywhere" {
   with_server(() => {
-    trial = Trial()
-    Trial { chair, ann, rae, uma, .. } = trial
+    workshop = workshop_with_a_typo()
+    (chair, ann) = (workshop.chair, workshop.author)
+    (rae, uma) = (workshop.reviewer("r"), workshop.reviewer("u"))
     expect put_bid(rae, 1, "eager").status() == 204
     expect uma.put("/papers/1/conflict", "").status() == 204
     _ = run_until_done(chair)
@@ -57,12 +34,12 @@ test "a corrected paper keeps its id, bids, conflicts and reviewers, and shows e
     expect ann.patch("/papers/1", `{"title":"On Flows"}`).status() == 204
     kill()
     scenarios.start([])
-    expect trial.paper() == as_submitted.replace("Flwos", "Flows")
+    expect first_paper(workshop) == as_submitted.replace("Flwos", "Flows")
     expect rae.get("/bids").text_at("items.0.title") == "On Flows"
     expect rae.get("/bids").text_at("items.0.bid") == "eager"
     expect conflicts_shown(uma) == ["declared"]
     expect chair.get("/assignments").text_at("assigned.0.title") == "On Flows"
-    expect outcomes_shown(chair) == ["r s t"]
+    expect workshop.outcomes() == ["r s t"]
     expect chair.get("/assignments.csv").body.lines()[1]
       == `"1","On Flows","rae@eth.ch","sam@ox.ac.uk","tom@inria.fr",""`
 
@@ -72,9 +49,9 @@ test "a corrected paper keeps its id, bids, conflicts and reviewers, and shows e
       == `["ann@mit.edu","cy@yale.edu","bo@cmu.edu"]`
 
     expect chair.patch("/papers/1", `{"abstract":"","coauthors":[]}`).status() == 204
-    expect trial.paper()
+    expect first_paper(workshop)
       == `{"id":1,"title":"On Flows","abstract":"","authors":["ann@mit.edu"],"coauthors_removed":2}`
-    expect outcomes_shown(chair) == ["r s t"]
+    expect workshop.outcomes() == ["r s t"]
     expect rae.get("/bids").text_at("items.0.bid") == "eager"
     expect conflicts_shown(uma) == ["declared"]
   })
@@ -82,27 +59,27 @@ test "a corrected paper keeps its id, bids, conflicts and reviewers, and shows e
 
 test "a correction leaves an unassigned paper's reason and old panel alone" {
   with_server(() => {
-    trial = Trial()
-    trial.give_to_rae_sam_and_tom(1)
-    expect trial.sam.put("/papers/1/conflict", "").status() == 204
-    expect trial.ann.patch("/papers/1", `{"title":"On Flows"}`).status() == 204
-    expect outcomes_shown(trial.chair) == ["late_conflict"]
-    expect old_panels_shown(trial.chair) == ["r s t"]
+    workshop = workshop_with_a_typo()
+    expect workshop.adjust([(1, "r s t")]).status() == 204
+    workshop.declare("s", 1)
+    expect workshop.author.patch("/papers/1", `{"title":"On Flows"}`).status() == 204
+    expect workshop.outcomes() == ["late_conflict"]
+    expect old_panels_shown(workshop.chair) == ["r s t"]
 
-    _ = run_until_done(trial.chair, "/repairs")
-    expect outcomes_shown(trial.chair) == ["r t u"]
-    expect changes_shown(trial.chair, 1) == ["1: +u -s"]
+    _ = run_until_done(workshop.chair, "/repairs")
+    expect workshop.outcomes() == ["r t u"]
+    expect changes_shown(workshop.chair, 1) == ["1: +u -s"]
   })
 }
 
 test "to anyone but its submitter and the chair, a paper to correct is as if it weren't there" {
   with_server(() => {
-    trial = Trial()
+    workshop = workshop_with_a_typo()
     bo = sign_up("bo@cmu.edu")
     for body in [`{"title":"Mine"}`, `{}`, `{"title":" "}`] {
-      missing = trial.ann.patch("/papers/2", body)
-      expect missing.status() == 404 and trial.chair.patch("/papers/2", body).status() == 404
-      for other in [bo, trial.rae] {
+      missing = workshop.author.patch("/papers/2", body)
+      expect missing.status() == 404 and workshop.chair.patch("/papers/2", body).status() == 404
+      for other in [bo, workshop.reviewer("r")] {
         refused = other.patch("/papers/1", body)
         expect refused.status() == 404 and refused.body == missing.body
       }
@@ -110,16 +87,16 @@ test "to anyone but its submitter and the chair, a paper to correct is as if it 
       expect anonymous().patch("/papers/1", body).status() == 401
     }
 
-    expect trial.paper() == as_submitted
+    expect first_paper(workshop) == as_submitted
   })
 }
 
 test "a correction that's refused or empty changes nothing" {
   with_server(() => {
-    trial = Trial()
-    trial.give_to_rae_sam_and_tom(1)
+    workshop = workshop_with_a_typo()
+    expect workshop.adjust([(1, "r s t")]).status() == 204
     too_many = List.filled_by(101, at => "a{at}@yale.edu")
-    expect patch_coauthors(trial.ann, 1, too_many).status() == 400
+    expect patch_coauthors(workshop.author, 1, too_many).status() == 400
     for (body, status) in [
       (`{"title":"New","coauthors":["J. Doe"]}`, 400),
       (`{"title":" ","abstract":"New"}`, 400),
@@ -129,49 +106,50 @@ test "a correction that's refused or empty changes nothing" {
       (`{"title":null}`, 204),
       (`{"abstract":null,"coauthors":null}`, 204),
     ] {
-      expect trial.ann.patch("/papers/1", body).status() == status
-      expect trial.paper() == as_submitted and outcomes_shown(trial.chair) == ["r s t"]
+      expect workshop.author.patch("/papers/1", body).status() == status
+      expect first_paper(workshop) == as_submitted and workshop.outcomes() == ["r s t"]
     }
   })
 }
 
 test "taking a coauthor off ends their conflicts, and leaves the last run's outcome alone" {
   with_server(() => {
-    trial = Trial()
-    Trial { chair, ann, .. } = trial
+    workshop = workshop_with_a_typo()
+    (chair, ann) = (workshop.chair, workshop.author)
     expect ann.delete("/papers/1").status() == 204
     expect post_paper(ann, ["di@eth.ch", "ed@ox.ac.uk"]).int_at("id") == 2
-    expect put_bid(trial.uma, 2, "unwilling").status() == 204
+    expect put_bid(workshop.reviewer("u"), 2, "unwilling").status() == 204
     first = run_until_done(chair)
     expect (first.int_at("assigned"), first.int_at("unassigned")) == (0, 1)
 
     expect patch_coauthors(ann, 2, []).status() == 204
-    expect outcomes_shown(chair) == ["too_few_reviewers"] and conflicts_shown(trial.rae) == ["none"]
+    expect workshop.outcomes() == ["too_few_reviewers"]
+      and conflicts_shown(workshop.reviewer("r")) == ["none"]
     _ = run_until_done(chair, "/repairs")
-    expect outcomes_shown(chair) == ["r s t"]
+    expect workshop.outcomes() == ["r s t"]
     expect chair.get("/runs/1").body == first.body
   })
 }
 
 test "a new coauthor who brings any kind of conflict takes that paper alone from its reviewers" {
   with_server(() => {
-    trial = Trial()
-    Trial { chair, ann, .. } = trial
+    workshop = workshop_with_a_typo()
+    (chair, ann) = (workshop.chair, workshop.author)
     expect post_paper(ann).int_at("id") == 2
-    for paper in 1..=2 { trial.give_to_rae_sam_and_tom(paper) }
+    for paper in 1..=2 { expect workshop.adjust([(paper, "r s t")]).status() == 204 }
     expect post_history(chair, ["sam@ox.ac.uk", "cy@yale.edu"]).status() == 204
     expect post_history(chair, ["cy@yale.edu", "ed@yale.edu"]).status() == 204
 
     // Uma isn't on the panel, and a coauthor's coauthor is no conflict.
     expect patch_coauthors(ann, 1, ["uma@kth.se", "ed@yale.edu"]).status() == 204
-    expect outcomes_shown(chair) == ["r s t", "r s t"]
+    expect workshop.outcomes() == ["r s t", "r s t"]
 
     coauthor: Text = each("Sam@ox.ac.uk", "di@cs.ox.ac.uk", "cy@yale.edu")
     expect patch_coauthors(each(ann, chair), 1, ["bo@cmu.edu", coauthor]).status() == 204
-    expect outcomes_shown(chair) == ["late_conflict", "r s t"]
+    expect workshop.outcomes() == ["late_conflict", "r s t"]
     expect patch_coauthors(ann, 1, ["di@eth.ch"]).status() == 204
     expect patch_coauthors(ann, 1, [coauthor]).status() == 204
-    expect outcomes_shown(chair) == ["late_conflict", "r s t"]
+    expect workshop.outcomes() == ["late_conflict", "r s t"]
     expect old_panels_shown(chair) == ["r s t"]
 
     _ = run_until_done(chair, "/repairs")
@@ -181,58 +159,59 @@ test "a new coauthor who brings any kind of conflict takes that paper alone from
 
 test "a correction changes nothing in the history, and takes on no deleted paper's conflict" {
   with_server(() => {
-    trial = Trial()
-    Trial { chair, ann, .. } = trial
+    workshop = workshop_with_a_typo()
+    (chair, ann) = (workshop.chair, workshop.author)
     expect post_paper(ann).int_at("id") == 2
-    expect trial.uma.put("/papers/2/conflict", "").status() == 204
+    workshop.declare("u", 2)
     expect ann.delete("/papers/2").status() == 204
 
     expect patch_coauthors(ann, 1, ["rae@eth.ch"]).status() == 204
     expect chair.post("/history/submissions", "").status() == 204
     expect patch_coauthors(ann, 1, ["sam@ox.ac.uk"]).status() == 204
     expect patch_coauthors(ann, 1, []).status() == 204
-    expect [trial.rae, trial.sam, trial.uma].flat_map(conflicts_shown)
+    expect ["r", "s", "u"].flat_map(name => conflicts_shown(workshop.reviewer(name)))
       == ["past_coauthor", "none", "none"]
   })
 }
 
 test "an author's replies are the same whether or not their correction takes a panel away" {
   with_server(() => {
-    trial = Trial()
-    if each(false, true) { trial.give_to_rae_sam_and_tom(1) }
-    reply = patch_coauthors(trial.ann, 1, ["di@eth.ch"])
+    workshop = workshop_with_a_typo()
+    if each(false, true) { expect workshop.adjust([(1, "r s t")]).status() == 204 }
+    reply = patch_coauthors(workshop.author, 1, ["di@eth.ch"])
     expect reply.status() == 204 and reply.body == ""
-    expect trial.paper() == as_submitted.replace("bo@cmu.edu", "di@eth.ch").replace(":0", ":1")
+    expect first_paper(workshop)
+      == as_submitted.replace("bo@cmu.edu", "di@eth.ch").replace(":0", ":1")
   })
 }
 
 test "corrections of different fields that are sent at once are all kept, as is a bid" {
   with_server(() => {
-    trial = Trial()
+    workshop = workshop_with_a_typo()
     scenarios.set_peer("sql", :slow(20ms))
     statuses = tasks.map_index(4, i => match i {
-      0 => trial.ann.patch("/papers/1", `{"title":"On Flows"}`).status()
-      1 => trial.chair.patch("/papers/1", `{"abstract":""}`).status()
-      2 => patch_coauthors(trial.ann, 1, []).status()
-      else => put_bid(trial.rae, 1, "eager").status()
+      0 => workshop.author.patch("/papers/1", `{"title":"On Flows"}`).status()
+      1 => workshop.chair.patch("/papers/1", `{"abstract":""}`).status()
+      2 => patch_coauthors(workshop.author, 1, []).status()
+      else => put_bid(workshop.reviewer("r"), 1, "eager").status()
     })
 
     expect statuses == [204, 204, 204, 204]
-    expect trial.paper()
+    expect first_paper(workshop)
       == `{"id":1,"title":"On Flows","abstract":"","authors":["ann@mit.edu"],"coauthors_removed":1}`
-    expect trial.rae.get("/bids").text_at("items.0.bid") == "eager"
+    expect workshop.reviewer("r").get("/bids").text_at("items.0.bid") == "eager"
   })
 }
 
 test "a correction that's repeated under its idempotency key isn't made again" {
   with_server(() => {
-    trial = Trial()
-    keyed = trial.ann.with_header("idempotency-key", "the first correction")
+    workshop = workshop_with_a_typo()
+    keyed = workshop.author.with_header("idempotency-key", "the first correction")
     expect keyed.patch("/papers/1", `{"title":"On Cuts"}`).status() == 204
-    expect trial.ann.patch("/papers/1", `{"title":"On Flwos"}`).status() == 204
+    expect workshop.author.patch("/papers/1", `{"title":"On Flwos"}`).status() == 204
     expect keyed.patch("/papers/1", `{"title":"On Cuts"}`).status() == 204
     expect keyed.patch("/papers/1", `{"title":"On Paths"}`).status() == 409
-    expect trial.paper() == as_submitted
+    expect first_paper(workshop) == as_submitted
   })
 }
 

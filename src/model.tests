@@ -266,8 +266,7 @@ fn take_step(edit model: Model, clients: Clients, edit rng: random.Rng) {
       wanted.papers[at] = Paper { ..paper, panel, reason, old_panel: [] }
       is_allowed = wanted.is_within_caps() and not panel.any(one => model.has_conflict(one, paper))
 
-      change = json.object().put("paper_id", id).put("reviewers", panel).finish()
-      status = clients.chair.patch("/assignments", `{"papers":[` + change + "]}").status()
+      status = scenes.patch_assignments(clients.chair, [(id, panel.join(" "))]).status()
       expect status == if is_allowed { 204 } else { 409 }
       if is_allowed { model = wanted }
     }

@@ -264,16 +264,11 @@ test "a new coauthor during a run takes away the panel that it chose, or that st
   })
 }
 
-// Papers A and B are 1 and 2. Rae, Sam and Tom are eager for both, and Uma hasn't bid.
+// Rae, Sam and Tom are eager for both papers, and Uma hasn't bid.
 fn three_eager_of_four() -> Workshop {
-  Workshop { chair, author, .. } = Workshop(papers: 2, load_caps: [])
-  emails = ["rae@eth.ch", "sam@ox.ac.uk", "tom@inria.fr", "uma@kth.se"]
-  reviewers = emails.map(email => scenes.add_reviewer(chair, email, 2))
-  for eager in reviewers[..3] {
-    for paper in 1..=2 { expect put_bid(eager, paper, "eager").status() == 204 }
-  }
-
-  Workshop { chair, author, reviewers }
+  workshop = Workshop(papers: 2, load_caps: [2, 2, 2, 2], emails: scenes.rae_to_wes)
+  workshop.bid("r s t", "eager", [1, 2])
+  workshop
 }
 
 // Returns the `assigned`, `unassigned` and `total_bid` of a run, which has to end as done.
@@ -329,11 +324,10 @@ test "a cap or a removal that spoils a run's answer starts it again, with or wit
   })
 }
 
-// B has Rae, Sam and Tom when the repair begins.
+// Paper 2 has Rae, Sam and Tom when the repair begins.
 fn repair_while_sam_declares(paper: Int) -> Workshop {
   workshop = three_eager_of_four()
-  panel = `{"papers":[{"paper_id":2,"reviewers":["rae@eth.ch","sam@ox.ac.uk","tom@inria.fr"]}]}`
-  expect workshop.chair.patch("/assignments", panel).status() == 204
+  expect workshop.adjust([(2, "r s t")]).status() == 204
   during_run(workshop, "/repairs", () => {
     expect workshop.reviewers[1].put("/papers/{paper}/conflict", "").status() == 204
   })

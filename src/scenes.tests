@@ -100,33 +100,67 @@ pub fn post_history(chair: TestClient, authors: [Text]) -> Reply {
   chair.post("/history", `{"papers":[` + json.object().put("authors", authors).finish() + "]}")
 }
 
-// Papers 1, 2 and so on by ann@mit.edu, and the reviewers a@a.edu, b@b.edu and so on.
-pub data Workshop { chair: TestClient, author: TestClient, reviewers: List<TestClient> }
+// Scenes name a reviewer by the first letter of their address, which no two of these share.
+const a_to_h: List<Text> = [
+  "a@a.edu", "b@b.edu", "c@c.edu", "d@d.edu", "e@e.edu", "f@f.edu", "g@g.edu", "h@h.edu",
+]
 
-pub fn Workshop.new(papers: Int, load_caps: [Int]) -> Workshop {
-  (chair, author) = (log_in_chair(), sign_up("ann@mit.edu"))
-  for id in 1..=papers { expect post_paper(author).int_at("id") == id }
+pub const rae_to_wes: List<Text> = [
+  "rae@eth.ch", "sam@ox.ac.uk", "tom@inria.fr", "uma@kth.se", "vic@tum.de", "wes@cmu.edu",
+]
 
-  var reviewers = List<TestClient>()
-  for i, load_cap in load_caps {
-    reviewers.push(add_reviewer(chair, email_of("abcdefgh"[i..i + 1]), load_cap))
-  }
-
-  Workshop { chair, author, reviewers }
+// A name is one of those letters, or else a whole address.
+fn email_of(name: Str) -> Text {
+  if name.has('@') { return name }
+  (a_to_h + rae_to_wes).first_where(email => email[..1] == name) else panic("no such reviewer")
 }
-
-fn email_of(letter: Str) -> Text { "{letter}@{letter}.edu" }
 
 data Adjustment is json.Json { paper_id: Int, reviewers: List<Text> }
 
-// Each change is a paper's id and its reviewers' letters, as in (1, "a b c").
-pub fn Workshop.adjust(self, changes: [(Int, Str)]) -> Reply {
-  papers = changes.map(((paper_id, letters)) => {
-    Adjustment { paper_id, reviewers: letters.words().map(email_of) }
+// Each change is a paper's id and its reviewers' names, as in (1, "a b rae@gmail.com").
+pub fn patch_assignments(chair: TestClient, changes: [(Int, Str)]) -> Reply {
+  papers = changes.map(((paper_id, names)) => {
+    Adjustment { paper_id, reviewers: names.words().map(email_of) }
   })
 
-  @chair.patch("/assignments", json.object().put("papers", papers).finish())
+  chair.patch("/assignments", json.object().put("papers", papers).finish())
 }
+
+// The author is ann@mit.edu. The reviewers are in the order of their ids, and of `emails`.
+pub data Workshop {
+  chair: TestClient,
+  author: TestClient,
+  reviewers: List<TestClient>,
+  emails: List<Text>,
+}
+
+// The author has submitted papers 1, 2 and so on, and there's a confirmed reviewer for each cap.
+pub fn Workshop.new(papers: Int, load_caps: [Int], emails: [Text] = a_to_h) -> Workshop {
+  (chair, author) = (log_in_chair(), sign_up("ann@mit.edu"))
+  for id in 1..=papers { expect post_paper(author).int_at("id") == id }
+
+  reviewers = List.filled_by(load_caps.size, at => add_reviewer(chair, emails[at], load_caps[at]))
+  Workshop { chair, author, reviewers, emails: emails[..load_caps.size] }
+}
+
+pub fn Workshop.reviewer(self, name: Str) -> TestClient {
+  @reviewers[@emails.find(email_of(name)) else panic("they aren't in this workshop")]
+}
+
+// Each of these reviewers places this bid on each of these papers.
+pub fn Workshop.bid(self, names: Str, level: Str, papers: [Int]) {
+  for name in names.words() {
+    for paper in papers {
+      expect put_bid(@reviewer(name), paper, level).status() == 204
+    }
+  }
+}
+
+pub fn Workshop.declare(self, name: Str, paper: Int) {
+  expect @reviewer(name).put("/papers/{paper}/conflict", "").status() == 204
+}
+
+pub fn Workshop.adjust(self, changes: [(Int, Str)]) -> Reply { patch_assignments(@chair, changes) }
 
 // Returns, for each paper in order, its reviewers' letters or the reason that it has none.
 pub fn Workshop.outcomes(self) -> List<Text> { outcomes_shown(@chair) }

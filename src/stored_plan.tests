@@ -209,10 +209,7 @@ test "the database itself refuses each kind of found conflict, whichever side of
 
     // A shared webmail domain is no conflict, and nor is a coauthor's coauthor.
     expect post_history(workshop.chair, ["di@ucl.ac.uk", "ann@mit.edu"]).status() == 204
-    expect workshop.chair.patch(
-      "/assignments",
-      `{"papers":[{"paper_id":1,"reviewers":["a@a.edu","b@b.edu","rae@gmail.com"]}]}`,
-    ).status() == 204
+    expect workshop.adjust([(1, "a b rae@gmail.com")]).status() == 204
     expect workshop.outcomes() == ["a b r"]
   })
 }
