@@ -5,8 +5,8 @@ import ./addresses { address }
 import ./bids { Bid }
 import ./conflicts { Paper, Reviewer }
 import ./scenes {
-  Workshop, changes_shown, old_panels_shown, post_history, post_paper, rae_to_wes, run_until_done,
-  with_server,
+  Workshop, changes_shown, numbers_in, old_panels_shown, post_history, post_paper, rae_to_wes,
+  run_until_done, with_server,
 }
 
 // The proof says that an answer which passes the audit is right. This says that the solver's does.
@@ -60,13 +60,6 @@ test "a repair is stale if the chair's adjustment was saved just after it read t
 
 // ## Repairs through the server
 
-// Returns its `assigned`, `unassigned` and `total_bid`.
-fn repair(workshop: Workshop) -> (Int, Int, Int) {
-  run = run_until_done(workshop.chair, "/repairs")
-  expect run.text_at("kind") == "repair" and run.json_at("is_best") == "true"
-  (run.int_at("assigned"), run.int_at("unassigned"), run.int_at("total_bid"))
-}
-
 fn repair_after_a_late_conflict() -> Workshop {
   workshop = Workshop(papers: 2, load_caps: [2, 2, 2, 2, 2], emails: rae_to_wes)
   for paper in 1..=2 { expect workshop.adjust([(paper, "r s t")]).status() == 204 }
@@ -80,12 +73,12 @@ fn repair_after_a_late_conflict() -> Workshop {
   expect workshop.chair.get("/assignments").json_at("unassigned.0.old_panel")
     == json.encode(rae_to_wes[..3])
 
-  expect repair(workshop) == (2, 0, 1)
+  expect numbers_in(run_until_done(workshop.chair, "/repairs")) == (2, 0, 1)
   expect workshop.outcomes() == ["s t u", "r s t"]
   expect workshop.chair.get("/runs/1/changes").body
     == `{"papers":[{"paper_id":1,"added":["uma@kth.se"],"dropped":["rae@eth.ch"]}]}`
 
-  expect repair(workshop) == (2, 0, 1)
+  expect numbers_in(run_until_done(workshop.chair, "/repairs")) == (2, 0, 1)
   expect workshop.outcomes() == ["s t u", "r s t"]
   expect workshop.chair.get("/runs/2/changes").body == `{"papers":[]}`
   workshop
@@ -103,7 +96,7 @@ test "old members come back after a late conflict and after a dropout, and the c
     expect chair.delete("/reviewers/2").status() == 204
     expect old_panels_shown(chair) == ["s t u", "r s t"]
 
-    expect repair(workshop) == (2, 0, 5)
+    expect numbers_in(run_until_done(workshop.chair, "/repairs")) == (2, 0, 5)
     expect workshop.outcomes() == ["t u v", "r t u"]
     expect changes_shown(chair, 3) == ["1: +v -s", "2: +u -s"]
 
@@ -119,12 +112,12 @@ test "a repair leaves a panel alone even if a swap would cover another paper" wi
     expect workshop.adjust([(1, "r s t")]).status() == 204
     expect workshop.adjust([(2, "s t u")]).status() == 204
     workshop.declare("r", 1)
-    expect repair(workshop) == (1, 1, 0)
+    expect numbers_in(run_until_done(workshop.chair, "/repairs")) == (1, 1, 0)
     expect workshop.outcomes() == ["reviewers_full", "s t u"]
     expect old_panels_shown(workshop.chair) == ["r s t"]
 
     expect workshop.chair.patch("/reviewers/4", `{"load_cap":2}`).status() == 204
-    expect repair(workshop) == (2, 0, 0)
+    expect numbers_in(run_until_done(workshop.chair, "/repairs")) == (2, 0, 0)
     expect workshop.outcomes() == ["s t u", "s t u"]
     expect changes_shown(workshop.chair, 2) == ["1: +u -r"]
   })
@@ -136,7 +129,7 @@ test "covering a paper comes before bringing an old member back" with scenarios 
     expect workshop.adjust([(1, "r s t")]).status() == 204
     workshop.declare("r", 1)
     expect post_paper(workshop.author, ["bo@inria.fr", "cy@kth.se", "di@tum.de"]).status() == 201
-    expect repair(workshop) == (2, 0, 0)
+    expect numbers_in(run_until_done(workshop.chair, "/repairs")) == (2, 0, 0)
     expect workshop.outcomes() == ["t u v", "r s w"]
     expect changes_shown(workshop.chair, 1) == ["1: +u v -r s", "2: +r s w -"]
   })
@@ -149,7 +142,7 @@ test "old members come before bids in a repair, and count for nothing in a fresh
     workshop.bid("r s t u", "eager", [2])
     expect workshop.adjust([(1, "r s t")]).status() == 204
     expect post_history(workshop.chair, ["rae@eth.ch", "ann@mit.edu"]).status() == 204
-    expect repair(workshop) == (1, 1, 0)
+    expect numbers_in(run_until_done(workshop.chair, "/repairs")) == (1, 1, 0)
     expect workshop.outcomes() == ["s t u", "reviewers_full"]
     expect old_panels_shown(workshop.chair) == [""]
 
@@ -172,7 +165,7 @@ test "a repair tries a paper that the chair cleared, which has no old panel" wit
     expect workshop.outcomes() == ["r s t", "cleared_by_chair", "awaiting_run"]
     expect old_panels_shown(workshop.chair) == ["", ""]
 
-    expect repair(workshop) == (2, 1, 8)
+    expect numbers_in(run_until_done(workshop.chair, "/repairs")) == (2, 1, 8)
     expect workshop.outcomes() == ["r s t", "t u v", "too_few_reviewers"]
     expect changes_shown(workshop.chair, 1) == ["2: +t u v -"]
   })
@@ -186,7 +179,7 @@ test "an old member who has retracted their conflict comes back, and the paper i
     expect workshop.adjust([(1, "r s t")]).status() == 204
     workshop.declare("r", 1)
     expect workshop.reviewer("r").delete("/papers/1/conflict").status() == 204
-    expect repair(workshop) == (1, 0, 0)
+    expect numbers_in(run_until_done(workshop.chair, "/repairs")) == (1, 0, 0)
     expect changes_shown(workshop.chair, 1) == ["1: + -"]
   })
 }
@@ -194,7 +187,7 @@ test "an old member who has retracted their conflict comes back, and the paper i
 test "only the chair starts a repair, reads its changes or records a dropout" with scenarios {
   with_server(() => {
     workshop = Workshop(papers: 1, load_caps: [1, 1, 1], emails: rae_to_wes)
-    expect repair(workshop) == (1, 0, 0)
+    expect numbers_in(run_until_done(workshop.chair, "/repairs")) == (1, 0, 0)
     for other in [workshop.author, workshop.reviewer("r")] {
       expect other.post("/repairs", "").status() == 403
       expect other.get("/runs/1/changes").status() == 403

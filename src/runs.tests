@@ -2,28 +2,14 @@ import json
 import random
 import sql
 import tasks
-import server/scenarios { Reply, becomes_true, kill }
+import server/scenarios { becomes_true, kill }
 import server/test_db
 import ./scenes {
-  Workshop, changes_shown, old_panels_shown, patch_coauthors, post_history, post_paper,
-  post_reviewer, put_bid, with_server,
+  Workshop, changes_shown, ended_run, numbers_in, run_until_done, start_run, old_panels_shown,
+  patch_coauthors, post_history, post_paper, post_reviewer, put_bid, with_server,
 }
 
 with scenarios
-
-fn start_run(workshop: Workshop, route: Str = "/runs") -> Int {
-  reply = workshop.chair.post(route, "")
-  expect reply.status() == 202 and reply.text_at("status") == "running"
-  expect reply.text_at("kind") == if route == "/runs" { "fresh" } else { "repair" }
-  reply.int_at("id")
-}
-
-fn ended_run(workshop: Workshop, id: Int) -> Reply {
-  expect becomes_true(5m, () => workshop.chair.get("/runs/{id}").text_at("status") != "running")
-  workshop.chair.get("/runs/{id}")
-}
-
-fn run_to_end(workshop: Workshop) -> Reply { ended_run(workshop, start_run(workshop)) }
 
 test "a run assigns the highest total bid within the caps, and records its outcome" {
   with_server(() => {
@@ -38,10 +24,9 @@ test "a run assigns the highest total bid within the caps, and records its outco
     }
 
     expect workshop.adjust([(1, "a b c")]).status() == 204
-    run = run_to_end(workshop)
+    run = run_until_done(workshop.chair)
     expect workshop.outcomes() == ["a b d", "a b c"]
-    expect run.text_at("status") == "done" and run.json_at("is_best") == "true"
-    expect (run.int_at("assigned"), run.int_at("unassigned"), run.int_at("total_bid")) == (2, 0, 3)
+    expect numbers_in(run) == (2, 0, 3)
 
     for other in [workshop.author, workshop.reviewers[0]] {
       expect other.post("/runs", "").status() == 403 and other.get("/runs").status() == 403
@@ -62,7 +47,7 @@ test "a run passes over every kind of conflict, however eager, and anyone unconf
       for eager in workshop.reviewers[..4] { expect put_bid(eager, paper, "eager").status() == 204 }
     }
 
-    expect run_to_end(workshop).int_at("unassigned") == 1
+    expect run_until_done(workshop.chair).int_at("unassigned") == 1
     expect workshop.outcomes() == ["e f g", "too_few_reviewers"]
   })
 }
@@ -71,11 +56,11 @@ test "a paper that there's no room for is covered by the next run, once the caps
   with_server(() => {
     workshop = Workshop(papers: 2, load_caps: [1, 2, 2])
     expect put_bid(workshop.reviewers[0], 2, "willing").status() == 204
-    _ = run_to_end(workshop)
+    _ = run_until_done(workshop.chair)
     expect workshop.outcomes() == ["reviewers_full", "a b c"]
 
     expect workshop.chair.patch("/reviewers/1", `{"load_cap":2}`).status() == 204
-    _ = run_to_end(workshop)
+    _ = run_until_done(workshop.chair)
     expect workshop.outcomes() == ["a b c", "a b c"]
     expect workshop.chair.get("/runs").int_at("items.0.id") == 2
   })
@@ -89,14 +74,14 @@ test "a run that keeps failing blocks other changes, until it's recorded as fail
       _ = db.execute("alter table bid rename to lost_bid")
     }
 
-    id = start_run(workshop, each("/runs", "/repairs"))
+    id = start_run(workshop.chair, each("/runs", "/repairs"))
     expect workshop.chair.post("/runs", "").status() == 409
     expect workshop.chair.post("/repairs", "").status() == 409
     expect workshop.adjust([(1, "a b c")]).status() == 409
     expect workshop.chair.post("/reviewers/1/dropout", "").status() == 409
     expect workshop.chair.get("/runs/{id}/changes").status() == 404
 
-    expect ended_run(workshop, id).text_at("status") == "failed"
+    expect ended_run(workshop.chair, id).text_at("status") == "failed"
     expect workshop.chair.get("/runs/{id}/changes").status() == 404
     expect workshop.outcomes() == ["awaiting_run"]
     expect workshop.adjust([(1, "a b c")]).status() == 204
@@ -106,10 +91,10 @@ test "a run that keeps failing blocks other changes, until it's recorded as fail
 test "a run outlasts a crash" {
   with_server(() => {
     workshop = Workshop(papers: 1, load_caps: [1, 1, 1])
-    id = start_run(workshop, each("/runs", "/repairs"))
+    id = start_run(workshop.chair, each("/runs", "/repairs"))
     kill()
     scenarios.start([])
-    expect ended_run(workshop, id).text_at("status") == "done"
+    expect ended_run(workshop.chair, id).text_at("status") == "done"
     expect workshop.outcomes() == ["a b c"]
   })
 }
@@ -117,7 +102,7 @@ test "a run outlasts a crash" {
 test "a job that's tried again after its run is done changes nothing, even if it then gives up" {
   with_server(() => {
     workshop = Workshop(papers: 1, load_caps: [1, 1, 1])
-    done = run_to_end(workshop)
+    done = run_until_done(workshop.chair)
     expect workshop.adjust([(1, "")]).status() == 204
 
     scenarios.allow_wrong_statements()
@@ -142,27 +127,37 @@ test "a conflict that's declared during a run is kept to, whenever it comes" {
 
     // A slow database spreads the run out, so that the delays fall before, in and after it.
     scenarios.set_peer("sql", :slow(20ms))
-    id = start_run(workshop)
+    id = start_run(workshop.chair)
     scenarios.wait(100ms * each(0..12))
     expect workshop.reviewers[0].put("/papers/1/conflict", "").status() == 204
-    expect ended_run(workshop, id).text_at("status") == "done"
+    expect ended_run(workshop.chair, id).text_at("status") == "done"
     expect workshop.outcomes() == ["b c d"] or workshop.outcomes() == ["late_conflict"]
   })
 }
 
-fn during_run(workshop: Workshop, route: Str, step: fn()) {
-  during_run_held_by("lock table past_author", workshop, route, step)
+// Where a run is held up. A lock on a table does that, and would hold up any request that uses the
+// table too, so there are two places at which it reads. Both come after the run has its snapshot.
+type Hold =
+  | reading_history  // Meanwhile, nobody can import history, correct coauthors or list their bids.
+  | reading_bids     // Meanwhile, nobody can bid or withdraw a paper.
+  | saving           // The run has the plan to itself, so every change to the plan waits.
+
+fn Hold.lock(self) -> sql.Statement {
+  match self {
+    :reading_history => "lock table past_author"
+    :reading_bids => "lock table bid"
+    :saving => "lock table old_seat in share mode"
+  }
 }
 
-fn during_run_held_by(lock: sql.Statement, workshop: Workshop, route: Str, step: fn()) {
+// Starts a run, and takes the step after it has taken in the workshop and before it ends.
+fn during_run(workshop: Workshop, route: Str, hold: Hold = :reading_history, step: fn()) {
   var patient = test_db.of_scene()
   patient.idle_transaction_timeout = none
-
-  // The lock holds the run up once it has its snapshot, which the step then comes too late for.
   with db.Pool = db.new_pool(), db.Db = patient {
     db.transaction_no_retry(tx => {
-      _ = tx.execute_and_count(lock)
-      _ = start_run(workshop, route)
+      _ = tx.execute_and_count(hold.lock())
+      _ = start_run(workshop.chair, route)
       scenarios.wait(1s)
       step()
     })
@@ -179,7 +174,7 @@ test "a conflict that's retracted before a run ends doesn't cost the paper its n
       expect workshop.reviewers[0].delete("/papers/1/conflict").status() == 204
     })
 
-    expect ended_run(workshop, 1).text_at("status") == "done"
+    expect ended_run(workshop.chair, 1).text_at("status") == "done"
     expect workshop.outcomes() == ["a b c"]
   })
 }
@@ -197,7 +192,7 @@ test "a repair neither uses nor undoes the loss of a panel, even to a conflict t
       }
     })
 
-    expect ended_run(workshop, 1).int_at("assigned") == 1
+    expect ended_run(workshop.chair, 1).int_at("assigned") == 1
     expect workshop.outcomes() == ["reviewers_full", "late_conflict"]
     expect old_panels_shown(workshop.chair) == ["", "b c d"]
     expect changes_shown(workshop.chair, 1).is_empty()
@@ -213,7 +208,7 @@ test "a fresh run fills a paper that loses its panel meanwhile, if it has chosen
       expect workshop.reviewers[0].put("/papers/1/conflict", "").status() == 204
     })
 
-    expect ended_run(workshop, 1).text_at("status") == "done"
+    expect ended_run(workshop.chair, 1).text_at("status") == "done"
     expect workshop.outcomes() == ["b c d"]
   })
 }
@@ -226,7 +221,7 @@ test "a repair passes over a paper that's withdrawn or submitted while it runs" 
       expect post_paper(workshop.author).status() == 201
     })
 
-    expect ended_run(workshop, 1).text_at("status") == "done"
+    expect ended_run(workshop.chair, 1).text_at("status") == "done"
     expect workshop.outcomes() == ["a b c", "awaiting_run"]
     expect changes_shown(workshop.chair, 1) == ["2: +a b c -"]
   })
@@ -240,7 +235,7 @@ test "a title that's corrected during a run is in the table that the run leaves"
       expect workshop.chair.get("/runs/1").text_at("status") == "running"
     })
 
-    expect ended_run(workshop, 1).text_at("status") == "done"
+    expect ended_run(workshop.chair, 1).text_at("status") == "done"
     expect workshop.chair.get("/assignments").text_at("assigned.0.title") == "On Cuts"
   })
 }
@@ -254,11 +249,11 @@ test "a new coauthor during a run takes away the panel that it chose, or that st
 
     // The correction reads the history, so the run is held up at the bids.
     coauthor: Text = each("bo@a.edu", "cy@yale.edu")
-    during_run_held_by("lock table bid", workshop, each("/runs", "/repairs"), () => {
+    during_run(workshop, each("/runs", "/repairs"), hold: :reading_bids, () => {
       expect patch_coauthors(workshop.author, 1, [coauthor]).status() == 204
     })
 
-    expect ended_run(workshop, 1).text_at("status") == "done"
+    expect ended_run(workshop.chair, 1).text_at("status") == "done"
     expect workshop.outcomes() == ["late_conflict"]
     expect old_panels_shown(workshop.chair) == ["a b c"]
   })
@@ -271,17 +266,12 @@ fn three_eager_of_four() -> Workshop {
   workshop
 }
 
-// Returns the `assigned`, `unassigned` and `total_bid` of a run, which has to end as done.
-fn numbers_of(workshop: Workshop, id: Int) -> (Int, Int, Int) {
-  run = ended_run(workshop, id)
-  expect run.text_at("status") == "done"
-  (run.int_at("assigned"), run.int_at("unassigned"), run.int_at("total_bid"))
-}
-
 test "a conflict during a fresh run costs that paper alone its panel" {
   with_server(() => {
     workshop = three_eager_of_four()
-    during_run_held_by("lock table bid", workshop, "/runs", () => {
+
+    // The correction reads the history, so the run is held up at the bids.
+    during_run(workshop, "/runs", hold: :reading_bids, () => {
       reply = if each(true, false) {
         patch_coauthors(workshop.author, 1, ["di@eth.ch"])
       } else {
@@ -291,11 +281,11 @@ test "a conflict during a fresh run costs that paper alone its panel" {
       expect reply.status() == 204
     })
 
-    expect numbers_of(workshop, 1) == (2, 0, 12)
+    expect numbers_in(ended_run(workshop.chair, 1)) == (2, 0, 12)
     expect workshop.outcomes() == ["late_conflict", "r s t"]
     expect old_panels_shown(workshop.chair) == ["r s t"]
 
-    _ = scenes.run_until_done(workshop.chair, "/repairs")
+    _ = run_until_done(workshop.chair, "/repairs")
     expect workshop.outcomes() == ["s t u", "r s t"]
     expect changes_shown(workshop.chair, 2) == ["1: +u -r"]
   })
@@ -319,7 +309,7 @@ test "a cap or a removal that spoils a run's answer starts it again, with or wit
       expect reply.status() == 204
     })
 
-    expect numbers_of(workshop, 1) == (2, 0, if is_removed { 8 } else { 10 })
+    expect numbers_in(ended_run(workshop.chair, 1)) == (2, 0, if is_removed { 8 } else { 10 })
     expect old_panels_shown(workshop.chair).is_empty()
   })
 }
@@ -332,7 +322,7 @@ fn repair_while_sam_declares(paper: Int) -> Workshop {
     expect workshop.reviewers[1].put("/papers/{paper}/conflict", "").status() == 204
   })
 
-  expect numbers_of(workshop, 1) == (2, 0, 12)
+  expect numbers_in(ended_run(workshop.chair, 1)) == (2, 0, 12)
   expect changes_shown(workshop.chair, 1) == ["1: +r s t -"]
   expect old_panels_shown(workshop.chair) == ["r s t"]
   workshop
@@ -349,7 +339,7 @@ test "a conflict with a paper that a repair fills is as if it had come just afte
     workshop = repair_while_sam_declares(1)
     expect workshop.outcomes() == ["late_conflict", "r s t"]
 
-    _ = scenes.run_until_done(workshop.chair, "/repairs")
+    _ = run_until_done(workshop.chair, "/repairs")
     expect workshop.outcomes() == ["r t u", "r s t"]
     expect changes_shown(workshop.chair, 2) == ["1: +u -s"]
   })
@@ -388,11 +378,13 @@ fn runs_with_conflicts(come_during: Bool) -> List<Text> {
       }
 
       route: Str = if id % 3 == 1 { "/runs" } else { "/repairs" }
-      during_run_held_by("lock table bid", workshop, route, () => {
+
+      // Imports and corrections use the history, so the run is held up at the bids.
+      during_run(workshop, route, hold: :reading_bids, () => {
         if come_during { bring_conflicts(workshop, edit rng) }
       })
 
-      numbers = numbers_of(workshop, id)
+      numbers = numbers_in(ended_run(workshop.chair, id))
       if not come_during { bring_conflicts(workshop, edit rng) }
       seen.push("{numbers} {chair.get("/runs/{id}/changes").body} {chair.get("/assignments").body}")
       expect chair.delete("/history").status() == 204
@@ -438,12 +430,12 @@ test "whatever an author or a reviewer keeps doing, a slow run is done in about 
     // Saving the answer now takes seconds, as it does with a large history.
     scenarios.set_peer("sql", :slow(200ms))
     began = Clock.monotonic()
-    expect ended_run(workshop, start_run(workshop, route)).text_at("status") == "done"
+    expect ended_run(workshop.chair, start_run(workshop.chair, route)).text_at("status") == "done"
     alone = Clock.monotonic() - began
     expect workshop.adjust([(1, ""), (2, "")]).status() == 204
 
     deadline = Clock.monotonic() + alone * 5
-    _ = start_run(workshop, route)
+    _ = start_run(workshop.chair, route)
     var turn = 0
     while run_statuses() != ["done", "done"] {
       expect Clock.monotonic() < deadline
@@ -462,12 +454,7 @@ test "requests wait for a run that's slow to save, and then see its answer" {
     // The run is held up as it writes, and there are more requests than the server has connections.
     statuses = tasks.map_index(21, i => {
       if i == 0 {
-        during_run_held_by(
-          "lock table old_seat in share mode",
-          workshop,
-          "/runs",
-          () => scenarios.wait(1m),
-        )
+        during_run(workshop, "/runs", hold: :saving, () => scenarios.wait(1m))
         return 204
       }
 
@@ -480,7 +467,7 @@ test "requests wait for a run that's slow to save, and then see its answer" {
     })
 
     expect statuses.all(status => status == 204)
-    expect numbers_of(workshop, 1) == (3, 0, 0)
+    expect numbers_in(ended_run(workshop.chair, 1)) == (3, 0, 0)
     expect test_db.rows("select distinct paper_id from assignment") == [["3"]]
     expect old_panels_shown(workshop.chair) == ["a b c", "a b c"]
   })

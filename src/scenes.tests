@@ -88,11 +88,36 @@ pub fn conflicts_shown(reviewer: TestClient) -> List<Text> {
   shown.at("items").items().map(paper => Text(paper.at("conflict").opt_text() else "none"))
 }
 
-// Returns a run that has ended as done.
+// Starts a fresh run, or a repair if the route is "/repairs", and returns its id.
+pub fn start_run(chair: TestClient, route: Str = "/runs") -> Int {
+  reply = chair.post(route, "")
+  expect reply.status() == 202 and reply.text_at("status") == "running"
+  expect reply.text_at("kind") == kind_of(route)
+  reply.int_at("id")
+}
+
+fn kind_of(route: Str) -> Text {
+  if route == "/runs" { "fresh" } else { "repair" }
+}
+
+// Waits for a run to end, whether as done or as failed, and returns it.
+pub fn ended_run(chair: TestClient, id: Int, patience: Duration = 5m) -> Reply {
+  expect becomes_true(patience, () => chair.get("/runs/{id}").text_at("status") != "running")
+  chair.get("/runs/{id}")
+}
+
+// Both of those, for a run that has to be done.
 pub fn run_until_done(chair: TestClient, route: Str = "/runs") -> Reply {
-  path = "/runs/{chair.post(route, "").int_at("id")}"
-  expect becomes_true(1m, () => chair.get(path).text_at("status") == "done")
-  chair.get(path)
+  run = ended_run(chair, start_run(chair, route), patience: 1m)
+  expect run.text_at("status") == "done" and run.text_at("kind") == kind_of(route)
+  run
+}
+
+// Returns the `assigned`, `unassigned` and `total_bid` of a run, which has to be done. A scene's
+// workshop is small, so the run also has to have found the best.
+pub fn numbers_in(run: Reply) -> (Int, Int, Int) {
+  expect run.text_at("status") == "done" and run.json_at("is_best") == "true"
+  (run.int_at("assigned"), run.int_at("unassigned"), run.int_at("total_bid"))
 }
 
 // Imports one past paper.
