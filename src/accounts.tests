@@ -1,5 +1,5 @@
 import json
-import server/scenarios { anonymous, wait }
+import server/scenarios { anonymous, as_user, wait }
 import ./scenes { mailed_code, post_login, post_sign_up, with_server }
 
 with scenarios
@@ -8,6 +8,20 @@ test "the chair logs in with the password from the settings, and no other" {
   with_server(() => {
     expect post_login("chair@workshop.org").text_at("token") != ""
     expect post_login("chair@workshop.org", "another password").status() == 401
+  })
+}
+
+test "a new password in the settings does nothing, and a new address adds a second chair" {
+  with_server(() => {
+    _ = scenes.three_eager_of_four()
+    scenarios.start(["CHAIR_PASSWORD=another password"])
+    expect post_login("chair@workshop.org").status() == 200
+    expect post_login("chair@workshop.org", "another password").status() == 401
+
+    scenarios.start(["CHAIR_PASSWORD={scenes.password}", "CHAIR_EMAIL=co@workshop.org"])
+    for email in ["chair@workshop.org", "co@workshop.org"] {
+      expect as_user(email).with_login(post_login(email)).get("/assignments").status() == 200
+    }
   })
 }
 

@@ -1,7 +1,7 @@
 import server/scenarios
 import ./scenes {
-  add_reviewer, conflicts_shown, log_in_chair, post_paper, post_reviewer, put_bid, sign_up,
-  with_server,
+  add_reviewer, conflicts_shown, numbers_in, run_until_done, three_eager_of_four, log_in_chair,
+  post_paper, post_reviewer, put_bid, sign_up, with_server,
 }
 
 with scenarios
@@ -72,6 +72,41 @@ test "a declared conflict outlasts being removed and listed again" {
   })
 }
 
+test "bids outlast being removed and listed again, and count in a run" {
+  with_server(() => {
+    workshop = three_eager_of_four()
+    (chair, rae) = (workshop.chair, workshop.reviewer("r"))
+    expect chair.delete("/reviewers/1").status() == 204
+    expect rae.get("/bids").status() == 403
+
+    expect post_reviewer(chair, "rae@eth.ch", 2).status() == 201
+    for at in 0..2 { expect rae.get("/bids").text_at("items.{at}.bid") == "eager" }
+    expect numbers_in(run_until_done(chair)) == (2, 0, 12)
+    expect workshop.outcomes() == ["r s t", "r s t"]
+  })
+}
+
+test "a bid that's placed despite a conflict is saved, and counts once the conflict is retracted" {
+  with_server(() => {
+    workshop = three_eager_of_four()
+    (chair, uma) = (workshop.chair, workshop.reviewer("u"))
+    workshop.declare("u", 1)
+    workshop.bid("u", "eager", [1])
+    expect uma.get("/bids").text_at("items.0.bid") == "eager"
+    expect conflicts_shown(uma) == ["declared", "none"]
+
+    workshop.bid("r", "unwilling", [1])
+    expect numbers_in(run_until_done(chair)) == (2, 0, 9)
+    expect workshop.outcomes() == ["r s t", "r s t"]
+
+    expect uma.delete("/papers/1/conflict").status() == 204
+    expect numbers_in(run_until_done(chair, "/repairs")) == (2, 0, 9)
+    expect workshop.outcomes() == ["r s t", "r s t"]
+    expect numbers_in(run_until_done(chair)) == (2, 0, 12)
+    expect workshop.outcomes() == ["s t u", "r s t"]
+  })
+}
+
 test "a reviewer in any department of an author's institution has a conflict, however eager" {
   with_server(() => {
     chair = log_in_chair()
@@ -87,7 +122,7 @@ test "a reviewer in any department of an author's institution has a conflict, ho
       expect conflicts_shown(add_reviewer(chair, stranger)) == ["none"]
     }
 
-    _ = scenes.run_until_done(chair)
+    _ = run_until_done(chair)
     expect scenes.outcomes_shown(chair) == ["c p s"]
     expect scenes.patch_assignments(chair, [(1, "rae@ee.mit.edu p@pku.edu.cn s@summit.edu")])
         .status()

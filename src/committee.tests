@@ -1,3 +1,4 @@
+import json
 import tasks
 import server/scenarios
 import server/test_db
@@ -15,6 +16,22 @@ test "a listed reviewer is confirmed once they've signed up" {
     _ = sign_up("rae@eth.ch")
     expect chair.get("/reviewers").json_at("items.0.is_confirmed") == "true"
     expect post_reviewer(chair, "rae@eth.ch", 4).status() == 409
+  })
+}
+
+test "reviewers come a hundred at a time, in the order that they were listed" {
+  with_server(() => {
+    chair = scenes.three_eager_of_four().chair
+    for i in 0..=96 {
+      expect post_reviewer(chair, "r{i}@u{i}.edu", 2).status() == 201
+    }
+
+    first = chair.get("/reviewers")
+    expect first.int_at("items.size") == 100 and first.text_at("items.0.email") == "rae@eth.ch"
+    last = chair.get("/reviewers?after={first.text_at("next")}")
+    expect last.json_at("items")
+      == `[{"id":101,"email":"r96@u96.edu","load_cap":2,"is_confirmed":false}]`
+    expect json.parse(last.body).at("next").opt_text() is none
   })
 }
 

@@ -5,8 +5,8 @@ import tasks
 import server/scenarios { becomes_true, kill }
 import server/test_db
 import ./scenes {
-  Workshop, changes_shown, ended_run, numbers_in, run_until_done, start_run, old_panels_shown,
-  patch_coauthors, post_history, post_paper, post_reviewer, put_bid, with_server,
+  Workshop, three_eager_of_four, changes_shown, ended_run, numbers_in, run_until_done, start_run,
+  old_panels_shown, patch_coauthors, post_history, post_paper, post_reviewer, put_bid, with_server,
 }
 
 with scenarios
@@ -259,13 +259,6 @@ test "a new coauthor during a run takes away the panel that it chose, or that st
   })
 }
 
-// Rae, Sam and Tom are eager for both papers, and Uma hasn't bid.
-fn three_eager_of_four() -> Workshop {
-  workshop = Workshop(papers: 2, load_caps: [2, 2, 2, 2], emails: scenes.rae_to_wes)
-  workshop.bid("r s t", "eager", [1, 2])
-  workshop
-}
-
 test "a conflict during a fresh run costs that paper alone its panel" {
   with_server(() => {
     workshop = three_eager_of_four()
@@ -311,6 +304,52 @@ test "a cap or a removal that spoils a run's answer starts it again, with or wit
 
     expect numbers_in(ended_run(workshop.chair, 1)) == (2, 0, if is_removed { 8 } else { 10 })
     expect old_panels_shown(workshop.chair).is_empty()
+  })
+}
+
+test "a new bid, a higher cap and the removal of someone it didn't choose don't start a run again" {
+  with_server(() => {
+    workshop = three_eager_of_four()
+    chair = workshop.chair
+    during_run(workshop, "/runs", () => {
+      workshop.bid("r", "unwilling", [1])
+      expect chair.delete("/reviewers/4").status() == 204
+      expect chair.patch("/reviewers/2", `{"load_cap":5}`).status() == 204
+    })
+
+    expect numbers_in(ended_run(chair, 1)) == (2, 0, 12)
+    expect workshop.outcomes() == ["r s t", "r s t"]
+    expect numbers_in(run_until_done(chair, "/repairs")) == (2, 0, 9)
+  })
+}
+
+test "a lower cap doesn't start a run again if a withdrawal has made room for it" {
+  with_server(() => {
+    workshop = three_eager_of_four()
+    during_run(workshop, "/runs", () => {
+      expect workshop.author.delete("/papers/1").status() == 204
+      expect workshop.chair.patch("/reviewers/1", `{"load_cap":1}`).status() == 204
+      expect post_paper(workshop.author).status() == 201
+    })
+
+    expect numbers_in(ended_run(workshop.chair, 1)) == (2, 0, 12)
+    expect workshop.outcomes() == ["r s t", "awaiting_run"]
+  })
+}
+
+test "a dropout during a run is refused, with 404 if nobody has that id" {
+  with_server(() => {
+    workshop = three_eager_of_four()
+    chair = workshop.chair
+    during_run(workshop, "/runs", () => {
+      expect chair.post("/reviewers/99/dropout", "").status() == 404
+      expect chair.post("/reviewers/4/dropout", "").status() == 409
+    })
+
+    expect numbers_in(ended_run(chair, 1)) == (2, 0, 12)
+    for at in 0..4 {
+      expect chair.get("/reviewers").int_at("items.{at}.load_cap") == 2
+    }
   })
 }
 

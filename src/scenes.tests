@@ -168,6 +168,13 @@ pub fn Workshop.new(papers: Int, load_caps: [Int], emails: [Text] = a_to_h) -> W
   Workshop { chair, author, reviewers, emails: emails[..load_caps.size] }
 }
 
+// Rae, Sam and Tom are eager for both papers, and Uma hasn't bid.
+pub fn three_eager_of_four() -> Workshop {
+  workshop = Workshop(papers: 2, load_caps: [2, 2, 2, 2], emails: rae_to_wes)
+  workshop.bid("r s t", "eager", [1, 2])
+  workshop
+}
+
 pub fn Workshop.reviewer(self, name: Str) -> TestClient {
   @reviewers[@emails.find(email_of(name)) else panic("they aren't in this workshop")]
 }
