@@ -12,12 +12,20 @@ limits src/main.stet
   only src/stored_plan may use src/access.confirmed_reviewers, src/access.all_declarations
   only src/committee, src/stored_plan may use src/access.assignments
   only src/stored_plan may use src/access.assignments_to_save, src/access.papers_to_save, src/access.plan_turn
-  only src/runs may use src/access.all_bids, src/access.runs_for_job, src/access.changes_for_job
+  only src/stored_bids may use src/access.all_bids
+  only src/run_job, src/run_queue may use src/access.runs_for_job
+  only src/run_job may use src/access.changes_for_job
+
+  // Only the chair's routes start a run, and only the run reads everyone's bids.
+  only src/runs may use src/run_queue.add
+  only src/main may use src/run_queue.work
+  only src/run_queue may use src/run_job.try_run
+  only src/run_job may use src/stored_bids.load
 
   // Only the chair's routes and the run see who reviews a paper, or who did.
   only src/stored_plan may use src/access.is_assigned, src/access.old_seats
-  only src/assignments, src/runs may use src/stored_plan.load, src/stored_plan.update
-  only src/runs may use src/stored_plan.exclusively
+  only src/assignments, src/run_job may use src/stored_plan.load, src/stored_plan.update
+  only src/run_job may use src/stored_plan.exclusively
   only src/history may use src/stored_plan.release_conflicted_papers
   only src/committee may use src/stored_plan.release_papers_of
   only src/papers may use src/stored_plan.release_if_conflicted

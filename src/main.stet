@@ -20,14 +20,18 @@ import ./bidding
 import ./history
 import ./assignments
 import ./runs
+import ./run_queue
 
 fn add_routes(edit router: http.Router<Text>, sender: Mailer) {
   from sender
 
   router.background(() => sender.send_sign_up_codes())
   router.background(() => sender.send_reset_codes())
+  router.background(run_queue.work)
   accounts.add_routes(edit router)
-  router.with(runs.waiting_options, group => {
+
+  // Authors' and reviewers' changes may have to wait while a run saves its answer.
+  router.with(http.Options { time_limit: run_queue.max_try_time }, group => {
     papers.add_routes(edit group)
     bidding.add_routes(edit group)
   })

@@ -108,7 +108,7 @@ test "a job that's tried again after its run is done changes nothing, even if it
     scenarios.allow_wrong_statements()
     with db.Pool = db.new_pool(), db.Db = test_db.of_scene() {
       if each(false, true) { _ = db.execute("alter table bid rename to lost_bid") }
-      db.transaction(tx => RunQueue {}.add(edit tx, "workshop", "1"))
+      db.transaction(tx => run_queue.add(edit tx, 1))
     }
 
     expect becomes_true(
