@@ -134,6 +134,41 @@ pub fn Plan.unassign(edit self, at: Size, reason: Reason, old_panel: [Address] =
   @entries[at].outcome = :unassigned(reason, copy old_panel)
 }
 
+// Gives each paper its outcome, or leaves it as it is if that's none.
+pub fn Plan.set_outcomes(edit self, outcomes: [Outcome?]) {
+  require outcomes.size == @entries.size
+  claim @is_same_workshop(old self)
+  claim every at, outcome in outcomes {
+    if outcome is some(given) {
+      fails or @entries[at].outcome == given
+    } else {
+      @entries[at].outcome == (old self).entries[at].outcome
+    }
+  }
+
+  // All of the panels that are being replaced go first, or a reviewer who's moving between papers
+  // could be refused as over their cap. Any reason would do, since the next loop overwrites it.
+  for at, outcome in outcomes {
+    if outcome is not none { @unassign(at, :awaiting_run) }
+  }
+
+  for at, outcome in outcomes {
+    invariant every i, each in outcomes {
+      if each is some(given) {
+        i >= at or @entries[i].outcome == given
+      } else {
+        @entries[i].outcome == (old self).entries[i].outcome
+      }
+    }
+
+    match outcome {
+      some(:assigned(panel)) => @assign(at, panel)
+      some(:unassigned(reason, old_panel)) => @unassign(at, reason, old_panel)
+      none => {}
+    }
+  }
+}
+
 pub fn Plan.load_of(self, address: Address) -> Size {
   @entries.count(entry => entry.is_reviewed_by(address))
 }

@@ -2,7 +2,7 @@
 import ./audit
 import ./bids { BidsByReviewer }
 import ./conflicts { Paper, Reviewer }
-import ./plan { Entry, Outcome, Plan, Reason, Refusal }
+import ./plan { Entry, Outcome, Plan, Reason }
 import ./solver { Candidate, Problem }
 import ./addresses { Address }
 
@@ -66,7 +66,7 @@ pub fn fill_holes(current: Plan, start: [Outcome], placed: BidsByReviewer) -> Pr
   })
 
   var proposed = copy current
-  set_outcomes(edit proposed, outcomes) catch _ { fail WrongAnswer {} }
+  proposed.set_outcomes(outcomes) catch _ { fail WrongAnswer {} }
 
   var prices = audit.Prices()
   for at, price in solver.prices_for(problem, solution) { prices[reviewers[at].address] = price }
@@ -130,97 +130,4 @@ fn candidates_for(
   }
 
   candidates
-}
-
-// The chair has lowered a cap, or removed a reviewer, that the proposal relied on.
-pub data Spoiled {}
-
-// The workshop may have changed since the proposal was made. A paper that's been withdrawn is
-// skipped, and one that's new or in `except` is left as it is.
-pub fn Proposal.apply_to(self, edit current: Plan, except: Set<Int> = Set()) {
-  claim current.is_same_workshop(old current)
-  claim if succeeds { @is_kept_by(current, except) }
-  claim every at, entry in (old current).entries {
-    if except.has(entry.paper.id) or @plan.outcome_of(entry.paper.id) is none {
-      current.entries[at].outcome == entry.outcome
-    }
-  }
-
-  // No author or reviewer can make a run start again.
-  claim never fails Refusal.conflict(_, _)
-
-  if not @is_within_caps_of(current) { fail Spoiled {} }
-
-  outcomes: List<Outcome?> = current.entries.map(entry => {
-    if except.has(entry.paper.id) { return none }
-    after_conflicts(current, entry.paper, try @plan.outcome_of(entry.paper.id))
-  })
-
-  set_outcomes(edit current, outcomes)
-}
-
-// This counts a panel that has a conflict too, since that's treated as having come afterwards.
-fn Proposal.is_within_caps_of(self, current: Plan) -> Bool {
-  ids = Set.of(current.entries.map(entry => entry.paper.id))
-  @plan.reviewers.all((address, _) => {
-    load = @plan.entries.count(entry => entry.is_reviewed_by(address) and ids.has(entry.paper.id))
-    load <= (current.reviewers.get(address)?.load_cap else 0)
-  })
-}
-
-fn after_conflicts(current: Plan, paper: Paper, proposed: Outcome) -> Outcome {
-  :assigned(panel) = proposed else return proposed
-  has_conflict = panel.any(member => {
-    current.reviewers.get(member) is some(reviewer) and conflicts.find(reviewer, paper) is not none
-  })
-
-  if has_conflict { :unassigned(:late_conflict, panel) } else { proposed }
-}
-
-// Each of its papers that's still there has the proposed reviewers, or the proposed reason. But if
-// one of those reviewers now has a conflict with it, they're its old panel.
-pub spec fn Proposal.is_kept_by(self, current: Plan, except: Set<Int>) -> Bool {
-  every entry in current.entries {
-    if not except.has(entry.paper.id) and @plan.outcome_of(entry.paper.id) is some(proposed) {
-      if proposed is :assigned(panel)
-          and any member in panel { current.has_conflict(member, entry.paper) } {
-        entry.outcome is :unassigned(:late_conflict, old_panel) and old_panel == panel
-      } else {
-        entry.outcome == proposed
-      }
-    }
-  }
-}
-
-// A paper whose outcome is none is left as it is.
-fn set_outcomes(edit current: Plan, outcomes: [Outcome?]) {
-  require outcomes.size == current.entries.size
-  claim current.is_same_workshop(old current)
-  claim every at, outcome in outcomes {
-    if outcome is some(given) {
-      fails or current.entries[at].outcome == given
-    } else {
-      current.entries[at].outcome == (old current).entries[at].outcome
-    }
-  }
-
-  for at, outcome in outcomes {
-    if outcome is not none { current.unassign(at, :awaiting_run) }
-  }
-
-  for at, outcome in outcomes {
-    invariant every i, each in outcomes {
-      if each is some(given) {
-        i >= at or current.entries[i].outcome == given
-      } else {
-        current.entries[i].outcome == (old current).entries[i].outcome
-      }
-    }
-
-    match outcome {
-      some(:assigned(panel)) => current.assign(at, panel)
-      some(:unassigned(reason, old_panel)) => current.unassign(at, reason, old_panel)
-      none => {}
-    }
-  }
 }

@@ -1,5 +1,6 @@
 import random
 import ./addresses { address }
+import ./answers { Answer, Misfit }
 import ./bids { Bid }
 
 fn reviewer(name: Str, load_cap: u32) -> Reviewer {
@@ -26,14 +27,14 @@ test "the highest bids win, and no bid beats an unwilling one, but a conflict be
     Plan(["a", "b", "c", "d", "e"].map(name => reviewer(name, 1)), [paper(7, "ann@b.edu")])
   proposed =
     propose(current, bids_on(7, [("a", :unwilling), ("b", :eager), ("d", :willing), ("e", :eager)]))
-  proposed.apply_to(edit current)
+  _ = Answer.fresh(proposed).apply_to(edit current)
   expect outcomes_in(current) == ["c d e"] and proposed.total_bid == 3 and proposed.is_best
 }
 
 test "each paper that's left out has its own reason" {
   reviewers = [reviewer("a", 1), reviewer("z", 0), reviewer("b", 1), reviewer("c", 1)]
   var current = Plan(reviewers, [paper(1, "ann@a.edu"), paper(2), paper(3)])
-  propose(current, bids_on(3, [("b", :willing)])).apply_to(edit current)
+  _ = Answer.fresh(propose(current, bids_on(3, [("b", :willing)]))).apply_to(edit current)
   expect outcomes_in(current) == ["too_few_reviewers", "reviewers_full", "a b c"]
 }
 
@@ -42,17 +43,26 @@ test "a proposal survives a withdrawal, a new paper and a conflict, but not a lo
   proposed = propose(Plan(reviewers, [paper(1), paper(2)]), Map())
 
   var later = Plan(reviewers, [paper(2), paper(3)])
-  proposed.apply_to(edit later)
+  _ = Answer.fresh(proposed).apply_to(edit later)
   expect outcomes_in(later) == ["a b c", "awaiting_run"]
 
   declarer = Reviewer { ..reviewer("c", 2), declared_papers: Set.of([2]) }
   later = Plan([reviewers[0], reviewers[1], declarer], [paper(1), paper(2)])
-  proposed.apply_to(edit later)
+  _ = Answer.fresh(proposed).apply_to(edit later)
   expect outcomes_in(later) == ["a b c", "late_conflict"]
 
   lowered = Reviewer { ..each(reviewers[2], declarer), load_cap: 1 }
   var stale = Plan([reviewers[0], reviewers[1], lowered], [paper(1), paper(2)])
-  expect proposed.apply_to(edit stale) fails Spoiled {}
+  expect Answer.fresh(proposed).apply_to(edit stale) fails Misfit.over_load_cap
+}
+
+test "a proposal is refused if a paper that it doesn't have has taken a reviewer's last place" {
+  reviewers = ["a", "b", "c"].map(name => reviewer(name, 1))
+  proposed = propose(Plan(reviewers, [paper(1)]), Map())
+
+  var later = Plan(reviewers, [paper(1), paper(2)])
+  later.assign(1, reviewers.map(one => one.address))
+  expect Answer.fresh(proposed).apply_to(edit later) fails Misfit.refused(:at_load_cap(_))
 }
 
 // The proof says that an answer which passes the audit is right. This says that the solver's does.
@@ -75,7 +85,7 @@ test "a workshop always gets a proposal, however short of reviewers or full of c
 
     var current = Plan(reviewers, papers)
     proposed = propose(current, placed)
-    proposed.apply_to(edit current)
+    _ = Answer.fresh(proposed).apply_to(edit current)
     expect current.entries == proposed.plan.entries
   }
 }

@@ -44,47 +44,6 @@ pub fn Repair.new(current: Plan, placed: BidsByReviewer) -> Repair {
   Repair { proposed, standing: Set.of(standing), changes }
 }
 
-// The chair has changed the panels that the repair worked around, just as it began.
-pub data Stale {}
-
-// Like `Proposal.apply_to`, for the papers that had no panel. One that has since lost its panel to
-// a conflict stays without. Returns the changes, apart from those to papers that were withdrawn.
-pub fn Repair.apply_to(self, edit current: Plan) -> List<Change> {
-  claim current.is_same_workshop(old current)
-  claim if succeeds { @proposed.is_kept_by(current, @standing) }
-  claim if succeeds { @keeps_panels(old current, current) }
-  claim if succeeds {
-    every change: Change {
-      result.has(change)
-        == (@changes.has(change)
-          and any entry in current.entries { entry.paper.id == change.paper_id })
-    }
-  }
-
-  is_stale = current.entries.any(entry => {
-    outcome = @proposed.plan.outcome_of(entry.paper.id) else return false
-    stood = @standing.has(entry.paper.id)
-    match entry.outcome {
-      :assigned(_) => not stood or entry.outcome != outcome
-      :unassigned(reason, _) => stood and reason != :late_conflict
-    }
-  })
-
-  if is_stale { fail Stale {} }
-
-  @proposed.apply_to(edit current, except: @standing)
-  @changes.filter(change => current.position_of(change.paper_id) is not none)
-}
-
-// Each paper that has a panel, or had one when the repair began, is left as it is.
-pub spec fn Repair.keeps_panels(self, before: Plan, after: Plan) -> Bool {
-  after.entries.size == before.entries.size and every at, entry in before.entries {
-    if entry.outcome is :assigned(_) or @standing.has(entry.paper.id) {
-      after.entries[at].outcome == entry.outcome
-    }
-  }
-}
-
 // Whom to tell about a paper that was filled.
 pub data Change is Json, Row { paper_id: Int, added: List<Address>, dropped: List<Address> }
 

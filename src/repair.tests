@@ -2,6 +2,7 @@ import json
 import random
 import server/scenarios { kill }
 import ./addresses { address }
+import ./answers { Answer, Misfit }
 import ./bids { Bid }
 import ./conflicts { Paper, Reviewer }
 import ./scenes {
@@ -38,9 +39,9 @@ test "a table can always be repaired, and a second repair then changes nothing" 
       }
     }
 
-    changed += Repair(current, placed).apply_to(edit current).size
+    changed += Answer(:repair, current, placed).apply_to(edit current).size
     repaired = copy current
-    expect Repair(current, placed).apply_to(edit current).is_empty()
+    expect Answer(:repair, current, placed).apply_to(edit current).is_empty()
     expect current.entries == repaired.entries
   }
 
@@ -52,10 +53,10 @@ test "a repair is stale if the chair's adjustment was saved just after it read t
   papers = [1, 2].map(id => Paper { id, title: "On Flows", authors: [] })
   var current = Plan(people.map(person => Reviewer { address: person, load_cap: 2 }), papers)
   current.assign(0, people)
-  repaired = Repair(current, Map())
+  repaired = Answer(:repair, current, Map())
 
   if each(true, false) { current.assign(1, people) } else { current.unassign(0, :cleared_by_chair) }
-  expect repaired.apply_to(edit current) fails Stale {}
+  expect repaired.apply_to(edit current) fails Misfit.panels_changed
 }
 
 // ## Repairs through the server

@@ -6,7 +6,7 @@ import sql { Row }
 import server/db { Tx }
 import server/row
 import ./access
-import ./answers { Answer }
+import ./answers { Answer, Misfit }
 import ./repair { Change }
 import ./runs { Kind, Status }
 import ./stored_bids
@@ -61,17 +61,15 @@ fn finish(edit tx: Tx, run_id: Text, answer: Answer) {
 
   // A repair keeps each panel that stands as it's saved, and not just those that it began with.
   claim before stored_plan.save(_, _, saved) {
-    if answer is :repair(repaired) {
-      any stored_plan.restore(_, _) returned loaded { repaired.keeps_panels(loaded, saved) }
+    if answer is :repair(_) {
+      any stored_plan.restore(_, _) returned loaded { answer.fills_only_holes(loaded, saved) }
     }
   }
 
   claim if succeeds { stored_plan.save returned _ }
 
   changes = stored_plan.update(edit tx, current => {
-    answer.apply_to(edit current) catch _ {
-      fail error.unavailable("the chair's changes spoiled the run's answer")
-    }
+    answer.apply_to(edit current) catch misfit { fail spoiled_by(misfit) }
   })
 
   id = run_id.to_int() else panic("a job holds a run's id")
@@ -88,4 +86,13 @@ fn finish(edit tx: Tx, run_id: Text, answer: Answer) {
       total_bid = {proposed.total_bid}, is_best = {proposed.is_best}
     where id = {run_id}::int8
     """)
+}
+
+// The queue logs this, and tries the run again. A refusal has an address, which is left out.
+fn spoiled_by(misfit: Misfit) -> error.Error {
+  match misfit {
+    :panels_changed => error.unavailable("the chair changed the panels as the repair began")
+    :over_load_cap => error.unavailable("a lower cap or a removal spoiled the run's answer")
+    :refused(_) => error.unavailable("the plan refused the run's answer")
+  }
 }
