@@ -20,6 +20,10 @@ test "whatever a correction says, it takes as long whoever reviews the paper, or
     expect post_history(workshop.chair, ["a@a.edu", "cy@yale.edu"]).status() == 204
     scenarios.set_peer("sql", :slow(3ms))
 
+    // Signing a caller in sometimes takes an extra round trip, on any route and before the paper is
+    // known. That's over by the time that this body has come, which is 40 ms after it began.
+    slowly = workshop.author.with_slow_body(50ms)
+
     for body in [
       Text(`{}`),
       Text(`{"title":"On Cuts"}`),
@@ -46,13 +50,14 @@ test "whatever a correction says, it takes as long whoever reviews the paper, or
           expect workshop.reviewers[4].delete("/papers/1/conflict").status() == 204
         }
 
-        seen.push(time_of(() => workshop.author.patch("/papers/1", body)))
+        seen.push(time_of(() => slowly.patch("/papers/1", body)))
       }
 
       // The scene's network adds a few milliseconds at random. Taking a panel away costs 40.
       (status, first) = seen[0]
-      expect seen.all(other => other.0 == status and (other.1 - first).abs() <= 8ms)
-      expect first < 210ms
+      expect seen.all(other => other.0 == status and (other.1 - first).abs() <= 3ms)
+      expect first < 230ms
+      expect time_of(() => workshop.author.patch("/papers/1", body)).1 < 210ms
     }
   })
 }
