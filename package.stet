@@ -26,8 +26,8 @@ limits src/main.stet
   only src/stored_plan may use src/access.is_assigned, src/access.old_seats
   only src/assignments, src/run_job may use src/stored_plan.load, src/stored_plan.update
   only src/run_job may use src/stored_plan.exclusively
-  only src/history may use src/stored_plan.release_conflicted_papers
-  only src/committee may use src/stored_plan.release_papers_of
-  only src/papers may use src/stored_plan.release_if_conflicted
+  only src/history may use src/stored_plan.release_after_import
+  only src/committee may use src/stored_plan.release_after_dropout
+  only src/papers may use src/stored_plan.release_after_correction
 
   nobody may use db.unchecked

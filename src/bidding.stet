@@ -83,7 +83,7 @@ fn declare_conflict(me: OnCommittee, edit tx: Tx, id: Int) {
     on conflict (reviewer, paper_id) do nothing
     """)
 
-  stored_plan.release_if_assigned(edit tx, me, id)
+  stored_plan.release_after_declaration(edit tx, me, id)
 }
 
 fn retract_conflict(me: OnCommittee, edit tx: Tx, id: Int) {

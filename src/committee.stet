@@ -69,7 +69,7 @@ fn address_of(edit tx: Tx, chair: Staff<Text>, id: Int) -> Address {
 fn drop_out(chair: Staff<Text>, edit tx: Tx, id: Int) {
   address = address_of(edit tx, chair, id)
   runs.check_none_is_running(edit tx, chair)
-  stored_plan.release_papers_of(edit tx, address)
+  stored_plan.release_after_dropout(edit tx, address)
   set_load_cap(chair, edit tx, id, NewCap { load_cap: 0 })
 }
 

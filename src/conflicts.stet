@@ -27,10 +27,19 @@ pub fn find(reviewer: Reviewer, paper: Paper) -> Conflict? {
     }
   }
 
-  if paper.authors.has(reviewer.address) { return :own_paper }
-  if has_colleague_among(reviewer.address, paper.authors) { return :same_domain }
+  if find_by_address(reviewer.address, paper.authors) is some(found) { return found }
   if paper.authors.any(author => reviewer.past_coauthors.has(author)) { return :past_coauthor }
   if reviewer.declared_papers.has(paper.id) { return :declared }
+  none
+}
+
+// Finds the conflicts that the addresses alone show, with no history or declarations.
+pub fn find_by_address(reviewer: Address, authors: [Address]) -> Conflict? {
+  claim (result is none)
+    == every author in authors { author != reviewer and not are_colleagues(author, reviewer) }
+
+  if authors.has(reviewer) { return :own_paper }
+  if has_colleague_among(reviewer, authors) { return :same_domain }
   none
 }
 

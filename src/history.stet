@@ -34,12 +34,12 @@ data PastAuthor is Row { work: Text, address: Address }
 
 fn add(chair: Staff<Text>, edit tx: Tx, history: History) {
   record(edit tx, chair, history.papers)
-  stored_plan.release_conflicted_papers(edit tx)
+  stored_plan.release_after_import(edit tx)
 }
 
 fn add_submissions(chair: Staff<Text>, edit tx: Tx) {
   record(edit tx, chair, tx.all<PastPaper>("select authors from {access.papers_for_chair(chair)}"))
-  stored_plan.release_conflicted_papers(edit tx)
+  stored_plan.release_after_import(edit tx)
 }
 
 fn record(edit tx: Tx, chair: Staff<Text>, papers: [PastPaper]) {
@@ -66,14 +66,25 @@ fn clear(chair: Staff<Text>, edit tx: Tx) {
 // `past_coauthors` may read the whole history.
 pub fn have_written_together(edit tx: Tx, people: [Address], others: [Address]) -> Bool {
   // After a large import, Postgres may not yet know that the index is quicker.
-  _ = tx.one<Text>("select set_config('enable_seqscan', 'off', true)")
-  shared_work = tx.one<Text>("""
-    select work from {access.history()} where address = any({people}::text[])
-    intersect select work from {access.history()} where address = any({others}::text[]) limit 1
-    """)
+  shared_work = query_without<Text>(
+    edit tx,
+    "enable_seqscan",
+    """
+      select work from {access.history()} where address = any({people}::text[])
+      intersect select work from {access.history()} where address = any({others}::text[]) limit 1
+      """,
+  )
 
-  _ = tx.one<Text>("select set_config('enable_seqscan', null, true)")
-  shared_work is not none
+  not shared_work.is_empty()
+}
+
+// Sends a query with one of the planner's settings turned off, and then puts the setting back for
+// the rest of the transaction.
+fn query_without<R: Row + Owned>(edit tx: Tx, setting: Str, query: sql.Statement<R>) -> List<R> {
+  _ = tx.one<Text>("select set_config({setting}, 'off', true)")
+  rows = tx.all<R>(query)
+  _ = tx.one<Text>("select set_config({setting}, null, true)")
+  rows
 }
 
 // `bits` says which of the people who were asked about have written with this author.
@@ -86,32 +97,32 @@ pub fn past_coauthors(edit tx: Tx, people: [Address], papers: sql.Rows<Papers>) 
       and any Tx.all<Coauthor>(_, _) returned rows { has_just(result, rows) }
   }
 
-  // Postgres may still be planning for the history as it was before a large import, and a nested
-  // loop would then take minutes.
-  _ = tx.one<Text>("select set_config('enable_nestloop', 'off', true)")
-
   // The bits are gathered for each past paper and then for each author, so that no step has a row
-  // for each pair.
-  rows = tx.all<Coauthor>("""
-    with written as (
-      select mine.work,
-        bit_or((select rpad('1', {people.size}::int, '0')::varbit) >> (asked.place - 1)::int) as bits
-      from unnest({people}::text[]) with ordinality asked (address, place)
-        join {access.history()} mine on mine.address = asked.address
-      group by mine.work
-    ), coauthor as (
-      select theirs.address, bit_or(written.bits) as bits
-      from written join {access.history()} theirs on theirs.work = written.work
-      where theirs.address in (select unnest(paper.authors) from {papers})
-      group by theirs.address
-    )
-    select address, array(
-      select substring(coauthor.bits from generate_series(1, {people.size}::int, 64) for 64)::bit(64)::int8
-    ) as bits
-    from coauthor
-    """)
+  // for each pair. Postgres may still be planning for the history as it was before a large import,
+  // and a nested loop would then take minutes.
+  rows = query_without<Coauthor>(
+    edit tx,
+    "enable_nestloop",
+    """
+      with written as (
+        select mine.work,
+          bit_or((select rpad('1', {people.size}::int, '0')::varbit) >> (asked.place - 1)::int) as bits
+        from unnest({people}::text[]) with ordinality asked (address, place)
+          join {access.history()} mine on mine.address = asked.address
+        group by mine.work
+      ), coauthor as (
+        select theirs.address, bit_or(written.bits) as bits
+        from written join {access.history()} theirs on theirs.work = written.work
+        where theirs.address in (select unnest(paper.authors) from {papers})
+        group by theirs.address
+      )
+      select address, array(
+        select substring(coauthor.bits from generate_series(1, {people.size}::int, 64) for 64)::bit(64)::int8
+      ) as bits
+      from coauthor
+      """,
+  )
 
-  _ = tx.one<Text>("select set_config('enable_nestloop', null, true)")
   by_person(people.size, rows)
 }
 

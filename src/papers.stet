@@ -9,7 +9,6 @@ import server/row
 import server/verbs { Verbs }
 import ./access { Papers }
 import ./addresses { Address }
-import ./conflicts { Paper }
 import ./steady
 import ./stored_plan
 
@@ -106,12 +105,10 @@ fn correct_among<W: sql.Ownership>(
   wanted = body.read()
   title = wanted.title else was.title
   abstract = wanted.abstract else was.abstract
-  authors = wanted.coauthors.map(listed => authors_of(was.authors[0], listed)) else was.authors
+  authors = wanted.coauthors.map(listed => authors_of(was.authors[0], listed)) else copy was.authors
   tx.save(papers, was, Submission { ..was, title, abstract, authors })
 
-  if authors != was.authors {
-    stored_plan.release_if_conflicted(edit tx, Paper { id, title, authors })
-  }
+  if authors != was.authors { stored_plan.release_after_correction(edit tx, id, authors) }
 }
 
 // The database keeps its declared conflicts, for the papers that its submitter adds later.

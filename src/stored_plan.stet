@@ -164,28 +164,32 @@ fn write(edit tx: Tx, changes: Changes) {
   }
 }
 
-// Call this in any change that may give a reviewer a conflict with one of their papers.
-pub fn release_conflicted_papers(edit tx: Tx) {
+// ## Taking a panel away
+// There's a function for each event that can cost a paper its panel. None says whether it did, so
+// an author's or a reviewer's route can't give that away.
+
+// The history has grown, which can bring a conflict to any paper. `restore` unassigns each paper
+// whose panel has one, and `update` saves whatever differs from what's stored, so there's nothing
+// left to change here. This loads the whole plan, so it's only for the chair's routes.
+pub fn release_after_import(edit tx: Tx) {
   update(edit tx, _ => {})
 }
 
-// The same, for one reviewer's new conflict with one paper. It doesn't say whether they had it.
-pub fn release_if_assigned(edit tx: Tx, me: OnCommittee, paper_id: Int) {
+// A reviewer has declared a conflict with this paper.
+pub fn release_after_declaration(edit tx: Tx, me: OnCommittee, paper_id: Int) {
   if access.is_assigned(edit tx, me, paper_id) { release(edit tx, [paper_id], :late_conflict) }
 }
 
-// The same, for one paper whose authors have changed. It doesn't say whether it released it.
-pub fn release_if_conflicted(edit tx: Tx, paper: Paper) {
-  panel = tx.all<Address>("select reviewer from {access.assignments()} where paper_id = {paper.id}")
-
-  // A panel that stands has no declared conflict, and caps don't come into it.
-  has_conflict = history.have_written_together(edit tx, panel, paper.authors)
-    or panel.any(address => conflicts.find(Reviewer { address, load_cap: 0 }, paper) is not none)
-  if has_conflict { release(edit tx, [paper.id], :late_conflict) }
+// This paper has new authors. They can bring any conflict but a declared one.
+pub fn release_after_correction(edit tx: Tx, paper_id: Int, authors: [Address]) {
+  panel = tx.all<Address>("select reviewer from {access.assignments()} where paper_id = {paper_id}")
+  has_conflict = history.have_written_together(edit tx, panel, authors)
+    or panel.any(member => conflicts.find_by_address(member, authors) is not none)
+  if has_conflict { release(edit tx, [paper_id], :late_conflict) }
 }
 
-// For a reviewer who has dropped out.
-pub fn release_papers_of(edit tx: Tx, reviewer: Address) {
+// A reviewer has dropped out, which costs each of their papers its panel.
+pub fn release_after_dropout(edit tx: Tx, reviewer: Address) {
   ids = tx.all<Int>("select paper_id from {access.assignments()} where reviewer = {reviewer}")
   release(edit tx, ids, :reviewer_left)
 }
@@ -203,6 +207,8 @@ fn release(edit tx: Tx, ids: List<Int>, reason: Reason) {
     ids_by_reason: Map.of_pairs([(some(reason), ids)]),
   })
 }
+
+// ## Rows, and the plan that they make
 
 data Seat is Row { paper_id: Int, reviewer: Address }
 
