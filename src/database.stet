@@ -1,4 +1,42 @@
-// The tables, and how accounts are kept.
+// The tables, and how accounts are kept. The steps below are a history, and this is what they add
+// up to today. Bring it up to date when you add one.
+//
+// ## Tables
+// The library has others, for accounts, sessions, mailed codes, jobs and repeated requests.
+// - person: the address of each account.
+// - reviewer: each address that the chair has listed, with its load cap. It may have no account.
+// - paper: its submitter, title, abstract and authors, the count `coauthors_removed`, and an
+//   `unassigned_reason`, which is null if it has a panel.
+// - bid, declaration: a person's bid on a paper, and a conflict that they've declared with one.
+// - lasting_declaration: who had declared a conflict with one of a submitter's deleted papers.
+// - past_author: each author of each paper in the history.
+// - webmail_domain: a copy of the list in addresses.stet.
+// - assignment, old_seat: each member of a paper's panel, and of its old panel.
+// - run: each run's kind, status and numbers. An index lets only one be running.
+// - repair_change: who joined and left each paper that a repair filled.
+// - plan_turn: one row, which a run updates in order to have the plan to itself.
+//
+// Deleting a paper deletes its bids, declarations, panel and old panel.
+//
+// ## Checks
+// A change that would break one is refused, so a change that brings a conflict has to take the
+// panel away too. The first is a foreign key, and the rest are checked at the commit.
+// - reviewer_is_confirmed: whoever is assigned has an account. They also have to be listed.
+// - three_reviewers_or_a_reason: a paper has one or the other.
+// - whole_old_panel_only_if_unassigned: an old panel has three members, and its paper has no panel.
+// - within_load_cap: nobody has more papers than their cap.
+// - no_declared_conflict, no_author_or_colleague, no_same_institution: no member of a panel has
+//   declared a conflict, is an author, or shares a domain or an institution with one.
+// - no_past_coauthor: nor has one written with an author. After a change to assignment or
+//   past_author, `check_no_past_coauthor` looks at every panel, once. After a change to a paper's
+//   authors, `check_new_authors` looks at that paper's.
+//
+// ## Other triggers
+// - keep_declarations and pass_on_declarations copy a deleted paper's declarations to
+//   lasting_declaration, and from there to each paper that its submitter adds.
+// - count_removed_coauthors keeps a paper's `coauthors_removed`.
+// - take_plan_turn and share_plan_turn have changes wait while a run saves its answer. The second
+//   is on paper, declaration, reviewer, past_author, assignment and old_seat.
 import server/db
 import server/db_rules
 import server/idempotency_sql
@@ -127,8 +165,8 @@ pub Migrations is db.Schema {
         """,
     ),
 
-    // The rest of the conflicts. A change that makes one has to release the paper, or it's refused.
-    // A test keeps this list the same as the one in addresses.stet.
+    // This is only the first part of the list, and add_regional_webmail_domains has the rest. A
+    // test keeps the two together the same as the list in addresses.stet.
     db.step(
       "create_webmail_domain",
       """
@@ -165,10 +203,14 @@ pub Migrations is db.Schema {
         """,
     ),
 
+    // Mostly replaced: check_past_coauthors_by_bits has the current `check_no_past_coauthor`, and
+    // check_new_authors_by_paper the current trigger on paper. What's still in use from here is
+    // `is_first_to_need_check`, and the triggers on assignment and past_author.
+    //
     // db_rules would check this again for each row of the history, which is too slow for a large
     // import. So a transaction's first change asks for one check of every assignment, at its
-    // commit. That takes no locks, and relies on transactions being serializable. The error's code
-    // is the one that db_rules uses, which makes it a 500.
+    // commit. That takes no locks, and relies on a transaction's being serializable, or having the
+    // plan to itself. The error's code is the one that db_rules uses, which makes it a 500.
     db.step(
       "no_past_coauthor",
       """
@@ -214,6 +256,8 @@ pub Migrations is db.Schema {
       "validate_assign_only_confirmed",
       "alter table assignment validate constraint reviewer_is_confirmed",
     ),
+
+    // The second part of the list that create_webmail_domain began.
     db.step(
       "add_regional_webmail_domains",
       """
@@ -230,8 +274,9 @@ pub Migrations is db.Schema {
         """,
     ),
 
-    // The same check, with a bit for each reviewer in place of a row for each pair of coauthors.
-    // Its plan may date from when the history was small, so it mustn't have a nested loop.
+    // This replaces the function in no_past_coauthor. It makes the same check, with a bit for each
+    // reviewer in place of a row for each pair of coauthors. Its plan may date from when the
+    // history was small, so it mustn't have a nested loop.
     db.step(
       "check_past_coauthors_by_bits",
       """
@@ -268,7 +313,8 @@ pub Migrations is db.Schema {
         """,
     ),
 
-    // Departments are one institution. The panels that were stored before that rule go first.
+    // Departments are one institution. This runs once, to release the panels that were stored
+    // before that rule, and no_same_institution then keeps it, beside no_author_or_colleague.
     db.step(
       "release_same_institution",
       """
@@ -375,8 +421,9 @@ pub Migrations is db.Schema {
         """,
     ),
 
-    // Any author can change a paper's authors, so that checks the one paper and not every
-    // assignment. It has to use the index, even if the history has grown since it was analyzed.
+    // This replaces no_past_coauthor's trigger on paper. Any author can change a paper's authors,
+    // so that checks the one paper and not every assignment. It has to use the index, even if the
+    // history has grown since it was analyzed.
     db.step(
       "check_new_authors_by_paper",
       """

@@ -54,7 +54,9 @@ fn main() {
   _ = Mailer.from_settings()
 
   // Transactions behave as if they ran one at a time, across all copies of the server. So what a
-  // handler has checked is still true when it commits.
+  // handler has checked is still true when it commits. The exception is the one that saves a run's
+  // answer, which isn't serializable. It has every other change to the plan wait for it instead, in
+  // `stored_plan.exclusively`.
   var opened = db.open_from_settings(db.all_serializable())
   opened.migrate<database.Migrations>()
 
