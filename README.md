@@ -1,36 +1,66 @@
 # Paper reviewer assignment
 
-An HTTP service on Postgres that gives each of a workshop's papers three reviewers. It keeps to conflicts of interest and load caps, and chooses the highest total bid. Once the table is out, it can fill just the holes. NOTES.md has the rules, and the choices that SPEC.md left open.
+This is an HTTP service for the program chair of a workshop, who has to find three reviewers for each of a few hundred papers. Authors submit papers, and reviewers bid on them. The chair then starts a *run*, which gives each paper a *panel* of three reviewers, with the highest total bid. Nobody gets a paper that they have a conflict of interest with, or more papers than their load cap. The chair can adjust the table by hand, repair it when someone drops out, and download it.
 
-## Running it
-Build it with `stet build`. It needs Postgres 14 or later, and these settings:
+The service keeps its data in Postgres. SPEC.md is its brief, and NOTES.md lists its rules.
 
-| Setting | |
-|-|-|
-| `DATABASE_URL` | The Postgres database. The server makes its tables |
-| `CHAIR_EMAIL`, `CHAIR_PASSWORD` | The chair's account, which is made at the first start with that address, unless someone has signed up with it. A later change of password here does nothing |
-| `SMTP`, `MAIL_FROM` | The mail relay's HOST:PORT, or `log` to print each mail, and the sender's address |
-| `SMTP_LOGIN` | user:password@HOST, if the relay needs it |
-| `HOST`, `PORT`, `HOSTS` | Where it listens, 127.0.0.1:8080 by default, and the names that it answers to |
+## A first workshop
+You need Stet, curl, and Postgres 14 or later. In the project's folder, build the server and start it. If `DATABASE_URL` isn't set, this makes a development database. It sends no mail, and writes each message to server.log instead.
 
-At the quotas, with the longest addresses, the run or one of the chair's requests takes about 500 MB of memory, and the server can reach 1 GB. The history has no quota, and the time to load the table grows with it: about 3 s at a million authorships. A run loads it again as it saves its answer, and other changes wait for that, so none can hold the run up. There's no limit on the rate of requests, though, and a flood of costly ones slows everything: with 2.5 million authorships, 30 callers who kept reading `GET /bids` made a run of 6 s take 51.
+    stet build
+    export CHAIR_EMAIL=chair@workshop.org CHAIR_PASSWORD='a long password' SMTP=log MAIL_FROM=papers@workshop.org
+    kit/bin/with-database tmp/main > server.log 2>&1
 
-To upgrade, stop the old server first, so that it stores no panel that the new rules refuse.
+Then paste this into bash in a second terminal, in the same folder. It expects a database that's still empty.
 
-To try it on a development database:
+```sh
+url=http://127.0.0.1:8080
+token_in() { sed 's/.*"token":"\([^"]*\)".*/\1/'; }
+call() { token=$1 route=$2; shift 2; curl -s -H "Authorization: Bearer $token" "$url$route" "$@"; echo; }
 
-    export CHAIR_EMAIL=chair@example.org CHAIR_PASSWORD='a long password' SMTP=log MAIL_FROM=papers@example.org
-    kit/bin/with-database tmp/main
+# To sign up, ask for a code, read it in the mail, and send it back with a password.
+sign_up() {
+  curl -s "$url/email-codes" --json '{"email":"'$1'"}'
+  until code=$(grep -F -A1 "$1" server.log | grep -Eo '[a-z0-9]{4}(-[a-z0-9]{4}){2}'); do sleep 1; done
+  curl -s "$url/signup" --json '{"email":"'$1'","code":"'$code'","password":"a long password"}' | token_in
+}
 
-And then, as the chair:
+# The chair logs in, once the server is up.
+until curl -sf -o /dev/null "$url/healthz"; do sleep 1; done
+chair=$(curl -s "$url/login" --json '{"email":"chair@workshop.org","password":"a long password"}' | token_in)
 
-    token=$(curl -s 127.0.0.1:8080/login --json '{"email":"chair@example.org","password":"a long password"}' | sed 's/.*"token":"\([^"]*\)".*/\1/')
-    chair() { curl -s -H "Authorization: Bearer $token" "127.0.0.1:8080$@"; }
-    chair /reviewers --json '{"email":"rae@eth.ch","load_cap":6}'
-    chair /papers --json '{"title":"On Flows","coauthors":["bo@cmu.edu"]}'
-    chair /runs -X POST
-    chair /runs/1
-    chair /assignments.csv
+# An author signs up and submits a paper.
+ann=$(sign_up ann@mit.edu)
+call "$ann" /papers --json '{"title":"On Flows","coauthors":["bo@cmu.edu"]}'
+
+# The chair lists three reviewers, and each of them signs up and bids.
+for email in rae@eth.ch sam@ox.ac.uk tom@inria.fr; do
+  call "$chair" /reviewers --json '{"email":"'$email'","load_cap":6}'
+  call "$(sign_up $email)" /papers/1/bid -X PUT --json '{"bid":"eager"}'
+done
+
+# The chair starts a run, waits for it to end, and downloads the table.
+call "$chair" /runs -X POST
+while call "$chair" /runs/1 | grep -q running; do sleep 1; done
+call "$chair" /assignments.csv -o assignments.csv
+cat assignments.csv
+```
+
+The table that it prints has the paper and its three reviewers:
+
+```csv
+paper_id,title,reviewer_1,reviewer_2,reviewer_3,why_unassigned
+"1","On Flows","rae@eth.ch","sam@ox.ac.uk","tom@inria.fr",""
+```
+
+## Runs and repairs
+A run only uses reviewers whom the chair has listed and who have signed up. A paper that it can't cover is listed with the reason.
+
+A *fresh* run assigns every paper. If there are reviewers enough for every paper that has three without a conflict, it finds the highest total bid. If not, it also has to choose which papers to leave out. It makes a close guess, and then searches within a budget. A run's `is_best` is false if the budget ran out, and another choice of papers might then cover more or have a higher total. In that case, raise some caps and run it again.
+
+A late conflict or a dropout takes all three reviewers from a paper, which remembers them as its *old panel*. A late conflict can come from a reviewer's declaration, from the history, or from a correction that adds a coauthor. One that arrives during a run costs only that paper its panel, and doesn't show in the run's numbers or changes.
+
+A *repair* tries every unassigned paper, within the room that's left under the caps, and leaves every other panel alone. It covers as many papers as it can, then brings back the most old members who may still review, and then goes by the bids. It chooses which papers to leave out as a fresh run does.
 
 ## Routes
 Bodies are JSON. Signing up or logging in returns a `token`, to send as a bearer token. The lists of papers, bids, reviewers and runs come 100 at a time: pass a page's `next` as `?after=`.
@@ -62,27 +92,21 @@ Bodies are JSON. Signing up or logging in returns a `token`, to send as a bearer
 | | `GET /assignments`, `GET /assignments.csv` | | Each paper's reviewers, or why it has none. The JSON also has an unassigned paper's `old_panel` |
 | | `PATCH /assignments` | `papers`: `[{"paper_id": 1, "reviewers": [three addresses, or none]}, …]` | Makes all of the changes or none, so reviewers can swap |
 
-If there are reviewers enough for every paper that has three without a conflict, a fresh run finds the highest total bid. If not, it also has to choose which papers to leave out. It makes a close guess, and then searches within a budget. A run's `is_best` is false if the budget ran out, and another choice of papers might then cover more or have a higher total. Raise some caps and run it again.
+## Settings
+The server reads these from its environment.
 
-A late conflict or a dropout takes all three reviewers from a paper, which remembers them as its old panel. A correction is a late conflict if a new coauthor has a conflict with one of them. So is a conflict that arrives during a run, which costs only that paper its panel, and doesn't show in the run's numbers or changes. A repair leaves every other panel alone. It covers as many papers as it can, then brings back the most old members, and then goes by the bids. It chooses which papers to leave out as a fresh run does, and that search can take about 40 s at the quotas.
+| Setting | |
+|-|-|
+| `DATABASE_URL` | The Postgres database. The server makes its tables |
+| `CHAIR_EMAIL`, `CHAIR_PASSWORD` | The chair's account, which is made at the first start with that address, unless someone has signed up with it. A later change of password here does nothing |
+| `SMTP`, `MAIL_FROM` | The mail relay's HOST:PORT, or `log` to print each mail, and the sender's address |
+| `SMTP_LOGIN` | user:password@HOST, if the relay needs it |
+| `HOST`, `PORT`, `HOSTS` | Where it listens, 127.0.0.1:8080 by default, and the names that it answers to |
 
-## What conflicts are missed
-An institution is told by the end of a domain, so cs.mit.edu is mit.edu, and eng.ox.ac.uk is ox.ac.uk. That rule can join separate institutes under one domain, and it misses an institution with two unrelated domains.
+To upgrade, stop the old server first, so that it stores no panel that the new rules refuse.
 
-A conflict that was declared with a deleted paper passes to the papers that the same account submits afterwards. It doesn't reach those that were submitted before the deletion, or another account's. So it's missed if an author submits the new version before withdrawing the old, corrects an earlier paper into it, or has a coauthor submit it. A declared conflict stays with a paper's id, so correcting one paper into another sheds it even if nothing is withdrawn.
-
-Conflicts are found from a paper's authors as they're listed now, so leaving a real coauthor out, or taking one off, hides theirs.
-
-The service can't tell a made-up coauthor from a real one. So an author can pick her own panel, by listing the other reviewers or their colleagues as coauthors and taking them off after the run, and that panel stands. The sign of it is the paper's `coauthors_removed` in `GET /papers`, which goes up by one each time that a correction, even the chair's, takes an address off it. It starts at 0, also for a paper from before the count was kept, and never goes down. Mending a mistyped address counts too, so look for a high count, or for a long list of authors that's still there.
-
-## What timing can still show
-A correction is answered after 180 ms, or the next multiple of that if it isn't yet done, whether it's accepted or refused. So its time doesn't show whether the paper had a panel, who was on it, or whether it lost it. These can still show something:
-- **A correction whose work takes over 140 ms,** where a few are usual. It may then be answered 180 ms later with a panel than without. That takes an overloaded server or a distant database, or authors and reviewers who have over 100,000 past papers between them. An author can bring that about by flooding the server, or, in a history that large, by whom she lists.
-- **The moment when a correction is saved,** which an author can watch for with other requests. That's about a millisecond later if the paper has a panel, and more with a large history. Each correction begins up to 40 ms late, at random, so it would take her very many tries.
-- **Other requests,** which aren't evened out. Withdrawing a paper takes a little longer if it had a panel. Declaring a conflict takes a few milliseconds longer if the reviewer had that paper, which they then lose. Submitting takes up to 0.1 s longer if 1,000 conflicts pass on from a deleted paper.
-
-## What's checked
-A *plan* is the server's working copy of the papers, the reviewers and who has which. It's loaded from the database for a run, the table or the chair's adjustments. A *panel* is a paper's three reviewers.
+## What's proved, and what's only tested
+A *plan* is the server's working copy of the papers, the reviewers and who has which. It's loaded from the database for a run, the table or the chair's adjustments.
 
 **Proved:**
 - An address's domain is the lowercase part after its last @, and two spellings that differ only in case are one address.
@@ -109,21 +133,47 @@ A *plan* is the server's working copy of the papers, the reviewers and who has w
 - They don't cover taking a paper from its reviewers, and keeping its old panel, after a declared conflict, a dropout or a correction. The database's checks and the tests do.
 - They say nothing of who may see or change what, which is only tested.
 
-**Checked by the database at each commit:** three different reviewers or a reason, that an old panel has three members and only an unassigned paper has one, load caps, that reviewers have confirmed their addresses, and every kind of conflict, whether it or the assignment came first. Another program that writes to the database at the same time as the server has to use serializable transactions, or a past coauthor could get through. The table would still show that paper as `late_conflict`.
+**Checked by the database on every change.** Each paper has three different reviewers or a reason. An old panel has three members, and only an unassigned paper has one. Nobody is over their cap, or is assigned without a confirmed address. No panel has a conflict of any kind, whether that or the panel came first. Another program that writes to the database at the same time as the server has to use serializable transactions, or a past coauthor could get through. The table would still show that paper as `late_conflict`.
 
 **Only tested:**
-- The SQL statements, the chair's adjustments, dropouts, corrected coauthors and the count of those removed, old panels, and the numbers and changes that a run records, against a plain model over 550 random steps.
-- That only its submitter or the chair can correct a paper, that a correction keeps its bids and declared conflicts, and that a refused one changes nothing.
-- Which papers to leave out when reviewers run short, and `is_best`. That's against trying every assignment, at up to 15 papers. At 300, where the search runs out, it's against workshops whose best is known, and a run has to cover 99% as many papers and get 97% of the total. A repair is held to the same, with old members in place of the total. Another workshop may fall further short, most likely if nearly every reviewer has a conflict with each paper.
-- That a declared conflict passes on from a deleted paper, which the database's triggers do, and that an author's replies show nothing of it.
-- That a run starts again for a cap or a removal, and for no conflict, and that conflicts during it leave what they would just afterwards.
-- That a run is done in about its usual time while authors and reviewers keep changing things, and that their requests succeed.
-- That old panels and changes are sorted.
-- Adding the submissions to the history.
-- Which suffixes are shared, that the database tells institutions apart as the code does, and that an upgrade releases just the old panels that have a colleague on them.
-- The webmail list. It has to match the database's copy, and have nothing that's named as a university or a government body is. A provider that both lack causes extra conflicts.
-- That an author or a reviewer gets the same replies from every route whatever the assignments are. That a correction takes as long whatever they are, in a scene and, by slow/timing.py, on the built server.
-- Which texts count as addresses, confirming an address, who may use each route, the conflicts that a reviewer is shown, changes that race, runs that crash or fail, and that the largest papers fit the server's limits. So do histories in which nearly every reviewer has written with nearly every author.
+- A plain model checks the SQL statements, the chair's adjustments, dropouts, corrected coauthors and the count of those removed, old panels, and the numbers and changes that a run records, over 550 random steps.
+- Only its submitter or the chair can correct a paper. A correction keeps the paper's bids and declared conflicts, and one that's refused changes nothing.
+- The choice of which papers to leave out when reviewers run short, and `is_best`, are compared with trying every assignment, at up to 15 papers. At 300, where the search runs out, they're compared with workshops whose best is known, and a run has to cover 99% as many papers and get 97% of the total. A repair is held to the same, with old members in place of the total. Another workshop may fall further short, most likely if nearly every reviewer has a conflict with each paper.
+- A declared conflict passes on from a deleted paper, and an author's replies show nothing of it.
+- A run starts again for a cap or a removal that spoils its answer, and never for a conflict. Conflicts during it leave what they would just afterwards.
+- A run is done in about its usual time while authors and reviewers keep changing things. Their requests succeed, apart from the one limit under "Memory and time".
+- Old panels and changes are sorted.
+- Adding the submissions to the history stores what importing their authors would.
+- The right suffixes count as shared, and the database tells institutions apart as the code does. An upgrade releases just the panels that have an author's colleague on them.
+- The webmail list matches the database's copy, and has nothing that's named as a university or a government body is.
+- An author or a reviewer gets the same replies from every route whatever the assignments are. A correction also takes as long whatever they are, both in a simulation and, by slow/timing.py, on the built server.
+- Tests also cover which texts count as addresses, confirming an address, who may use each route, the conflicts that a reviewer is shown, changes that race, and runs that crash or fail.
+- The largest papers fit the server's limits, and so do histories in which nearly every reviewer has written with nearly every author.
+
+## Limits
+### Memory and time
+NOTES.md gives the quotas. At those, with the longest addresses, a run or one of the chair's requests takes about 500 MB of memory, and the server can reach 1 GB. A repair's search for which papers to leave out can take about 40 s.
+
+The history has no quota, and the time to load the table grows with it, to about 3 s at a million authorships. A run loads it again as it saves its answer, and other changes wait for that, so none can hold the run up.
+
+With 2.5 million authorships, and others sending dozens of changes a second, a correction of coauthors during a run can get 503. That made slow/busy_history.py fail once in four tries. It didn't happen at 125,000 authorships.
+
+There's no limit on the rate of requests, and a flood of costly ones slows everything. With 2.5 million authorships, 30 callers who kept reading `GET /bids` made a run of 6 s take 51.
+
+### What conflicts are missed
+An institution is told by the end of a domain, so cs.mit.edu is mit.edu, and eng.ox.ac.uk is ox.ac.uk. That rule can join separate institutes under one domain, and it misses an institution with two unrelated domains. A webmail provider that isn't on the list causes extra conflicts.
+
+A conflict that was declared with a deleted paper passes to the papers that the same account submits afterwards. It doesn't reach those that were submitted before the deletion, or another account's. So it's missed if an author submits the new version before withdrawing the old, corrects an earlier paper into it, or has a coauthor submit it. A declared conflict stays with a paper's id, so correcting one paper into another sheds it even if nothing is withdrawn.
+
+Conflicts are found from a paper's authors as they're listed now, so leaving a real coauthor out, or taking one off, hides theirs.
+
+The service can't tell a made-up coauthor from a real one. So an author can pick her own panel, by listing the other reviewers or their colleagues as coauthors and taking them off after the run, and that panel stands. The sign of it is the paper's `coauthors_removed` in `GET /papers`, which goes up by one each time that a correction, even the chair's, takes an address off it. It starts at 0, also for a paper from before the count was kept, and never goes down. Mending a mistyped address counts too, so look for a high count, or for a long list of authors that's still there.
+
+### What timing can still show
+A correction is answered after 180 ms, or the next multiple of that if it isn't yet done, whether it's accepted or refused. So its time doesn't show whether the paper had a panel, who was on it, or whether it lost it. Timing can still show something in three ways:
+- **A correction's work can take over 140 ms,** where a few are usual. It may then be answered 180 ms later with a panel than without. That takes an overloaded server or a distant database, or authors and reviewers who have over 100,000 past papers between them. An author can bring that about by flooding the server, or, in a history that large, by whom she lists.
+- **An author can watch for the moment when a correction is saved,** with other requests. That's about a millisecond later if the paper has a panel, and more with a large history. Each correction begins up to 40 ms late, at random, so it would take her very many tries.
+- **Other requests aren't evened out.** Withdrawing a paper takes a little longer if it had a panel. Declaring a conflict takes a few milliseconds longer if the reviewer had that paper, which they then lose. Submitting takes up to 0.1 s longer if 1,000 conflicts pass on from a deleted paper.
 
 ## Running the checks
 `stet prove` proves the claims, and `stet test --scripts` runs the tests and the scripts in test/. The scripts in slow/ take up to eight minutes each, so they're run by hand, one at a time, on an idle machine. They need Python 3 and psql. Each needs an empty folder and an empty database, which these lines give it if `DATABASE_URL` isn't set. Run them from the project's top, after `stet build`:
